@@ -1,0 +1,13 @@
+# Notes
+
+## Open questions
+- **Is a batch judged edit by edit, or only by where it ends?** Edit by edit, for now. A batch is refused if any of its moves would put a node beneath itself, even if a later edit would undo that. To swap a parent and its child, move the child out first.
+- **Has an inserted or a removed node "changed"?** Yes, for now. It's reported with no old summary, or with no new one, so that a caller can keep a display right from the reports alone.
+
+## Rules that must always hold
+1. Every summary equals a fresh fold of its branch in sibling order, even when the combining function has no inverse.
+2. A node is reported only if its summary changed.
+3. No change goes unreported. Each is reported once, with the summaries from before and after the batch.
+4. A batch that would put a node beneath itself changes nothing, and nor does any other batch that's refused.
+5. A branch that opts out adds nothing to the totals above it, and its own summaries stay right.
+6. An edit recomputes only along the paths that it affects, and never refolds all the children of a wide node.

@@ -1,0 +1,2 @@
+# subtotals
+Keeps a summary of every branch of a changing hierarchy, and reports which summaries changed.
