@@ -1,0 +1,215 @@
+// One node's children, in sibling order.
+//
+// A row is an AVL tree whose entries link up as well as down. A child keeps its slot for as long as
+// it's in the row, so an edit starts there with no search, and takes O(log width) steps at worst.
+
+// Where a child is stored. It says nothing about the child's position among its siblings.
+pub type Slot = u32
+
+pub type Side = left | right
+
+// Where a new child goes.
+pub type Gap = end(Side) | beside(Slot, Side)
+
+// A link that an entry can hang from.
+type Hook = top | under(Slot, Side)
+
+type Entry<Child: Plain> {
+  child: Child,
+  up: Slot? = none,
+  left: Slot? = none,
+  right: Slot? = none,
+  height: u8 = 1,
+}
+
+pub type Row<Child: Plain> {
+  entries: List<Entry<Child>> = [],
+  vacant: List<Slot> = [],
+  top: Slot? = none,
+}
+
+pub fn Row.new() -> Row<Child> { Row {} }
+
+pub fn Row.children(self) -> List<Child> {
+  var children = List<Child>()
+  @collect(@top, edit children)
+  children
+}
+
+fn Row.collect(self, from: Slot?, edit children: List<Child>) {
+  slot = from else return
+  @collect(@entries[slot].left, edit children)
+  children.push(@entries[slot].child)
+  @collect(@entries[slot].right, edit children)
+}
+
+pub fn Row.insert(edit self, gap: Gap, child: Child) -> Slot {
+  hook = match gap {
+    :end(side) => @empty_hook(:top, side)
+    :beside(sibling, side) => @empty_hook(:under(sibling, side), side.opposite())
+  }
+
+  slot = @store(Entry { child })
+  @hang(hook, slot)
+  @rebalance(@entries[slot].up)
+  slot
+}
+
+fn Row.store(edit self, take entry: Entry<Child>) -> Slot {
+  if @vacant.pop() is some(slot) {
+    @entries[slot] = entry
+    return slot
+  }
+
+  @entries.push(entry)
+  Slot(@entries.size - 1)
+}
+
+pub fn Row.remove(edit self, slot: Slot) {
+  if @entries[slot].left is not none and @entries[slot].right is some(right) {
+    next = @outermost(right, :left)
+    @splice_out(next)
+    @substitute(slot, next)
+  } else {
+    @splice_out(slot)
+  }
+
+  @vacant.push(slot)
+}
+
+// Unlinks an entry that has at most one entry directly below it.
+fn Row.splice_out(edit self, slot: Slot) {
+  above = @entries[slot].up
+  hook = @hook_of(slot)
+  _ = @unhook(hook)
+  below = @unhook(:under(slot, :left)) else @unhook(:under(slot, :right))
+  @hang(hook, below)
+  @rebalance(above)
+}
+
+// Puts an unlinked entry in the place of a linked one.
+fn Row.substitute(edit self, slot: Slot, heir: Slot) {
+  hook = @hook_of(slot)
+  _ = @unhook(hook)
+  @rehang(:under(slot, :left), :under(heir, :left))
+  @rehang(:under(slot, :right), :under(heir, :right))
+  @hang(hook, heir)
+  @measure(heir)
+}
+
+// Restores the balance from an entry upward, after something was added or removed just below it.
+fn Row.rebalance(edit self, from: Slot?) {
+  var next = from
+  while next is some(slot) {
+    height = @entries[slot].height
+    raised = @balance(slot)
+    if @entries[raised].height == height { return }
+    next = @entries[raised].up
+  }
+}
+
+// Evens out an entry's two sides, and returns the entry that then stands in its place.
+fn Row.balance(edit self, slot: Slot) -> Slot {
+  side: Side = if @lean(slot, :left) > 0 { :left } else { :right }
+  if @lean(slot, side) < 2 {
+    @measure(slot)
+    return slot
+  }
+
+  taller = @at(:under(slot, side)) else panic("the taller side has an entry")
+  if @lean(taller, side) < 0 { _ = @rotate(taller, side.opposite()) }
+  @rotate(slot, side)
+}
+
+// Raises the entry on one side of this one into its place, and returns it.
+fn Row.rotate(edit self, slot: Slot, side: Side) -> Slot {
+  hook = @hook_of(slot)
+  _ = @unhook(hook)
+  raised = @unhook(:under(slot, side)) else panic("a rotation raises the taller side")
+  @rehang(:under(raised, side.opposite()), :under(slot, side))
+  @hang(:under(raised, side.opposite()), slot)
+  @hang(hook, raised)
+  @measure(slot)
+  @measure(raised)
+  raised
+}
+
+// How much taller an entry is on this side than on the other.
+fn Row.lean(self, slot: Slot, side: Side) -> Int {
+  @height(@at(:under(slot, side))) - @height(@at(:under(slot, side.opposite())))
+}
+
+fn Row.height(self, of: Slot?) -> Int {
+  if of is some(slot) { @entries[slot].height } else { 0 }
+}
+
+fn Row.measure(edit self, slot: Slot) {
+  below = max(@height(@entries[slot].left), @height(@entries[slot].right))
+  @entries[slot].height = u8(below + 1)
+}
+
+// Only hang and unhook change links, and each changes both ends of one.
+fn Row.hang(edit self, hook: Hook, loose: Slot?) {
+  slot = loose else return
+  match hook {
+    :top => @top = slot
+    :under(above, side) => {
+      @entries[above].link(side, slot)
+      @entries[slot].up = above
+    }
+  }
+}
+
+fn Row.unhook(edit self, hook: Hook) -> Slot? {
+  slot = try @at(hook)
+  match hook {
+    :top => @top = none
+    :under(above, side) => {
+      @entries[above].link(side, none)
+      @entries[slot].up = none
+    }
+  }
+
+  slot
+}
+
+fn Row.rehang(edit self, from: Hook, to: Hook) {
+  loose = @unhook(from)
+  @hang(to, loose)
+}
+
+fn Row.at(self, hook: Hook) -> Slot? {
+  match hook {
+    :top => @top
+    :under(slot, :left) => @entries[slot].left
+    :under(slot, :right) => @entries[slot].right
+  }
+}
+
+fn Row.hook_of(self, slot: Slot) -> Hook {
+  above = @entries[slot].up else return :top
+  :under(above, if @entries[above].left == slot { :left } else { :right })
+}
+
+// The empty hook at one end of all that hangs from this hook.
+fn Row.empty_hook(self, from: Hook, side: Side) -> Hook {
+  slot = @at(from) else return from
+  :under(@outermost(slot, side), side)
+}
+
+fn Row.outermost(self, from: Slot, side: Side) -> Slot {
+  var slot = from
+  while @at(:under(slot, side)) is some(below) { slot = below }
+  slot
+}
+
+fn Side.opposite(self) -> Side {
+  if self == :left { :right } else { :left }
+}
+
+fn Entry.link(edit self, side: Side, below: Slot?) {
+  match side {
+    :left => @left = below
+    :right => @right = below
+  }
+}
