@@ -1,7 +1,11 @@
-// One node's children, in sibling order.
+// One node's children in sibling order, and the total of the shares that they contribute.
 //
 // A row is an AVL tree whose entries link up as well as down. A child keeps its slot for as long as
 // it's in the row, so an edit starts there with no search, and takes O(log width) steps at worst.
+//
+// Each entry keeps the total of the run of siblings that hangs from it. An edit only marks the
+// totals above it as stale, and `refresh` recomputes those. So a batch pays once for each total,
+// and never combines shares that were neighbors only partway through it.
 
 // Where a child is stored. It says nothing about the child's position among its siblings.
 pub type Slot = u32
@@ -14,21 +18,24 @@ pub type Gap = end(Side) | beside(Slot, Side)
 // A link that an entry can hang from.
 type Hook = top | under(Slot, Side)
 
-type Entry<Child: Plain> {
+type Entry<Child: Plain, Summary: Copy + Owned> {
   child: Child,
+  share: Summary?,
+  total: Summary? = none,
+  is_stale: Bool = true,
   up: Slot? = none,
   left: Slot? = none,
   right: Slot? = none,
   height: u8 = 1,
 }
 
-pub type Row<Child: Plain> {
-  entries: List<Entry<Child>> = [],
+pub type Row<Child: Plain, Summary: Copy + Owned> {
+  entries: List<Entry<Child, Summary>> = [],
   vacant: List<Slot> = [],
   top: Slot? = none,
 }
 
-pub fn Row.new() -> Row<Child> { Row {} }
+pub fn Row.new() -> Row<Child, Summary> { Row {} }
 
 pub fn Row.children(self) -> List<Child> {
   var children = List<Child>()
@@ -43,19 +50,66 @@ fn Row.collect(self, from: Slot?, edit children: List<Child>) {
   @collect(@entries[slot].right, edit children)
 }
 
-pub fn Row.insert(edit self, gap: Gap, child: Child) -> Slot {
+// The fold of the shares as of the last refresh, or none if no child had one.
+pub fn Row.total(self) -> read Summary? { @total_from(@top) }
+
+fn Row.total_from(self, from: Slot?) -> read Summary? { try @entries[try from].total }
+
+pub fn Row.refresh(edit self, combine: fn(Summary, Summary) -> Summary) {
+  @refresh_from(@top, combine)
+}
+
+fn Row.refresh_from(edit self, from: Slot?, combine: fn(Summary, Summary) -> Summary) {
+  slot = from else return
+  if not @entries[slot].is_stale { return }
+
+  (left, right) = (@entries[slot].left, @entries[slot].right)
+  @refresh_from(left, combine)
+  @refresh_from(right, combine)
+  start = join(@total_from(left), @entries[slot].share, combine)
+  @entries[slot].total = join(start, @total_from(right), combine)
+  @entries[slot].is_stale = false
+}
+
+// Combines two neighbors, either of which may be missing, so that `combine` needs no identity.
+pub fn join<Summary: Copy + Owned>(
+  left: read Summary?,
+  right: read Summary?,
+  combine: fn(Summary, Summary) -> Summary,
+) -> Summary? {
+  first = left else return right
+  second = right else return first
+  combine(first, second)
+}
+
+// A child with no share keeps its position, and adds nothing to the total.
+pub fn Row.set_share(edit self, slot: Slot, take share: Summary?) {
+  @mark_stale(slot)
+  @entries[slot].share = share
+}
+
+// It can stop at an entry that's already stale, since all those above one are stale too.
+fn Row.mark_stale(edit self, from: Slot) {
+  var next: Slot? = from
+  while next is some(slot) and not @entries[slot].is_stale {
+    @entries[slot].is_stale = true
+    next = @entries[slot].up
+  }
+}
+
+pub fn Row.insert(edit self, gap: Gap, child: Child, take share: Summary?) -> Slot {
   hook = match gap {
     :end(side) => @empty_hook(:top, side)
     :beside(sibling, side) => @empty_hook(:under(sibling, side), side.opposite())
   }
 
-  slot = @store(Entry { child })
+  slot = @store(Entry { child, share })
   @hang(hook, slot)
   @rebalance(@entries[slot].up)
   slot
 }
 
-fn Row.store(edit self, take entry: Entry<Child>) -> Slot {
+fn Row.store(edit self, take entry: Entry<Child, Summary>) -> Slot {
   if @vacant.pop() is some(slot) {
     @entries[slot] = entry
     return slot
@@ -74,6 +128,8 @@ pub fn Row.remove(edit self, slot: Slot) {
     @splice_out(slot)
   }
 
+  // A vacant slot mustn't hold on to summaries, which may be large.
+  @entries[slot] = Entry { child: @entries[slot].child, share: none }
   @vacant.push(slot)
 }
 
@@ -154,6 +210,7 @@ fn Row.hang(edit self, hook: Hook, loose: Slot?) {
   match hook {
     :top => @top = slot
     :under(above, side) => {
+      @mark_stale(above)
       @entries[above].link(side, slot)
       @entries[slot].up = above
     }
@@ -165,6 +222,7 @@ fn Row.unhook(edit self, hook: Hook) -> Slot? {
   match hook {
     :top => @top = none
     :under(above, side) => {
+      @mark_stale(above)
       @entries[above].link(side, none)
       @entries[slot].up = none
     }

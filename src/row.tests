@@ -1,12 +1,12 @@
 import random
 
 // A step's number picks one of the children, by its position.
-type Step = insert_at_end(Side) | insert_beside(u16, Side) | remove(u16)
+type Step = insert_at_end(Side) | insert_beside(u16, Side) | remove(u16) | set_share(u16, Text?)
 
-data Sibling { child: Int, slot: Slot }
+data Sibling { child: Int, slot: Slot, share: Text? }
 
 // A row, and a plain list that takes the same steps.
-type Pair { row: Row<Int> = Row.new(), list: List<Sibling> = [], inserted: Int = 0 }
+type Pair { row: Row<Int, Text> = Row.new(), list: List<Sibling> = [], inserted: Int = 0 }
 
 fn Pair.step(edit self, step: Step) {
   match step {
@@ -17,22 +17,36 @@ fn Pair.step(edit self, step: Step) {
       @insert(:beside(@list[at].slot, side), if side == :left { at } else { at + 1 })
     }
     :remove(pick) => @row.remove(@list.remove(Int(pick) % @list.size).slot)
+    :set_share(pick, share) => {
+      edit sibling = @list[Int(pick) % @list.size]
+      sibling.share = share
+      @row.set_share(sibling.slot, share)
+    }
   }
 }
 
 fn Pair.insert(edit self, gap: Gap, at: Int) {
   @inserted += 1
-  slot = @row.insert(gap, @inserted)
-  @list.insert(at, Sibling { child: @inserted, slot })
+  share = "{@inserted},"
+  slot = @row.insert(gap, @inserted, share)
+  @list.insert(at, Sibling { child: @inserted, slot, share })
 }
 
-fn Pair.check(self) {
+fn Pair.check(edit self) {
+  @row.refresh((left, right) => left + right)
+  shares = @list.filter_map(sibling => sibling.share)
+  if shares.is_empty() {
+    expect @row.total() is none
+  } else {
+    expect @row.total() == shares.join("")
+  }
+
   expect @row.children() == @list.map(sibling => sibling.child)
   _ = balanced_height(@row, @row.top)
 }
 
 // Measures a height afresh, and checks the balance of every entry on the way.
-fn balanced_height(row: Row<Int>, from: Slot?) -> Int {
+fn balanced_height(row: Row<Int, Text>, from: Slot?) -> Int {
   slot = from else return 0
   left = balanced_height(row, row.entries[slot].left)
   right = balanced_height(row, row.entries[slot].right)
@@ -40,10 +54,10 @@ fn balanced_height(row: Row<Int>, from: Slot?) -> Int {
   max(left, right) + 1
 }
 
-test "a row agrees with a plain list" (steps: List<Step>) {
+test "a row agrees with a plain list" (batches: List<List<Step>>) {
   var pair = Pair {}
-  for step in steps {
-    pair.step(step)
+  for steps in batches {
+    for step in steps { pair.step(step) }
     pair.check()
   }
 }
@@ -70,4 +84,18 @@ test "a steady turnover of children needs no more memory" {
   }
 
   expect pair.row.entries.size == 10
+}
+
+test "a new share recomputes only the totals above it" {
+  var pair = Pair {}, calls = 0
+  for _ in 0..1023 { pair.step(:insert_at_end(:right)) }
+  pair.check()
+  pair.step(:set_share(each(0, 500, 1022), "new"))
+  pair.row.refresh((left, right) => {
+    calls += 1
+    left + right
+  })
+
+  expect calls <= 18  // Two for each of the nine levels above the lowest.
+  pair.check()
 }
