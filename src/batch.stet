@@ -1,0 +1,28 @@
+// What a caller sends to a tree, and what it gets back.
+
+// A position among siblings: at one end of a parent's children, or next to a sibling.
+pub type Place<Id> =
+  | first_in(parent: Id)
+  | last_in(parent: Id)
+  | before(sibling: Id)
+  | after(sibling: Id)
+
+pub type Edit<Id, Summary> =
+  | insert(id: Id, value: Summary, place: Place<Id>)
+  | set(id: Id, value: Summary)
+
+// A node's summary on each side of a batch, or none on a side where it wasn't in the tree.
+pub data Change<Id, Summary> { id: Id, before: Summary?, after: Summary? }
+
+// The first edit that couldn't be made, by its index in the batch, and the node that's at fault.
+pub data Refusal<Id> { index: Size, id: Id, reason: Reason }
+
+pub table Reason | description: Str {
+  unknown_id     | "isn't in the tree"
+  id_in_use      | "is already in the tree"
+  beside_root    | "is the root, which can't have siblings"
+}
+
+Refusal<Id: Shown> is Shown {
+  fn text(self) -> Text { "edit {@index} was refused: {@id} {@reason.description}" }
+}

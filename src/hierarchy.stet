@@ -1,0 +1,140 @@
+// The nodes of a tree, and the upkeep of their summaries.
+//
+// An edit leaves every summary as it was, and marks the nodes that it touches as stale. `settle`
+// then brings them up to date together. Edits are taken to be valid, which rehearsal.stet checks.
+
+import idmap { NamedIdMap }
+import ./batch { Change, Edit, Place }
+import ./row { Gap, Row, Slot }
+
+pub type Handle<Summary> = idmap.Id<Node<Summary>>
+
+// A node's position in its parent's row.
+type Seat<Summary: Copy + Owned> { parent: Handle<Summary>, slot: Slot }
+
+pub type Node<Summary: Copy + Owned> {
+  pub readonly value: Summary,
+  // The summary that was last reported, so a new node has none until it's settled.
+  pub readonly summary: Summary? = none,
+  pub readonly row: Row<Handle<Summary>, Summary> = Row.new(),
+  seat: Seat<Summary>? = none,
+  is_stale: Bool = false,
+}
+
+pub fn Node.parent(self) -> Handle<Summary>? { @seat?.parent }
+
+pub type Hierarchy<Id: Key + Copy + Owned, Summary: Equal + Copy + Owned> {
+  pub readonly nodes: NamedIdMap<Id, Node<Summary>>,
+  combine: fn(Summary, Summary) -> Summary,
+  // The nodes that edits have made stale. Some may have been removed since.
+  touched: List<Handle<Summary>> = [],
+}
+
+pub fn Hierarchy.new(
+  root: read Id,
+  take value: Summary,
+  take combine: fn(Summary, Summary) -> Summary,
+) -> Hierarchy<Id, Summary> {
+  var nodes = NamedIdMap.new<Id, Node<Summary>>()
+  _ = nodes.add(root, Node { value, summary: value })
+  Hierarchy { nodes, combine }
+}
+
+pub fn Hierarchy.perform(edit self, step: Edit<Id, Summary>) {
+  match step {
+    :insert(id, value, place) => @insert(id, value, place)
+    :set(id, value) => @set(@handle(id), value)
+  }
+}
+
+fn Hierarchy.handle(self, id: read Id) -> Handle<Summary> {
+  @nodes.find(id) else panic("a rehearsed edit names a node that exists")
+}
+
+fn Hierarchy.insert(edit self, id: read Id, take value: Summary, place: Place<Id>) {
+  handle = @nodes.add(id, Node { value }) else panic("a rehearsed insert has a free id")
+  @touch(handle)
+  @attach(handle, place)
+}
+
+fn Hierarchy.set(edit self, handle: Handle<Summary>, take value: Summary) {
+  @touch(handle)
+  @nodes.at(handle).value = value
+}
+
+fn Hierarchy.attach(edit self, handle: Handle<Summary>, place: Place<Id>) {
+  (parent, gap) = @locate(place)
+  @touch(parent)
+  share = @nodes.at(handle).summary
+  slot = @nodes.at(parent).row.insert(gap, handle, share)
+  @nodes.at(handle).seat = Seat { parent, slot }
+}
+
+fn Hierarchy.locate(self, place: Place<Id>) -> (Handle<Summary>, Gap) {
+  match place {
+    :first_in(parent) => (@handle(parent), :end(:left))
+    :last_in(parent) => (@handle(parent), :end(:right))
+    :before(sibling) | :after(sibling) => {
+      seat = @seat(@handle(sibling))
+      (seat.parent, :beside(seat.slot, if place is :before(_) { :left } else { :right }))
+    }
+  }
+}
+
+fn Hierarchy.seat(self, handle: Handle<Summary>) -> Seat<Summary> {
+  @nodes.at(handle).seat else panic("a rehearsed edit doesn't treat the root as a child")
+}
+
+fn Hierarchy.touch(edit self, handle: Handle<Summary>) {
+  if @nodes.at(handle).is_stale { return }
+  @nodes.at(handle).is_stale = true
+  @touched.push(handle)
+}
+
+// Recomputes each stale summary once, children first, and returns those that changed.
+pub fn Hierarchy.settle(edit self) -> List<Change<Id, Summary>> {
+  var changes = List<Change<Id, Summary>>()
+  affected = @affected()
+  for handle in reverse affected {
+    if @refresh(handle) is some(change) { changes.push(change) }
+  }
+
+  @touched = []
+  changes
+}
+
+// The touched nodes and all their ancestors, each once, and each after its parent.
+fn Hierarchy.affected(self) -> List<Handle<Summary>> {
+  var affected = Set<Handle<Summary>>(), path = List<Handle<Summary>>()
+  for start in @touched {
+    var next: Handle<Summary>? = start
+    while next is some(handle) and not affected.has(handle) {
+      path.push(handle)
+      next = @nodes.at(handle).parent()
+    }
+
+    while path.pop() is some(handle) { affected.add(handle) }
+  }
+
+  affected.keys()
+}
+
+// Recomputes a node if it's stale. Its parent only becomes stale if the summary really changed.
+fn Hierarchy.refresh(edit self, handle: Handle<Summary>) -> Change<Id, Summary>? {
+  edit node = @nodes.at(handle)
+  if not node.is_stale { return none }
+
+  node.row.refresh(@combine)
+  node.is_stale = false
+  after = row.join(node.value, node.row.total(), @combine)
+  if after == node.summary { return none }
+
+  before = replace(edit node.summary, after)
+  if node.seat is some(seat) {
+    edit parent = @nodes.at(seat.parent)
+    parent.row.set_share(seat.slot, after)
+    parent.is_stale = true
+  }
+
+  Change { id: @nodes.name_of(handle), before, after }
+}

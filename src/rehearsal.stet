@@ -1,0 +1,68 @@
+// Tries a whole batch before any of it is made. A rehearsal only reads the tree, and notes to one
+// side how the edits so far would have reshaped it, so a refusal has nothing to undo.
+
+import ./batch { Edit, Place, Reason, Refusal }
+import ./hierarchy { Handle, Hierarchy }
+
+// A node of the tree, or the one that the edit at some index would insert.
+type Ref<Summary: Copy + Owned> = existing(Handle<Summary>) | inserted(index: Size)
+
+type Rehearsal<Id: Key + Copy + Owned, Summary: Equal + Copy + Owned> {
+  tree: read Hierarchy<Id, Summary>,
+  // The edit that's being tried.
+  index: Size = 0,
+  inserted: Map<Id, Ref<Summary>> = Map(),
+  new_parents: Map<Ref<Summary>, Ref<Summary>> = Map(),
+}
+
+pub fn rehearse<Id: Key + Copy + Owned, Summary: Equal + Copy + Owned>(
+  tree: Hierarchy<Id, Summary>,
+  edits: [Edit<Id, Summary>],
+) fails Refusal<Id> {
+  var rehearsal = Rehearsal<Id, Summary> { tree }
+  for index, step in edits {
+    rehearsal.index = index
+    rehearsal.perform(step)
+  }
+}
+
+fn Rehearsal.perform(edit self, step: Edit<Id, Summary>) fails Refusal<Id> {
+  match step {
+    :insert(id, _, place) => @insert(id, place)
+    :set(id, _) => _ = @node(id)
+  }
+}
+
+fn Rehearsal.insert(edit self, id: Id, place: Place<Id>) fails Refusal<Id> {
+  if @find(id) is not none { fail @refusal(id, :id_in_use) }
+  parent = @parent_at(place)
+  node: Ref<Summary> = :inserted(@index)
+  @inserted[id] = node
+  @new_parents[node] = parent
+}
+
+fn Rehearsal.parent_at(self, place: Place<Id>) -> Ref<Summary> fails Refusal<Id> {
+  match place {
+    :first_in(id) | :last_in(id) => @node(id)
+    :before(id) | :after(id) => @parent(@node(id)) else fail @refusal(id, :beside_root)
+  }
+}
+
+fn Rehearsal.parent(self, node: Ref<Summary>) -> Ref<Summary>? {
+  if @new_parents.get(node) is some(parent) { return parent }
+  :existing(handle) = node else panic("an inserted node has a new parent")
+  :existing(try @tree.nodes.at(handle).parent())
+}
+
+fn Rehearsal.node(self, id: Id) -> Ref<Summary> fails Refusal<Id> {
+  @find(id) else fail @refusal(id, :unknown_id)
+}
+
+fn Rehearsal.find(self, id: Id) -> Ref<Summary>? {
+  node: Ref<Summary> = @inserted.get(id) else :existing(try @tree.nodes.find(id))
+  node
+}
+
+fn Rehearsal.refusal(self, id: Id, reason: Reason) -> Refusal<Id> {
+  Refusal { index: @index, id, reason }
+}
