@@ -1,0 +1,172 @@
+// Compares the package with a slow model that keeps no summaries, and folds each branch afresh.
+
+import random
+import subtotals { Edit, Place, Reason, Refusal, Tree }
+
+type Step = Edit<Int, Text>
+
+data Node { value: Text, children: List<Int> = [] }
+data Refused { id: Int, reason: Reason }
+
+type Model { nodes: Map<Int, Node>, combine: fn(Text, Text) -> Text }
+
+fn Model.fold(self, id: Int) -> Text {
+  var summary = copy @nodes[id].value
+  for child in @nodes[id].children { summary = @combine(summary, @fold(child)) }
+  summary
+}
+
+fn Model.summary(self, id: Int) -> Text? {
+  if @nodes.has(id) { @fold(id) } else { none }
+}
+
+fn Model.parent(self, id: Int) -> Int? {
+  for parent, node in @nodes {
+    if node.children.has(id) { return parent }
+  }
+
+  none
+}
+
+fn Model.perform(edit self, step: Step) {
+  match step {
+    :insert(id, value, place) => {
+      if @nodes.has(id) { fail Refused { id, reason: :id_in_use } }
+      @attach(id, place)
+      @nodes[id] = Node { value }
+    }
+    :set(id, value) => {
+      @check_known(id)
+      @nodes[id].value = value
+    }
+  }
+}
+
+fn Model.check_known(self, id: Int) {
+  if not @nodes.has(id) { fail Refused { id, reason: :unknown_id } }
+}
+
+fn Model.attach(edit self, id: Int, place: Place<Int>) {
+  (parent, position) = @locate(place)
+  @nodes[parent].children.insert(position, id)
+}
+
+fn Model.locate(self, place: Place<Int>) -> (Int, Int) {
+  match place {
+    :first_in(id) | :last_in(id) => {
+      @check_known(id)
+      (id, if place is :first_in(_) { 0 } else { @nodes[id].children.size })
+    }
+    :before(id) | :after(id) => {
+      @check_known(id)
+      parent = @parent(id) else fail Refused { id, reason: :beside_root }
+      position = @nodes[parent].children.find(id) else panic("a parent lists its child")
+      (parent, if place is :before(_) { position } else { position + 1 })
+    }
+  }
+}
+
+// Joining shows any value that's lost, repeated or out of order.
+fn joined(left: Text, right: Text) -> Text { left + right }
+
+// This one often hides a change from the ancestors, and its ties still depend on the order.
+fn first_longest(left: Text, right: Text) -> Text {
+  if right.size > left.size { right } else { left }
+}
+
+type Pair { tree: Tree<Int, Text>, model: Model }
+
+fn Pair.new(is_joined: Bool) -> Pair {
+  combine: fn(Text, Text) -> Text = if is_joined { joined } else { first_longest }
+  model = Model { nodes: Map.of_pairs([(0, Node { value: "r" })]), combine }
+  Pair { tree: Tree<Int, Text>.new(0, "r", combine), model }
+}
+
+// Sends a batch to both, and checks the answer and all that can be read afterward.
+fn Pair.apply(edit self, steps: [Step]) {
+  var next = copy @model
+  for index, step in steps {
+    next.perform(step) catch refused {
+      expected = Refusal { index, id: refused.id, reason: refused.reason }
+      expect refusal_of(edit @tree, steps) == expected
+      return @check_nodes()
+    }
+  }
+
+  changes = @tree.apply(steps)
+  ids = Set.of(@model.nodes.keys() + next.nodes.keys()).keys()
+  changed = ids.filter(id => @model.summary(id) != next.summary(id))
+  expect changes.map(change => change.id).sorted() == changed.sorted()
+  for change in changes {
+    expect change.before == @model.summary(change.id) and change.after == next.summary(change.id)
+  }
+
+  @model = next
+  @check_order(changes.map(change => change.id))
+  @check_nodes()
+}
+
+fn refusal_of(edit tree: Tree<Int, Text>, steps: [Step]) -> Refusal<Int>? {
+  _ = tree.apply(steps) catch refusal { return refusal }
+  none
+}
+
+fn Pair.check_order(self, reported: [Int]) {
+  for position, id in reported {
+    var above = @model.parent(id)
+    while above is some(ancestor) {
+      expect not reported[..position].has(ancestor)
+      above = @model.parent(ancestor)
+    }
+  }
+}
+
+fn Pair.check_nodes(self) {
+  expect @tree.size() == @model.nodes.size
+  for id, node in @model.nodes {
+    expect @tree.summary(id) == @model.fold(id)
+    expect @tree.value(id) == node.value
+    expect @tree.children(id) == node.children
+    expect @tree.parent(id) == @model.parent(id)
+  }
+}
+
+// Ids come from a small range, so that edits often meet the same node.
+fn random_step(edit rng: random.Rng, id_count: Int) -> Step {
+  (id, other) = (rng.below(id_count), rng.below(id_count))
+  value = "{rng.below(10)}".repeat(rng.below(4))
+  places: List<Place<Int>> = [:first_in(other), :last_in(other), :before(other), :after(other)]
+  place = places[rng.below(4)]
+  match rng.below(16) {
+    0..=5 => :insert(id, value, place)
+    else => :set(id, value)
+  }
+}
+
+// Most random steps would be refused, and so would nearly every batch if they were all kept.
+fn random_batch(edit rng: random.Rng, model: Model, id_count: Int) -> List<Step> {
+  var steps = List<Step>(), draft = copy model
+  for _ in 0..rng.below(30) {
+    step = random_step(edit rng, id_count)
+    draft.perform(step) catch _ {
+      if rng.below(20) > 0 { continue }
+    }
+
+    steps.push(step)
+  }
+
+  steps
+}
+
+fn compare_with_model(seed: u64, id_count: Int, batch_count: Int) {
+  var pair = Pair.new(is_joined: seed % 2 == 0), rng = random.new(seed)
+  for _ in 0..batch_count { pair.apply(random_batch(edit rng, pair.model, id_count)) }
+}
+
+test "a small, busy tree agrees with the model" (seed: u64) {
+  compare_with_model(seed, id_count: 7, batch_count: 12)
+}
+
+test "a larger tree agrees with the model over a long run" {
+  compare_with_model(each(0, 1, 2, 3), id_count: 60, batch_count: 150)
+}
