@@ -31,7 +31,8 @@ pub fn Tree.new(
 }
 
 // Makes the edits in order, and returns a Change for each node whose summary then differs from what
-// it was before the batch. A node comes before its ancestors. If any edit is refused, none is made.
+// it was before the batch. Removed nodes come first, and each of the rest comes before its
+// ancestors. If any edit is refused, none is made.
 pub fn Tree.apply(edit self, edits: [Edit<Id, Summary>]) -> List<Change<Id, Summary>>
     fails Refusal<Id> {
   rehearse(@hierarchy, edits)

@@ -9,6 +9,8 @@ pub type Place<Id> =
 
 pub type Edit<Id, Summary> =
   | insert(id: Id, value: Summary, place: Place<Id>)
+  // Removes the node and everything beneath it.
+  | remove(id: Id)
   | set(id: Id, value: Summary)
 
 // A node's summary on each side of a batch, or none on a side where it wasn't in the tree.
@@ -21,6 +23,7 @@ pub table Reason | description: Str {
   unknown_id     | "isn't in the tree"
   id_in_use      | "is already in the tree"
   beside_root    | "is the root, which can't have siblings"
+  removes_root   | "is the root, which can't be removed"
 }
 
 Refusal<Id: Shown> is Shown {

@@ -28,6 +28,8 @@ pub type Hierarchy<Id: Key + Copy + Owned, Summary: Equal + Copy + Owned> {
   combine: fn(Summary, Summary) -> Summary,
   // The nodes that edits have made stale. Some may have been removed since.
   touched: List<Handle<Summary>> = [],
+  // The last reported summaries of the nodes that edits have removed.
+  removed: Map<Id, Summary> = Map(),
 }
 
 pub fn Hierarchy.new(
@@ -43,6 +45,7 @@ pub fn Hierarchy.new(
 pub fn Hierarchy.perform(edit self, step: Edit<Id, Summary>) {
   match step {
     :insert(id, value, place) => @insert(id, value, place)
+    :remove(id) => @remove(@handle(id))
     :set(id, value) => @set(@handle(id), value)
   }
 }
@@ -52,9 +55,22 @@ fn Hierarchy.handle(self, id: read Id) -> Handle<Summary> {
 }
 
 fn Hierarchy.insert(edit self, id: read Id, take value: Summary, place: Place<Id>) {
-  handle = @nodes.add(id, Node { value }) else panic("a rehearsed insert has a free id")
+  // An id that's removed and inserted in one batch is one node to the caller, and gets one report.
+  summary = @removed.swap_remove(id)
+  handle = @nodes.add(id, Node { value, summary }) else panic("a rehearsed insert has a free id")
   @touch(handle)
   @attach(handle, place)
+}
+
+fn Hierarchy.remove(edit self, branch: Handle<Summary>) {
+  @detach(branch)
+  var pending: List<Handle<Summary>> = [branch]
+  while pending.pop() is some(handle) {
+    id = copy @nodes.name_of(handle)
+    node = @nodes.remove(handle) else panic("a row lists only nodes that exist")
+    pending.append(node.row.children())
+    if take node.summary is some(summary) { @removed.put(id, summary) }
+  }
 }
 
 fn Hierarchy.set(edit self, handle: Handle<Summary>, take value: Summary) {
@@ -68,6 +84,13 @@ fn Hierarchy.attach(edit self, handle: Handle<Summary>, place: Place<Id>) {
   share = @nodes.at(handle).summary
   slot = @nodes.at(parent).row.insert(gap, handle, share)
   @nodes.at(handle).seat = Seat { parent, slot }
+}
+
+fn Hierarchy.detach(edit self, handle: Handle<Summary>) {
+  seat = @seat(handle)
+  @touch(seat.parent)
+  @nodes.at(seat.parent).row.remove(seat.slot)
+  @nodes.at(handle).seat = none
 }
 
 fn Hierarchy.locate(self, place: Place<Id>) -> (Handle<Summary>, Gap) {
@@ -91,9 +114,14 @@ fn Hierarchy.touch(edit self, handle: Handle<Summary>) {
   @touched.push(handle)
 }
 
-// Recomputes each stale summary once, children first, and returns those that changed.
+// Recomputes each stale summary once, children first. Returns the removed nodes, and then the
+// others whose summaries changed.
 pub fn Hierarchy.settle(edit self) -> List<Change<Id, Summary>> {
   var changes = List<Change<Id, Summary>>()
+  for (id, before) in replace(edit @removed, Map()).into_list() {
+    changes.push(Change { id, before, after: none })
+  }
+
   affected = @affected()
   for handle in reverse affected {
     if @refresh(handle) is some(change) { changes.push(change) }
@@ -107,6 +135,7 @@ pub fn Hierarchy.settle(edit self) -> List<Change<Id, Summary>> {
 fn Hierarchy.affected(self) -> List<Handle<Summary>> {
   var affected = Set<Handle<Summary>>(), path = List<Handle<Summary>>()
   for start in @touched {
+    if not @nodes.has(start) { continue }
     var next: Handle<Summary>? = start
     while next is some(handle) and not affected.has(handle) {
       path.push(handle)

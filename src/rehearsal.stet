@@ -13,6 +13,9 @@ type Rehearsal<Id: Key + Copy + Owned, Summary: Equal + Copy + Owned> {
   index: Size = 0,
   inserted: Map<Id, Ref<Summary>> = Map(),
   new_parents: Map<Ref<Summary>, Ref<Summary>> = Map(),
+  // The nodes that have been put under each parent, whether or not they're still there.
+  arrivals: Map<Ref<Summary>, List<Ref<Summary>>> = Map(),
+  removed: Set<Ref<Summary>> = Set(),
 }
 
 pub fn rehearse<Id: Key + Copy + Owned, Summary: Equal + Copy + Owned>(
@@ -29,6 +32,7 @@ pub fn rehearse<Id: Key + Copy + Owned, Summary: Equal + Copy + Owned>(
 fn Rehearsal.perform(edit self, step: Edit<Id, Summary>) fails Refusal<Id> {
   match step {
     :insert(id, _, place) => @insert(id, place)
+    :remove(id) => @remove(id)
     :set(id, _) => _ = @node(id)
   }
 }
@@ -38,7 +42,32 @@ fn Rehearsal.insert(edit self, id: Id, place: Place<Id>) fails Refusal<Id> {
   parent = @parent_at(place)
   node: Ref<Summary> = :inserted(@index)
   @inserted[id] = node
+  @put_under(node, parent)
+}
+
+// The whole branch is marked now, so that a later edit needn't search a node's ancestors.
+fn Rehearsal.remove(edit self, id: Id) fails Refusal<Id> {
+  branch = @node(id)
+  if @parent(branch) is none { fail @refusal(id, :removes_root) }
+  var pending: List<Ref<Summary>> = [branch]
+  while pending.pop() is some(node) {
+    if @removed.add(node) { pending.append(@children(node)) }
+  }
+}
+
+fn Rehearsal.put_under(edit self, node: Ref<Summary>, parent: Ref<Summary>) {
   @new_parents[node] = parent
+  @arrivals.get_or_insert(parent, []).push(node)
+}
+
+// These are in no order, and may include repeats and nodes that were already removed.
+fn Rehearsal.children(self, node: Ref<Summary>) -> List<Ref<Summary>> {
+  var children = copy @arrivals.get(node) else []
+  if node is :existing(handle) {
+    for child in @tree.nodes.at(handle).row.children() { children.push(:existing(child)) }
+  }
+
+  children
 }
 
 fn Rehearsal.parent_at(self, place: Place<Id>) -> Ref<Summary> fails Refusal<Id> {
@@ -60,7 +89,7 @@ fn Rehearsal.node(self, id: Id) -> Ref<Summary> fails Refusal<Id> {
 
 fn Rehearsal.find(self, id: Id) -> Ref<Summary>? {
   node: Ref<Summary> = @inserted.get(id) else :existing(try @tree.nodes.find(id))
-  node
+  if @removed.has(node) { none } else { node }
 }
 
 fn Rehearsal.refusal(self, id: Id, reason: Reason) -> Refusal<Id> {

@@ -66,3 +66,33 @@ test "a refusal can be printed" {
   refusal = Refusal<Int> { index: 3, id: 7, reason: :unknown_id }
   expect "{refusal}" == "edit 3 was refused: 7 isn't in the tree"
 }
+
+test "a removal reports the whole branch, and then its ancestors" {
+  var tree = letters()
+  changes = tree.apply([:remove("a")])
+  expect changes[..3].sorted_by(change => change.id) == [
+    Change { id: "a", before: "AXY", after: none },
+    Change { id: "x", before: "X", after: none },
+    Change { id: "y", before: "Y", after: none },
+  ]
+
+  expect changes[3..] == [Change { id: "r", before: "RAXYB", after: "RB" }]
+  expect tree.size() == 2 and not tree.has("x")
+}
+
+test "an edit can't name a node whose ancestor was just removed, or remove the root" {
+  var tree = letters()
+  expect tree.apply([:remove("a"), :set("x", "?")]) fails Refusal {
+    index: 1,
+    id: "x",
+    reason: :unknown_id,
+  }
+
+  expect tree.apply([:remove("r")]) fails Refusal { reason: :removes_root, .. }
+}
+
+test "a node that comes and goes, or goes and comes back the same, isn't reported" {
+  var tree = letters()
+  expect tree.apply([:insert("n", "N", :last_in("x")), :remove("n")]).is_empty()
+  expect tree.apply([:remove("b"), :insert("b", "B", :after("a"))]).is_empty()
+}

@@ -28,12 +28,22 @@ fn Model.parent(self, id: Int) -> Int? {
   none
 }
 
+fn Model.branch(self, id: Int) -> List<Int> {
+  @nodes[id].children.flat_map(child => @branch(child)) + [id]
+}
+
 fn Model.perform(edit self, step: Step) {
   match step {
     :insert(id, value, place) => {
       if @nodes.has(id) { fail Refused { id, reason: :id_in_use } }
       @attach(id, place)
       @nodes[id] = Node { value }
+    }
+    :remove(id) => {
+      @check_known(id)
+      parent = @parent(id) else fail Refused { id, reason: :removes_root }
+      @nodes[parent].children.retain(child => child != id)
+      for gone in @branch(id) { @nodes.swap_remove(gone) }
     }
     :set(id, value) => {
       @check_known(id)
@@ -113,6 +123,7 @@ fn refusal_of(edit tree: Tree<Int, Text>, steps: [Step]) -> Refusal<Int>? {
 
 fn Pair.check_order(self, reported: [Int]) {
   for position, id in reported {
+    if position > 0 and @model.nodes.has(reported[position - 1]) { expect @model.nodes.has(id) }
     var above = @model.parent(id)
     while above is some(ancestor) {
       expect not reported[..position].has(ancestor)
@@ -139,6 +150,7 @@ fn random_step(edit rng: random.Rng, id_count: Int) -> Step {
   place = places[rng.below(4)]
   match rng.below(16) {
     0..=5 => :insert(id, value, place)
+    6 => :remove(id)
     else => :set(id, value)
   }
 }
