@@ -11,6 +11,8 @@ pub type Edit<Id, Summary> =
   | insert(id: Id, value: Summary, place: Place<Id>)
   // Removes the node and everything beneath it.
   | remove(id: Id)
+  // Moves the node and everything beneath it.
+  | move(id: Id, place: Place<Id>)
   | set(id: Id, value: Summary)
 
 // A node's summary on each side of a batch, or none on a side where it wasn't in the tree.
@@ -24,6 +26,7 @@ pub table Reason | description: Str {
   id_in_use      | "is already in the tree"
   beside_root    | "is the root, which can't have siblings"
   removes_root   | "is the root, which can't be removed"
+  beneath_itself | "would be beneath itself"
 }
 
 Refusal<Id: Shown> is Shown {

@@ -46,6 +46,7 @@ pub fn Hierarchy.perform(edit self, step: Edit<Id, Summary>) {
   match step {
     :insert(id, value, place) => @insert(id, value, place)
     :remove(id) => @remove(@handle(id))
+    :move(id, place) => @move(id, place)
     :set(id, value) => @set(@handle(id), value)
   }
 }
@@ -71,6 +72,14 @@ fn Hierarchy.remove(edit self, branch: Handle<Summary>) {
     pending.append(node.row.children())
     if take node.summary is some(summary) { @removed.put(id, summary) }
   }
+}
+
+fn Hierarchy.move(edit self, id: read Id, place: Place<Id>) {
+  // A node that's put next to itself is already there.
+  if place is :before(sibling) | :after(sibling) and sibling == id { return }
+  handle = @handle(id)
+  @detach(handle)
+  @attach(handle, place)
 }
 
 fn Hierarchy.set(edit self, handle: Handle<Summary>, take value: Summary) {

@@ -33,6 +33,7 @@ fn Rehearsal.perform(edit self, step: Edit<Id, Summary>) fails Refusal<Id> {
   match step {
     :insert(id, _, place) => @insert(id, place)
     :remove(id) => @remove(id)
+    :move(id, place) => @move(id, place)
     :set(id, _) => _ = @node(id)
   }
 }
@@ -55,6 +56,20 @@ fn Rehearsal.remove(edit self, id: Id) fails Refusal<Id> {
   }
 }
 
+fn Rehearsal.move(edit self, id: Id, place: Place<Id>) fails Refusal<Id> {
+  node = @node(id)
+  parent = @parent_at(place)
+  if @parent(node) == parent { return }
+  if @is_in_branch(parent, node) { fail @refusal(id, :beneath_itself) }
+  @put_under(node, parent)
+}
+
+fn Rehearsal.is_in_branch(self, node: Ref<Summary>, branch: Ref<Summary>) -> Bool {
+  var ancestor = node
+  while ancestor != branch { ancestor = @parent(ancestor) else return false }
+  true
+}
+
 fn Rehearsal.put_under(edit self, node: Ref<Summary>, parent: Ref<Summary>) {
   @new_parents[node] = parent
   @arrivals.get_or_insert(parent, []).push(node)
@@ -67,6 +82,7 @@ fn Rehearsal.children(self, node: Ref<Summary>) -> List<Ref<Summary>> {
     for child in @tree.nodes.at(handle).row.children() { children.push(:existing(child)) }
   }
 
+  children.retain(child => @parent(child) == node)
   children
 }
 

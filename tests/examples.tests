@@ -96,3 +96,62 @@ test "a node that comes and goes, or goes and comes back the same, isn't reporte
   expect tree.apply([:insert("n", "N", :last_in("x")), :remove("n")]).is_empty()
   expect tree.apply([:remove("b"), :insert("b", "B", :after("a"))]).is_empty()
 }
+
+test "a move reports both parents, and not an ancestor whose summary is the same" {
+  var tree = letters()
+  expect tree.apply([:move("y", :before("b"))]) == [Change { id: "a", before: "AXY", after: "AX" }]
+  expect tree.apply([:move("x", :last_in("b"))]).sorted_by(change => change.id) == [
+    Change { id: "a", before: "AX", after: "A" },
+    Change { id: "b", before: "B", after: "BX" },
+    Change { id: "r", before: "RAXYB", after: "RAYBX" },
+  ]
+}
+
+test "a move to where the node already is changes nothing" {
+  var tree = letters()
+  expect tree.apply([:move("x", each(:first_in("a"), :before("y"), :before("x"), :after("x")))])
+    .is_empty()
+  expect tree.children("a") == ["x", "y"]
+}
+
+test "a node can't go beneath itself" {
+  var tree = letters()
+  id = each("a", "r")
+  expect tree.apply([:move(id, each(:first_in("a"), :last_in("x"), :before("y")))]) fails Refusal {
+    reason: :beneath_itself,
+    ..,
+  }
+}
+
+test "two moves that only make a cycle together change nothing" {
+  var tree = letters()
+  expect tree.apply([
+    :set("b", "?"),
+    :move("b", :last_in("x")),
+    :move("a", :last_in("b")),
+  ]) fails Refusal { index: 2, id: "a", reason: :beneath_itself }
+  expect tree.summary("r") == "RAXYB" and tree.parent("b") == "r" and tree.value("b") == "B"
+}
+
+test "a parent and its child can swap, if the child moves out first" {
+  var tree = letters()
+  expect tree.apply([:move("a", :last_in("x")), :move("x", :first_in("r"))]) fails Refusal {
+    index: 0,
+    id: "a",
+    reason: :beneath_itself,
+  }
+
+  _ = tree.apply([:move("x", :first_in("r")), :move("a", :last_in("x"))])
+  expect tree.summary("r") == "RXAYB"
+}
+
+test "a removal takes what was moved in, and spares what was moved out" {
+  var tree = letters()
+  _ = tree.apply([
+    :move("x", :last_in("r")),
+    :move("b", :last_in("y")),
+    :remove("a"),
+    :set("x", "!"),
+  ])
+  expect tree.summary("r") == "R!" and tree.size() == 2
+}

@@ -45,11 +45,21 @@ fn Model.perform(edit self, step: Step) {
       @nodes[parent].children.retain(child => child != id)
       for gone in @branch(id) { @nodes.swap_remove(gone) }
     }
+    :move(id, place) => @move(id, place)
     :set(id, value) => {
       @check_known(id)
       @nodes[id].value = value
     }
   }
+}
+
+fn Model.move(edit self, id: Int, place: Place<Int>) {
+  @check_known(id)
+  (parent, position) = @locate(place)
+  if @branch(id).has(parent) { fail Refused { id, reason: :beneath_itself } }
+  others_before = @nodes[parent].children[..position].count(child => child != id)
+  for _, edit node in @nodes { node.children.retain(child => child != id) }
+  @nodes[parent].children.insert(others_before, id)
 }
 
 fn Model.check_known(self, id: Int) {
@@ -151,6 +161,7 @@ fn random_step(edit rng: random.Rng, id_count: Int) -> Step {
   match rng.below(16) {
     0..=5 => :insert(id, value, place)
     6 => :remove(id)
+    7..=10 => :move(id, place)
     else => :set(id, value)
   }
 }
