@@ -14,7 +14,8 @@ pub type Refusal<Id> = batch.Refusal<Id>
 pub type Reason = batch.Reason
 
 // A tree whose nodes each have an id that the caller chose, a value and a summary. The summary is
-// the node's value, combined with the summaries of its children from first to last.
+// the node's value, combined with the summaries of its children from first to last, apart from
+// those that have opted out.
 pub type Tree<Id: Key + Copy + Owned, Summary: Equal + Copy + Owned> {
   pub readonly root: Id,
   hierarchy: Hierarchy<Id, Summary>,
@@ -50,6 +51,8 @@ pub fn Tree.summary(self, id: read Id) -> read Summary? { try (try @node(id)).su
 
 // The node's own value, without its children.
 pub fn Tree.value(self, id: read Id) -> read Summary? { (try @node(id)).value }
+
+pub fn Tree.is_opted_out(self, id: read Id) -> Bool? { @node(id)?.is_opted_out }
 
 // The root has none.
 pub fn Tree.parent(self, id: read Id) -> read Id? {

@@ -14,6 +14,10 @@ pub type Edit<Id, Summary> =
   // Moves the node and everything beneath it.
   | move(id: Id, place: Place<Id>)
   | set(id: Id, value: Summary)
+  // Leaves the node's branch out of its parent's summary, wherever it moves, until it opts in
+  // again.
+  | opt_out(id: Id)
+  | opt_in(id: Id)
 
 // A node's summary on each side of a batch, or none on a side where it wasn't in the tree.
 pub data Change<Id, Summary> { id: Id, before: Summary?, after: Summary? }

@@ -17,11 +17,17 @@ pub type Node<Summary: Copy + Owned> {
   // The summary that was last reported, so a new node has none until it's settled.
   pub readonly summary: Summary? = none,
   pub readonly row: Row<Handle<Summary>, Summary> = Row.new(),
+  pub readonly is_opted_out: Bool = false,
   seat: Seat<Summary>? = none,
   is_stale: Bool = false,
 }
 
 pub fn Node.parent(self) -> Handle<Summary>? { @seat?.parent }
+
+// What a node adds to its parent's summary.
+fn Node.share(self) -> Summary? {
+  if @is_opted_out { none } else { @summary }
+}
 
 pub type Hierarchy<Id: Key + Copy + Owned, Summary: Equal + Copy + Owned> {
   pub readonly nodes: NamedIdMap<Id, Node<Summary>>,
@@ -48,6 +54,8 @@ pub fn Hierarchy.perform(edit self, step: Edit<Id, Summary>) {
     :remove(id) => @remove(@handle(id))
     :move(id, place) => @move(id, place)
     :set(id, value) => @set(@handle(id), value)
+    :opt_out(id) => @set_opted_out(@handle(id), true)
+    :opt_in(id) => @set_opted_out(@handle(id), false)
   }
 }
 
@@ -87,10 +95,17 @@ fn Hierarchy.set(edit self, handle: Handle<Summary>, take value: Summary) {
   @nodes.at(handle).value = value
 }
 
+fn Hierarchy.set_opted_out(edit self, handle: Handle<Summary>, is_opted_out: Bool) {
+  if @nodes.at(handle).is_opted_out == is_opted_out { return }
+  if @nodes.at(handle).parent() is some(parent) { @touch(parent) }
+  @nodes.at(handle).is_opted_out = is_opted_out
+  @pass_share_up(handle)
+}
+
 fn Hierarchy.attach(edit self, handle: Handle<Summary>, place: Place<Id>) {
   (parent, gap) = @locate(place)
   @touch(parent)
-  share = @nodes.at(handle).summary
+  share = @nodes.at(handle).share()
   slot = @nodes.at(parent).row.insert(gap, handle, share)
   @nodes.at(handle).seat = Seat { parent, slot }
 }
@@ -168,11 +183,14 @@ fn Hierarchy.refresh(edit self, handle: Handle<Summary>) -> Change<Id, Summary>?
   if after == node.summary { return none }
 
   before = replace(edit node.summary, after)
-  if node.seat is some(seat) {
-    edit parent = @nodes.at(seat.parent)
-    parent.row.set_share(seat.slot, after)
-    parent.is_stale = true
-  }
-
+  if not node.is_opted_out { @pass_share_up(handle) }
   Change { id: @nodes.name_of(handle), before, after }
+}
+
+fn Hierarchy.pass_share_up(edit self, handle: Handle<Summary>) {
+  seat = @nodes.at(handle).seat else return
+  share = @nodes.at(handle).share()
+  edit parent = @nodes.at(seat.parent)
+  parent.row.set_share(seat.slot, share)
+  parent.is_stale = true
 }

@@ -34,7 +34,7 @@ fn Rehearsal.perform(edit self, step: Edit<Id, Summary>) fails Refusal<Id> {
     :insert(id, _, place) => @insert(id, place)
     :remove(id) => @remove(id)
     :move(id, place) => @move(id, place)
-    :set(id, _) => _ = @node(id)
+    :set(id, _) | :opt_out(id) | :opt_in(id) => _ = @node(id)
   }
 }
 

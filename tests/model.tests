@@ -5,14 +5,17 @@ import subtotals { Edit, Place, Reason, Refusal, Tree }
 
 type Step = Edit<Int, Text>
 
-data Node { value: Text, children: List<Int> = [] }
+data Node { value: Text, children: List<Int> = [], is_opted_out: Bool = false }
 data Refused { id: Int, reason: Reason }
 
 type Model { nodes: Map<Int, Node>, combine: fn(Text, Text) -> Text }
 
 fn Model.fold(self, id: Int) -> Text {
   var summary = copy @nodes[id].value
-  for child in @nodes[id].children { summary = @combine(summary, @fold(child)) }
+  for child in @nodes[id].children {
+    if not @nodes[child].is_opted_out { summary = @combine(summary, @fold(child)) }
+  }
+
   summary
 }
 
@@ -49,6 +52,10 @@ fn Model.perform(edit self, step: Step) {
     :set(id, value) => {
       @check_known(id)
       @nodes[id].value = value
+    }
+    :opt_out(id) | :opt_in(id) => {
+      @check_known(id)
+      @nodes[id].is_opted_out = step is :opt_out(_)
     }
   }
 }
@@ -147,6 +154,7 @@ fn Pair.check_nodes(self) {
   for id, node in @model.nodes {
     expect @tree.summary(id) == @model.fold(id)
     expect @tree.value(id) == node.value
+    expect @tree.is_opted_out(id) == node.is_opted_out
     expect @tree.children(id) == node.children
     expect @tree.parent(id) == @model.parent(id)
   }
@@ -162,6 +170,8 @@ fn random_step(edit rng: random.Rng, id_count: Int) -> Step {
     0..=5 => :insert(id, value, place)
     6 => :remove(id)
     7..=10 => :move(id, place)
+    11 => :opt_out(id)
+    12 | 13 => :opt_in(id)
     else => :set(id, value)
   }
 }
