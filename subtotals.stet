@@ -4,9 +4,11 @@
 pub module
 
 import ./src/batch
+import ./src/branch
 import ./src/hierarchy { Hierarchy, Node }
 import ./src/rehearsal { rehearse }
 
+pub type Branch<Id, Summary> = branch.Branch<Id, Summary>
 pub type Place<Id> = batch.Place<Id>
 pub type Edit<Id, Summary> = batch.Edit<Id, Summary>
 pub type Change<Id, Summary> = batch.Change<Id, Summary>
@@ -29,6 +31,17 @@ pub fn Tree.new(
   take combine: fn(Summary, Summary) -> Summary,
 ) -> Tree<Id, Summary> {
   Tree { root, hierarchy: Hierarchy.new(root, value, combine) }
+}
+
+// Makes a tree from nested branches, as `new` and a batch of inserts would. It's refused if two
+// nodes have the same id.
+pub fn Tree.of(
+  top: Branch<Id, Summary>,
+  take combine: fn(Summary, Summary) -> Summary,
+) -> Tree<Id, Summary> fails Refusal<Id> {
+  var tree = Tree<Id, Summary>.new(top.id, top.value, combine)
+  _ = tree.apply(branch.edits_to_fill(top))
+  tree
 }
 
 // Makes the edits in order, and returns a Change for each node whose summary then differs from what

@@ -1,4 +1,4 @@
-import subtotals { Change, Edit, Refusal, Tree }
+import subtotals { Branch, Change, Refusal, Tree }
 
 fn joined(left: Text, right: Text) -> Text { left + right }
 fn larger(left: Int, right: Int) -> Int { max(left, right) }
@@ -177,4 +177,37 @@ test "opting out changes no summary for the root, or for a node that was just in
   var tree = letters()
   expect tree.apply([:opt_out("r"), :insert("n", "N", :last_in("a")), :opt_out("n")])
     == [Change { id: "n", before: none, after: "N" }]
+}
+
+fn outline() -> Branch<Text, Text> {
+  hidden = Branch<Text, Text> {
+    id: "o",
+    value: "O",
+    is_opted_out: true,
+    children: [Branch { id: "p", value: "P" }],
+  }
+
+  Branch {
+    id: "m",
+    value: "M",
+    children: [Branch { id: "n", value: "N" }, hidden, Branch { id: "q", value: "Q" }],
+  }
+}
+
+test "a tree can start from nested branches" {
+  tree = Tree.of(outline(), joined)
+  expect tree.root == "m" and tree.children("m") == ["n", "o", "q"]
+  expect tree.summary("m") == "MNQ" and tree.summary("o") == "OP"
+}
+
+test "nested branches can't repeat an id" {
+  var top = outline()
+  top.children.push(Branch { id: "p", value: "?" })
+  expect Tree.of(top, joined) fails Refusal { id: "p", reason: :id_in_use, .. }
+}
+
+test "a whole branch can be inserted in one batch" {
+  var tree = letters()
+  expect tree.apply(outline().inserts(:before("b"))).size == 6
+  expect tree.summary("r") == "RAXYMNQB"
 }
