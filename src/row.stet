@@ -43,6 +43,7 @@ pub fn Row.children(self) -> List<Child> {
   children
 }
 
+// allow(may-not-terminate): each call is a level lower, and a balanced row has under 50 levels.
 fn Row.collect(self, from: Slot?, edit children: List<Child>) {
   slot = from else return
   @collect(@entries[slot].left, edit children)
@@ -59,6 +60,7 @@ pub fn Row.refresh(edit self, combine: fn(Summary, Summary) -> Summary) {
   @refresh_from(@top, combine)
 }
 
+// allow(may-not-terminate): each call is a level lower, and a balanced row has under 50 levels.
 fn Row.refresh_from(edit self, from: Slot?, combine: fn(Summary, Summary) -> Summary) {
   slot = from else return
   if not @entries[slot].is_stale { return }

@@ -1,0 +1,82 @@
+// Runs very wide, very deep and bushy trees through every kind of edit, checks their totals and
+// prints the times. An argument sets the number of nodes.
+
+import random
+import subtotals { Edit, Tree }
+
+type Step = Edit<Int, Int>
+
+data WrongTotal { expected: Int, found: Int? }
+data NotANodeCount {}
+
+const single_edits = 20_000
+
+fn add(left: Int, right: Int) -> Int { left + right }
+
+fn check_total(tree: Tree<Int, Int>, expected: Int) {
+  if tree.summary(0) != expected { fail WrongTotal { expected, found: tree.summary(0) } }
+}
+
+fn time_batch(label: Str, edit tree: Tree<Int, Int>, steps: [Step], total: Int) {
+  start = Clock.monotonic()
+  changes = tree.apply(steps)
+  Console.print("  {label}: {changes.size} changes in {(Clock.monotonic() - start).ms()} ms")
+  check_total(tree, total)
+}
+
+fn time_each(label: Str, edit tree: Tree<Int, Int>, step: fn(Int) -> Step) {
+  start = Clock.monotonic()
+  for n in 0..single_edits { _ = tree.apply([step(n)]) }
+  micros = F64((Clock.monotonic() - start).micros()) / F64(single_edits)
+  Console.print("  {label}: {micros.to_fixed(1)} us each")
+}
+
+// The root is 0 and is worth nothing. The nodes from 1 to `count` are each worth 1.
+fn build(shape: Str, count: Int, parent_of: fn(Int) -> Int) -> Tree<Int, Int> {
+  Console.print("{shape}, {count} nodes")
+  var tree = Tree<Int, Int>.new(0, 0, add)
+  steps = List<Step>.filled_by(count, n => :insert(n + 1, 1, :last_in(parent_of(n + 1))))
+  time_batch("build", edit tree, steps, total: count)
+  tree
+}
+
+fn try_shallow(shape: Str, count: Int, width: Int) {
+  var tree = build(shape, count, id => (id - 1) / width), rng = random.new(1)
+  leaves = List.filled_by(single_edits + 1, _ => count - rng.below(count / 2))
+  time_each("move", edit tree, n => :move(leaves[n], :after(leaves[n + 1])))
+  time_each("insert", edit tree, n => :insert(count + 1 + n, 1, :before(leaves[n])))
+  check_total(tree, count + single_edits)
+  time_each("remove", edit tree, n => :remove(count + 1 + n))
+  time_each("set", edit tree, n => :set(leaves[n], 2))
+  edited = Set.of(leaves[..single_edits]).size
+  check_total(tree, count + edited)
+  time_each("opt out", edit tree, n => :opt_out(leaves[n]))
+  check_total(tree, count - edited)
+  time_batch(
+    "remove each",
+    edit tree,
+    List<Step>.filled_by(count, n => :remove(count - n)),
+    total: 0,
+  )
+}
+
+fn try_deep(count: Int) {
+  var tree = build("one chain", count, id => id - 1)
+  time_batch("set the deepest", edit tree, [:set(count, 2)], total: count + 1)
+  time_batch(
+    "set all",
+    edit tree,
+    List<Step>.filled_by(count, n => :set(n + 1, 3)),
+    total: 3 * count,
+  )
+  raises = List<Step>.filled_by(100, n => :move(count - n, :last_in(count - n - 2)))
+  time_batch("move the deepest 100", edit tree, raises, total: 3 * count)
+  time_batch("remove the top", edit tree, [:remove(1)], total: 0)
+}
+
+fn main() {
+  count = if Env.args() is [arg] { arg.to_int() else fail NotANodeCount {} } else { 100_000 }
+  try_shallow("one wide node", count, width: count)
+  try_shallow("ten children each", count, width: 10)
+  try_deep(count)
+}
