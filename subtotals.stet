@@ -49,6 +49,14 @@ pub fn Tree.of(
 // ancestors. If any edit is refused, none is made.
 pub fn Tree.apply(edit self, edits: [Edit<Id, Summary>]) -> List<Change<Id, Summary>>
     fails Refusal<Id> {
+  // A batch that's refused changes nothing.
+  claim if fails { identical(self, old self) }
+
+  // No report has the same summary on both sides.
+  claim if succeeds {
+    every change in result { change.before != change.after }
+  }
+
   rehearse(@hierarchy, edits)
   for step in edits { @hierarchy.perform(step) }
   @hierarchy.settle()

@@ -1,0 +1,22 @@
+// Generic code is proved for the types and functions that it's given, so this file gives it some.
+// The package's users can't import it.
+
+import ./subtotals { Change, Edit, Tree }
+
+// A summary that depends on the order of its parts, and has no inverse and no identity.
+pub data Readings { first: Int, last: Int, highest: Int }
+
+fn in_sequence(left: Readings, right: Readings) -> Readings {
+  Readings { first: left.first, last: right.last, highest: max(left.highest, right.highest) }
+}
+
+pub fn start(root: Int, value: Readings) -> Tree<Int, Readings> {
+  Tree<Int, Readings>.new(root, value, in_sequence)
+}
+
+pub fn send(
+  edit tree: Tree<Int, Readings>,
+  edits: [Edit<Int, Readings>],
+) -> List<Change<Int, Readings>> {
+  tree.apply(edits)
+}
