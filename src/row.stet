@@ -19,7 +19,8 @@ pub type Gap = end(Side) | beside(Slot, Side)
 type Hook = top | under(Slot, Side)
 
 type Entry<Child: Plain, Summary: Copy + Owned> {
-  child: Child,
+  // A vacant entry has no child.
+  child: Child?,
   share: Summary?,
   total: Summary? = none,
   is_stale: Bool = true,
@@ -34,6 +35,47 @@ pub type Row<Child: Plain, Summary: Copy + Owned> {
   vacant: List<Slot> = [],
   top: Slot? = none,
 }
+  // Each link has a matching one that goes the other way.
+  claim if @top is some(top) { hangs_from(@entries, top, none) }
+  claim every slot in 0..@entries.size { is_linked(@entries, slot) }
+  // A slot is only reused when nothing is in it.
+  claim every slot in @vacant { slot < @entries.size and @entries[slot].child is none }
+  claim every j in 0..@vacant.size {
+    every i in 0..j { @vacant[i] != @vacant[j] }
+  }
+  // Rearranging the links leaves each child in its slot, with its share.
+  claim every method except [insert, store, remove, vacate, set_share] {
+    @has_same_members(old self)
+  }
+
+spec fn Row.has_same_members(self, other: Row<Child, Summary>) -> Bool {
+  @entries.size == other.entries.size and every slot, entry in @entries {
+    identical(entry.child, other.entries[slot].child)
+      and identical(entry.share, other.entries[slot].share)
+  }
+}
+
+spec fn hangs_from<Child: Plain, Summary: Copy + Owned>(
+  entries: [Entry<Child, Summary>],
+  slot: Slot,
+  above: Slot?,
+) -> Bool {
+  slot < entries.size and entries[slot].child is not none and entries[slot].up == above
+}
+
+spec fn is_linked<Child: Plain, Summary: Copy + Owned>(
+  entries: [Entry<Child, Summary>],
+  index: Int,
+) -> Bool {
+  entry = entries.get(index) else return false
+  slot = Slot.of(index) else return false
+  (if entry.child is none { entry.left is none and entry.right is none })
+    and (if entry.left is some(left) { hangs_from(entries, left, slot) and entry.right != left })
+    and (if entry.right is some(right) { hangs_from(entries, right, slot) })
+    and if entry.up is some(up) {
+      up < entries.size and (entries[up].left == slot or entries[up].right == slot)
+    }
+}
 
 pub fn Row.new() -> Row<Child, Summary> { Row {} }
 
@@ -47,7 +89,7 @@ pub fn Row.children(self) -> List<Child> {
 fn Row.collect(self, from: Slot?, edit children: List<Child>) {
   slot = from else return
   @collect(@entries[slot].left, edit children)
-  children.push(@entries[slot].child)
+  children.push(@entries[slot].child else panic("a linked entry has a child"))
   @collect(@entries[slot].right, edit children)
 }
 
@@ -105,13 +147,14 @@ pub fn Row.insert(edit self, gap: Gap, child: Child, take share: Summary?) -> Sl
     :beside(sibling, side) => @empty_hook(:under(sibling, side), side.opposite())
   }
 
-  slot = @store(Entry { child, share })
+  slot = @store(child, share)
   @hang(hook, slot)
   @rebalance(@entries[slot].up)
   slot
 }
 
-fn Row.store(edit self, take entry: Entry<Child, Summary>) -> Slot {
+fn Row.store(edit self, child: Child, take share: Summary?) -> Slot {
+  entry = Entry<Child, Summary> { child, share }
   if @vacant.pop() is some(slot) {
     @entries[slot] = entry
     return slot
@@ -130,8 +173,14 @@ pub fn Row.remove(edit self, slot: Slot) {
     @splice_out(slot)
   }
 
+  @vacate(slot)
+}
+
+fn Row.vacate(edit self, slot: Slot) {
+  require @is_loose(slot), @entries[slot].left is none, @entries[slot].right is none
+
   // A vacant slot mustn't hold on to summaries, which may be large.
-  @entries[slot] = Entry { child: @entries[slot].child, share: none }
+  @entries[slot] = Entry { child: none, share: none }
   @vacant.push(slot)
 }
 
@@ -208,6 +257,10 @@ fn Row.measure(edit self, slot: Slot) {
 
 // Only hang and unhook change links, and each changes both ends of one.
 fn Row.hang(edit self, hook: Hook, loose: Slot?) {
+  require @at(hook) is none
+  require if hook is :under(above, _) { @entries[above].child is not none }
+  require if loose is some(slot) { @is_loose(slot) }
+
   slot = loose else return
   match hook {
     :top => @top = slot
@@ -244,6 +297,14 @@ fn Row.at(self, hook: Hook) -> Slot? {
     :under(slot, :left) => @entries[slot].left
     :under(slot, :right) => @entries[slot].right
   }
+}
+
+// Whether an entry is in use, and hangs from nothing.
+fn Row.is_loose(self, slot: Slot) -> Bool {
+  @entries.get(slot) is some(entry)
+    and entry.child is not none
+    and entry.up is none
+    and @top != slot
 }
 
 fn Row.hook_of(self, slot: Slot) -> Hook {
