@@ -5,6 +5,7 @@
 
 import idmap { NamedIdMap }
 import ./batch { Change, Edit, Place }
+import ./combiner { Combiner }
 import ./row { Gap, Row, Slot }
 
 pub type Handle<Summary> = idmap.Id<Node<Summary>>
@@ -31,7 +32,7 @@ fn Node.share(self) -> Summary? {
 
 pub type Hierarchy<Id: Key + Copy + Owned, Summary: Equal + Copy + Owned> {
   pub readonly nodes: NamedIdMap<Id, Node<Summary>>,
-  combine: fn(Summary, Summary) -> Summary,
+  pub readonly combiner: Combiner<Summary>,
   // The nodes that edits have made stale. Some may have been removed since.
   touched: List<Handle<Summary>> = [],
   // The last reported summaries of the nodes that edits have removed.
@@ -45,7 +46,7 @@ pub fn Hierarchy.new(
 ) -> Hierarchy<Id, Summary> {
   var nodes = NamedIdMap.new<Id, Node<Summary>>()
   _ = nodes.add(root, Node { value, summary: value })
-  Hierarchy { nodes, combine }
+  Hierarchy { nodes, combiner: Combiner { combine } }
 }
 
 pub fn Hierarchy.perform(edit self, step: Edit<Id, Summary>) {
@@ -177,9 +178,9 @@ fn Hierarchy.refresh(edit self, handle: Handle<Summary>) -> Change<Id, Summary>?
   edit node = @nodes.at(handle)
   if not node.is_stale { return none }
 
-  node.row.refresh(@combine)
+  node.row.refresh(@combiner)
   node.is_stale = false
-  after = row.join(node.value, node.row.total(), @combine)
+  after = @combiner.join(node.value, node.row.total())
   if after == node.summary { return none }
 
   before = replace(edit node.summary, after)

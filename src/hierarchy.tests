@@ -37,7 +37,7 @@ fn two_wide_branches() -> Hierarchy<Int, Int> {
 
 test "an edit in a wide node makes a few calls for each level, and none in another branch" {
   var tree = two_wide_branches()
-  tree.combine = count_calls
+  tree.combiner.combine = count_calls
   leaf = each(10_000, 10_511, 10_700, 11_022)
   step: Step = each(
     :set(leaf, -1),
@@ -56,7 +56,7 @@ test "an edit in a wide node makes a few calls for each level, and none in anoth
 
 test "a batch that touches every child recomputes each partial total once" {
   var tree = two_wide_branches()
-  tree.combine = count_calls
+  tree.combiner.combine = count_calls
   changes = tree.apply(List<Step>.filled_by(1023, leaf => :set(10_000 + leaf, -1)))
   expect changes[1023] == Change { id: 1, before: 0, after: 1023 }
 }
@@ -64,13 +64,13 @@ test "a batch that touches every child recomputes each partial total once" {
 test "recomputing stops at a summary that stays the same" {
   var tree = two_wide_branches()
   _ = tree.apply([:set(0, sentinel)])
-  tree.combine = larger_unless_sentinel
+  tree.combiner.combine = larger_unless_sentinel
   expect tree.apply([:set(10_000, -1)]).map(change => change.id) == [10_000]
 }
 
 test "recomputing stops at a branch that has opted out" {
   var tree = two_wide_branches()
   _ = tree.apply([:set(0, sentinel), :opt_out(1)])
-  tree.combine = larger_unless_sentinel
+  tree.combiner.combine = larger_unless_sentinel
   expect tree.apply([:set(10_000, 5)]).map(change => change.id) == [10_000, 1]
 }

@@ -7,6 +7,8 @@
 // totals above it as stale, and `refresh` recomputes those. So a batch pays once for each total,
 // and never combines shares that were neighbors only partway through it.
 
+import ./combiner { Combiner }
+
 // Where a child is stored. It says nothing about the child's position among its siblings.
 pub type Slot = u32
 
@@ -98,32 +100,19 @@ pub fn Row.total(self) -> read Summary? { @total_from(@top) }
 
 fn Row.total_from(self, from: Slot?) -> read Summary? { try @entries[try from].total }
 
-pub fn Row.refresh(edit self, combine: fn(Summary, Summary) -> Summary) {
-  @refresh_from(@top, combine)
-}
+pub fn Row.refresh(edit self, combiner: Combiner<Summary>) { @refresh_from(@top, combiner) }
 
 // allow(may-not-terminate): each call is a level lower, and a balanced row has under 50 levels.
-fn Row.refresh_from(edit self, from: Slot?, combine: fn(Summary, Summary) -> Summary) {
+fn Row.refresh_from(edit self, from: Slot?, combiner: Combiner<Summary>) {
   slot = from else return
   if not @entries[slot].is_stale { return }
 
   (left, right) = (@entries[slot].left, @entries[slot].right)
-  @refresh_from(left, combine)
-  @refresh_from(right, combine)
-  start = join(@total_from(left), @entries[slot].share, combine)
-  @entries[slot].total = join(start, @total_from(right), combine)
+  @refresh_from(left, combiner)
+  @refresh_from(right, combiner)
+  start = combiner.join(@total_from(left), @entries[slot].share)
+  @entries[slot].total = combiner.join(start, @total_from(right))
   @entries[slot].is_stale = false
-}
-
-// Combines two neighbors, either of which may be missing, so that `combine` needs no identity.
-pub fn join<Summary: Copy + Owned>(
-  left: read Summary?,
-  right: read Summary?,
-  combine: fn(Summary, Summary) -> Summary,
-) -> Summary? {
-  first = left else return right
-  second = right else return first
-  combine(first, second)
 }
 
 // A child with no share keeps its position, and adds nothing to the total.

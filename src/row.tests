@@ -5,6 +5,8 @@ type Step = insert_at_end(Side) | insert_beside(u16, Side) | remove(u16) | set_s
 
 data Sibling { child: Int, slot: Slot, share: Text? }
 
+fn joined(left: Text, right: Text) -> Text { left + right }
+
 // A row, and a plain list that takes the same steps.
 type Pair { row: Row<Int, Text> = Row.new(), list: List<Sibling> = [], inserted: Int = 0 }
 
@@ -33,7 +35,7 @@ fn Pair.insert(edit self, gap: Gap, at: Int) {
 }
 
 fn Pair.check(edit self) {
-  @row.refresh((left, right) => left + right)
+  @row.refresh(Combiner { combine: joined })
   shares = @list.filter_map(sibling => sibling.share)
   if shares.is_empty() {
     expect @row.total() is none
@@ -86,16 +88,15 @@ test "a steady turnover of children needs no more memory" {
   expect pair.row.entries.size == 10
 }
 
+fn joined_with_mark(left: Text, right: Text) -> Text { "{left}+{right}" }
+
 test "a new share recomputes only the totals above it" {
-  var pair = Pair {}, calls = 0
+  var pair = Pair {}
   for _ in 0..1023 { pair.step(:insert_at_end(:right)) }
   pair.check()
   pair.step(:set_share(each(0, 500, 1022), "new"))
-  pair.row.refresh((left, right) => {
-    calls += 1
-    left + right
-  })
-
-  expect calls <= 18  // Two for each of the nine levels above the lowest.
-  pair.check()
+  pair.row.refresh(Combiner { combine: joined_with_mark })
+  total = try pair.row.total()
+  expect total.count("+") <= 18  // Two for each of the nine levels above the lowest.
+  expect total.replace("+", "") == pair.list.filter_map(sibling => sibling.share).join("")
 }

@@ -1,0 +1,62 @@
+// The caller's way of combining summaries, and what it means to fold a list with it.
+
+pub data Combiner<Summary: Copy + Owned> { combine: fn(Summary, Summary) -> Summary }
+
+// Combines two neighbors, either of which may be missing, so that `combine` needs no identity.
+pub fn Combiner.join(self, left: read Summary?, right: read Summary?) -> Summary? {
+  claim identical(result, @joined(left, right))
+
+  first = left else return right
+  second = right else return first
+  @call(first, second)
+}
+
+// The result is optional so that a proof has a value even for a call that would panic.
+fn Combiner.call(self, left: Summary, right: Summary) -> Summary? { @combine(left, right) }
+
+pub spec fn Combiner.joined(self, left: Summary?, right: Summary?) -> Summary? {
+  first = left else return right
+  second = right else return first
+  if @call(first, second) returns _ { @call(first, second) } else { none }
+}
+
+// Combines `start` with each of the parts in turn, from first to last.
+pub spec fn Combiner.fold(self, start: Summary?, parts: [Summary?]) -> Summary? {
+  if parts.is_empty() { return start }
+  @joined(@fold(start, parts[..parts.size - 1]), parts[parts.size - 1])
+}
+
+pub spec fn Combiner.is_associative(self) -> Bool {
+  opaque
+  every a: Summary? {
+    every b: Summary? {
+      every c: Summary? {
+        identical(@joined(@joined(a, b), c), @joined(a, @joined(b, c)))
+      }
+    }
+  }
+}
+
+proof fn Combiner.regroup(self, a: Summary?, b: Summary?, c: Summary?) {
+  require @is_associative()
+  claim identical(@joined(@joined(a, b), c), @joined(a, @joined(b, c)))
+
+  unfold @is_associative()
+}
+
+// A run of parts can be folded by itself, which is why a partial total can be kept and reused.
+pub proof fn Combiner.fold_apart(self, start: Summary?, parts: [Summary?]) {
+  require @is_associative()
+  claim identical(@fold(start, parts), @joined(start, @fold(none, parts)))
+
+  if not parts.is_empty() {
+    @fold_apart(start, parts[..parts.size - 1])
+    @regroup(start, @fold(none, parts[..parts.size - 1]), parts[parts.size - 1])
+  }
+}
+
+pub proof fn Combiner.fold_in_turn(self, start: Summary?, front: [Summary?], back: [Summary?]) {
+  claim identical(@fold(start, front + back), @fold(@fold(start, front), back))
+
+  if not back.is_empty() { @fold_in_turn(start, front, back[..back.size - 1]) }
+}
