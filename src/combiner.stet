@@ -60,3 +60,14 @@ pub proof fn Combiner.fold_in_turn(self, start: Summary?, front: [Summary?], bac
 
   if not back.is_empty() { @fold_in_turn(start, front, back[..back.size - 1]) }
 }
+
+pub proof fn Combiner.fold_around(self, left: [Summary?], middle: Summary?, right: [Summary?]) {
+  require @is_associative()
+  claim identical(
+    @fold(none, left + [middle] + right),
+    @joined(@joined(@fold(none, left), middle), @fold(none, right)),
+  )
+
+  @fold_in_turn(none, left + [middle], right)
+  @fold_apart(@fold(none, left + [middle]), right)
+}

@@ -17,7 +17,7 @@ pub type Node<Summary: Copy + Owned> {
   pub readonly value: Summary,
   // The summary that was last reported, so a new node has none until it's settled.
   pub readonly summary: Summary? = none,
-  pub readonly row: Row<Handle<Summary>, Summary> = Row.new(),
+  pub readonly row: Row<Handle<Summary>, Summary>,
   pub readonly is_opted_out: Bool = false,
   seat: Seat<Summary>? = none,
   is_stale: Bool = false,
@@ -38,6 +38,9 @@ pub type Hierarchy<Id: Key + Copy + Owned, Summary: Equal + Copy + Owned> {
   // The last reported summaries of the nodes that edits have removed.
   removed: Map<Id, Summary> = Map(),
 }
+  claim every handle: Handle<Summary> {
+    if @nodes.get(handle) is some(node) { identical(node.row.combiner, @combiner) }
+  }
 
 pub fn Hierarchy.new(
   root: read Id,
@@ -45,8 +48,9 @@ pub fn Hierarchy.new(
   take combine: fn(Summary, Summary) -> Summary,
 ) -> Hierarchy<Id, Summary> {
   var nodes = NamedIdMap.new<Id, Node<Summary>>()
-  _ = nodes.add(root, Node { value, summary: value })
-  Hierarchy { nodes, combiner: Combiner { combine } }
+  combiner = Combiner { combine }
+  _ = nodes.add(root, Node { value, summary: value, row: Row.new(combiner) })
+  Hierarchy { nodes, combiner }
 }
 
 pub fn Hierarchy.perform(edit self, step: Edit<Id, Summary>) {
@@ -67,7 +71,8 @@ fn Hierarchy.handle(self, id: read Id) -> Handle<Summary> {
 fn Hierarchy.insert(edit self, id: read Id, take value: Summary, place: Place<Id>) {
   // An id that's removed and inserted in one batch is one node to the caller, and gets one report.
   summary = @removed.swap_remove(id)
-  handle = @nodes.add(id, Node { value, summary }) else panic("a rehearsed insert has a free id")
+  node = Node<Summary> { value, summary, row: Row.new(@combiner) }
+  handle = @nodes.add(id, node) else panic("a rehearsed insert has a free id")
   @touch(handle)
   @attach(handle, place)
 }

@@ -25,6 +25,8 @@ type Entry<Child: Plain, Summary: Copy + Owned> {
   child: Child?,
   share: Summary?,
   total: Summary? = none,
+  // The slots that the total covers, in order.
+  run: ProofOnly<List<Slot>> = proof_only([]),
   is_stale: Bool = true,
   up: Slot? = none,
   left: Slot? = none,
@@ -36,10 +38,17 @@ pub type Row<Child: Plain, Summary: Copy + Owned> {
   entries: List<Entry<Child, Summary>> = [],
   vacant: List<Slot> = [],
   top: Slot? = none,
+  pub readonly combiner: ProofOnly<Combiner<Summary>>,
 }
   // Each link has a matching one that goes the other way.
   claim if @top is some(top) { hangs_from(@entries, top, none) }
   claim every slot in 0..@entries.size { is_linked(@entries, slot) }
+  // A total that isn't marked as stale is right.
+  claim every slot, entry in @entries { entry.is_stale or is_summed(@entries, slot, @combiner) }
+  claim every entry in @entries {
+    entry.is_stale or (is_fresh(@entries, entry.left) and is_fresh(@entries, entry.right))
+  }
+  claim every method { identical(@combiner, old @combiner) }
   // A slot is only reused when nothing is in it.
   claim every slot in @vacant { slot < @entries.size and @entries[slot].child is none }
   claim every j in 0..@vacant.size {
@@ -79,9 +88,88 @@ spec fn is_linked<Child: Plain, Summary: Copy + Owned>(
     }
 }
 
-pub fn Row.new() -> Row<Child, Summary> { Row {} }
+spec fn is_fresh<Child: Plain, Summary: Copy + Owned>(
+  entries: [Entry<Child, Summary>],
+  link: Slot?,
+) -> Bool {
+  if link is some(slot) { slot < entries.size and not entries[slot].is_stale }
+}
+
+spec fn run_at<Child: Plain, Summary: Copy + Owned>(
+  entries: [Entry<Child, Summary>],
+  link: Slot?,
+) -> [Slot] {
+  if link is some(slot) and slot < entries.size { entries[slot].run } else { [] }
+}
+
+spec fn total_at<Child: Plain, Summary: Copy + Owned>(
+  entries: [Entry<Child, Summary>],
+  link: Slot?,
+) -> Summary? {
+  if link is some(slot) and slot < entries.size { entries[slot].total } else { none }
+}
+
+spec fn is_summed<Child: Plain, Summary: Copy + Owned>(
+  entries: [Entry<Child, Summary>],
+  index: Int,
+  combiner: Combiner<Summary>,
+) -> Bool {
+  entry = entries.get(index) else return false
+  slot = Slot.of(index) else return false
+  start = combiner.joined(total_at(entries, entry.left), entry.share)
+  identical(entry.total, combiner.joined(start, total_at(entries, entry.right)))
+    and entry.run == run_at(entries, entry.left) + [slot] + run_at(entries, entry.right)
+}
+
+pub fn Row.new(combiner: Combiner<Summary>) -> Row<Child, Summary> {
+  Row { combiner: proof_only(combiner) }
+}
+
+// Whether no total is stale.
+pub spec fn Row.is_refreshed(self) -> Bool { is_fresh(@entries, @top) }
+
+// The slots of a refreshed row, in sibling order.
+pub spec fn Row.order(self) -> [Slot] { run_at(@entries, @top) }
+
+pub spec fn Row.child_in(self, slot: Slot) -> Child? { (try @entries.get(slot)).child }
+pub spec fn Row.share_in(self, slot: Slot) -> Summary? { (try @entries.get(slot)).share }
+pub spec fn Row.kept_total(self) -> Summary? { total_at(@entries, @top) }
+
+// The total of a refreshed row is the fold of its shares, however the row is balanced.
+pub proof fn Row.total_is_fold(self) {
+  require @is_refreshed(), @combiner.is_associative()
+  claim identical(@kept_total(), @combiner.fold(none, @order().map(slot => @share_in(slot))))
+
+  @run_is_folded(@top)
+}
+
+proof fn Row.run_is_folded(self, link: Slot?) {
+  require is_fresh(@entries, link), @combiner.is_associative()
+  decreases run_at(@entries, link).size
+  claim identical(total_at(@entries, link), @combiner.fold(none, @shares_at(link)))
+
+  if link is some(slot) {
+    entry = @entries[slot]
+    prove is_summed(@entries, slot, @combiner)
+    @run_is_folded(entry.left)
+    @run_is_folded(entry.right)
+    prove identical(
+      @shares_at(link),
+      @shares_at(entry.left) + [entry.share] + @shares_at(entry.right),
+    )
+    @combiner.fold_around(@shares_at(entry.left), entry.share, @shares_at(entry.right))
+  }
+}
+
+spec fn Row.shares_at(self, link: Slot?) -> [Summary?] {
+  run_at(@entries, link).map(slot => @share_in(slot))
+}
 
 pub fn Row.children(self) -> List<Child> {
+  claim if @is_refreshed() {
+    identical(result.map(child => some(child)), @order().map(slot => @child_in(slot)))
+  }
+
   var children = List<Child>()
   @collect(@top, edit children)
   children
@@ -89,6 +177,14 @@ pub fn Row.children(self) -> List<Child> {
 
 // allow(may-not-terminate): each call is a level lower, and a balanced row has under 50 levels.
 fn Row.collect(self, from: Slot?, edit children: List<Child>) {
+  claim if is_fresh(@entries, from) {
+    identical(
+      children.map(child => some(child)),
+      (old children).map(child => some(child))
+        + run_at(@entries, from).map(slot => @child_in(slot)),
+    )
+  }
+
   slot = from else return
   @collect(@entries[slot].left, edit children)
   children.push(@entries[slot].child else panic("a linked entry has a child"))
@@ -100,10 +196,23 @@ pub fn Row.total(self) -> read Summary? { @total_from(@top) }
 
 fn Row.total_from(self, from: Slot?) -> read Summary? { try @entries[try from].total }
 
-pub fn Row.refresh(edit self, combiner: Combiner<Summary>) { @refresh_from(@top, combiner) }
+pub fn Row.refresh(edit self, combiner: Combiner<Summary>) {
+  proved require identical(combiner, @combiner)
+
+  @refresh_from(@top, combiner)
+}
 
 // allow(may-not-terminate): each call is a level lower, and a balanced row has under 50 levels.
 fn Row.refresh_from(edit self, from: Slot?, combiner: Combiner<Summary>) {
+  proved require identical(combiner, @combiner)
+  claim is_fresh(@entries, from) and @top == old @top
+  claim every slot, was in old @entries {
+    @entries.get(slot) is some(now)
+      and now.left == was.left
+      and now.right == was.right
+      and (was.is_stale or not now.is_stale)
+  }
+
   slot = from else return
   if not @entries[slot].is_stale { return }
 
@@ -112,6 +221,7 @@ fn Row.refresh_from(edit self, from: Slot?, combiner: Combiner<Summary>) {
   @refresh_from(right, combiner)
   start = combiner.join(@total_from(left), @entries[slot].share)
   @entries[slot].total = combiner.join(start, @total_from(right))
+  @entries[slot].run = proof_only(run_at(@entries, left) + [slot] + run_at(@entries, right))
   @entries[slot].is_stale = false
 }
 
@@ -123,8 +233,27 @@ pub fn Row.set_share(edit self, slot: Slot, take share: Summary?) {
 
 // It can stop at an entry that's already stale, since all those above one are stale too.
 fn Row.mark_stale(edit self, from: Slot) {
+  claim @entries[from].is_stale and @top == old @top and @vacant == old @vacant
+  claim every slot, was in old @entries {
+    @entries.get(slot) is some(now) and identical(now, Entry { ..was, is_stale: now.is_stale })
+  }
+
   var next: Slot? = from
   while next is some(slot) and not @entries[slot].is_stale {
+    invariant @top == old @top and @vacant == old @vacant and identical(@combiner, old @combiner)
+    invariant @entries.size == old @entries.size
+    invariant every at, was in old @entries {
+      identical(@entries[at], Entry { ..was, is_stale: @entries[at].is_stale })
+        and (@entries[at].is_stale or not was.is_stale)
+    }
+
+    invariant next == from or (from < @entries.size and @entries[from].is_stale)
+    invariant every at, entry in @entries {
+      entry.is_stale
+        or next == Slot.of(at)
+        or (is_fresh(@entries, entry.left) and is_fresh(@entries, entry.right))
+    }
+
     @entries[slot].is_stale = true
     next = @entries[slot].up
   }
