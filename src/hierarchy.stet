@@ -41,12 +41,49 @@ pub type Hierarchy<Id: Key + Copy + Owned, Summary: Equal + Copy + Owned> {
   claim every handle: Handle<Summary> {
     if @nodes.get(handle) is some(node) { identical(node.row.combiner, @combiner) }
   }
+  // A row has each child's current share, and the child knows where it sits.
+  claim every parent: Handle<Summary> {
+    every slot: Slot {
+      if @nodes.get(parent) is some(node) and node.row.child_in(slot) is some(handle) {
+        @nodes.get(handle) is some(child)
+          and child.seat == Seat { parent, slot }
+          and identical(node.row.share_in(slot), child.share())
+      }
+    }
+  }
+  // A summary that isn't marked as stale agrees with the node's value and its row.
+  claim every handle: Handle<Summary> {
+    if @nodes.get(handle) is some(node) and not node.is_stale {
+      node.row.is_refreshed()
+        and identical(node.summary, @combiner.joined(node.value, node.row.kept_total()))
+    }
+  }
+  // An edit leaves nothing stale that `settle` wouldn't find.
+  claim every method except [refresh] {
+    if (old self).is_tracked() { @is_tracked() }
+  }
+
+spec fn Hierarchy.is_stale(self, handle: Handle<Summary>) -> Bool {
+  @nodes.get(handle) is some(node) and node.is_stale
+}
+
+pub spec fn Hierarchy.is_tracked(self) -> Bool {
+  every handle: Handle<Summary> {
+    if @is_stale(handle) { @touched.has(handle) }
+  }
+}
+
+pub spec fn Hierarchy.is_settled(self) -> Bool {
+  every handle: Handle<Summary> { not @is_stale(handle) }
+}
 
 pub fn Hierarchy.new(
   root: read Id,
   take value: Summary,
   take combine: fn(Summary, Summary) -> Summary,
 ) -> Hierarchy<Id, Summary> {
+  claim result.is_settled()
+
   var nodes = NamedIdMap.new<Id, Node<Summary>>()
   combiner = Combiner { combine }
   _ = nodes.add(root, Node { value, summary: value, row: Row.new(combiner) })
@@ -71,9 +108,9 @@ fn Hierarchy.handle(self, id: read Id) -> Handle<Summary> {
 fn Hierarchy.insert(edit self, id: read Id, take value: Summary, place: Place<Id>) {
   // An id that's removed and inserted in one batch is one node to the caller, and gets one report.
   summary = @removed.swap_remove(id)
-  node = Node<Summary> { value, summary, row: Row.new(@combiner) }
+  node = Node<Summary> { value, summary, row: Row.new(@combiner), is_stale: true }
   handle = @nodes.add(id, node) else panic("a rehearsed insert has a free id")
-  @touch(handle)
+  @touched.push(handle)
   @attach(handle, place)
 }
 
@@ -81,6 +118,10 @@ fn Hierarchy.remove(edit self, branch: Handle<Summary>) {
   @detach(branch)
   var pending: List<Handle<Summary>> = [branch]
   while pending.pop() is some(handle) {
+    invariant every doomed in pending {
+      if @nodes.get(doomed)?.parent() is some(parent) { not @nodes.has(parent) }
+    }
+
     id = copy @nodes.name_of(handle)
     node = @nodes.remove(handle) else panic("a row lists only nodes that exist")
     pending.append(node.row.children())
@@ -105,10 +146,12 @@ fn Hierarchy.set_opted_out(edit self, handle: Handle<Summary>, is_opted_out: Boo
   if @nodes.at(handle).is_opted_out == is_opted_out { return }
   if @nodes.at(handle).parent() is some(parent) { @touch(parent) }
   @nodes.at(handle).is_opted_out = is_opted_out
-  @pass_share_up(handle)
+  pass_share_up(edit @nodes, handle)
 }
 
 fn Hierarchy.attach(edit self, handle: Handle<Summary>, place: Place<Id>) {
+  proved require @nodes.get(handle) is some(node) and node.seat is none
+
   (parent, gap) = @locate(place)
   @touch(parent)
   share = @nodes.at(handle).share()
@@ -147,13 +190,22 @@ fn Hierarchy.touch(edit self, handle: Handle<Summary>) {
 // Recomputes each stale summary once, children first. Returns the removed nodes, and then the
 // others whose summaries changed.
 pub fn Hierarchy.settle(edit self) -> List<Change<Id, Summary>> {
+  claim if (old self).is_tracked() { @is_settled() }
+
   var changes = List<Change<Id, Summary>>()
   for (id, before) in replace(edit @removed, Map()).into_list() {
     changes.push(Change { id, before, after: none })
   }
 
   affected = @affected()
-  for handle in reverse affected {
+  for at, handle in reverse affected {
+    invariant @has_parents_first(affected)
+    invariant if (old self).is_tracked() {
+      every other: Handle<Summary> {
+        if @is_stale(other) { affected[..at].has(other) }
+      }
+    }
+
     if @refresh(handle) is some(change) { changes.push(change) }
   }
 
@@ -161,18 +213,60 @@ pub fn Hierarchy.settle(edit self) -> List<Change<Id, Summary>> {
   changes
 }
 
+spec fn Hierarchy.parent_of(self, handle: Handle<Summary>) -> Handle<Summary>? {
+  (try (try @nodes.get(handle)).seat).parent
+}
+
+spec fn Hierarchy.has_parents_first(self, handles: [Handle<Summary>]) -> Bool {
+  every at, handle in handles {
+    if @parent_of(handle) is some(parent) { handles[..at].has(parent) }
+  }
+}
+
 // The touched nodes and all their ancestors, each once, and each after its parent.
 fn Hierarchy.affected(self) -> List<Handle<Summary>> {
+  claim @has_parents_first(result)
+  claim every handle in @touched {
+    if @nodes.has(handle) { result.has(handle) }
+  }
+
   var affected = Set<Handle<Summary>>(), path = List<Handle<Summary>>()
-  for start in @touched {
+  for at, start in @touched {
+    invariant @has_parents_first(affected.keys()) and path.is_empty()
+    invariant every handle in @touched[..at] {
+      if @nodes.has(handle) { affected.has(handle) }
+    }
+
     if not @nodes.has(start) { continue }
     var next: Handle<Summary>? = start
     while next is some(handle) and not affected.has(handle) {
+      invariant if path.is_empty() {
+        next == start
+      } else {
+        path[0] == start and next == @parent_of(path[path.size - 1])
+      }
+
+      invariant every i in 1..path.size { @parent_of(path[i - 1]) == path[i] }
+
       path.push(handle)
       next = @nodes.at(handle).parent()
     }
 
-    while path.pop() is some(handle) { affected.add(handle) }
+    while path.pop() is some(handle) {
+      invariant @has_parents_first(affected.keys())
+      invariant every earlier in @touched[..at] {
+        if @nodes.has(earlier) { affected.has(earlier) }
+      }
+
+      invariant if path.is_empty() { affected.has(start) } else { path[0] == start }
+      invariant if path.last() is some(top) and @parent_of(top) is some(parent) {
+        affected.has(parent)
+      }
+
+      invariant every i in 1..path.size { @parent_of(path[i - 1]) == path[i] }
+
+      affected.add(handle)
+    }
   }
 
   affected.keys()
@@ -180,6 +274,13 @@ fn Hierarchy.affected(self) -> List<Handle<Summary>> {
 
 // Recomputes a node if it's stale. Its parent only becomes stale if the summary really changed.
 fn Hierarchy.refresh(edit self, handle: Handle<Summary>) -> Change<Id, Summary>? {
+  claim every other: Handle<Summary> { @parent_of(other) == (old self).parent_of(other) }
+  claim every other: Handle<Summary> {
+    if @is_stale(other) {
+      @parent_of(handle) == other or (other != handle and (old self).is_stale(other))
+    }
+  }
+
   edit node = @nodes.at(handle)
   if not node.is_stale { return none }
 
@@ -189,14 +290,17 @@ fn Hierarchy.refresh(edit self, handle: Handle<Summary>) -> Change<Id, Summary>?
   if after == node.summary { return none }
 
   before = replace(edit node.summary, after)
-  if not node.is_opted_out { @pass_share_up(handle) }
+  if not node.is_opted_out { pass_share_up(edit @nodes, handle) }
   Change { id: @nodes.name_of(handle), before, after }
 }
 
-fn Hierarchy.pass_share_up(edit self, handle: Handle<Summary>) {
-  seat = @nodes.at(handle).seat else return
-  share = @nodes.at(handle).share()
-  edit parent = @nodes.at(seat.parent)
-  parent.row.set_share(seat.slot, share)
+fn pass_share_up<Id: Key + Copy + Owned, Summary: Copy + Owned>(
+  edit nodes: NamedIdMap<Id, Node<Summary>>,
+  handle: Handle<Summary>,
+) {
+  seat = nodes.at(handle).seat else return
+  share = nodes.at(handle).share()
+  edit parent = nodes.at(seat.parent)
+  parent.row.set_share(seat.slot, handle, share)
   parent.is_stale = true
 }

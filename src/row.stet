@@ -20,7 +20,7 @@ pub type Gap = end(Side) | beside(Slot, Side)
 // A link that an entry can hang from.
 type Hook = top | under(Slot, Side)
 
-type Entry<Child: Plain, Summary: Copy + Owned> {
+type Entry<Child: Plain + Equal, Summary: Copy + Owned> {
   // A vacant entry has no child.
   child: Child?,
   share: Summary?,
@@ -34,7 +34,7 @@ type Entry<Child: Plain, Summary: Copy + Owned> {
   height: u8 = 1,
 }
 
-pub type Row<Child: Plain, Summary: Copy + Owned> {
+pub type Row<Child: Plain + Equal, Summary: Copy + Owned> {
   entries: List<Entry<Child, Summary>> = [],
   vacant: List<Slot> = [],
   top: Slot? = none,
@@ -66,7 +66,7 @@ spec fn Row.has_same_members(self, other: Row<Child, Summary>) -> Bool {
   }
 }
 
-spec fn hangs_from<Child: Plain, Summary: Copy + Owned>(
+spec fn hangs_from<Child: Plain + Equal, Summary: Copy + Owned>(
   entries: [Entry<Child, Summary>],
   slot: Slot,
   above: Slot?,
@@ -74,7 +74,7 @@ spec fn hangs_from<Child: Plain, Summary: Copy + Owned>(
   slot < entries.size and entries[slot].child is not none and entries[slot].up == above
 }
 
-spec fn is_linked<Child: Plain, Summary: Copy + Owned>(
+spec fn is_linked<Child: Plain + Equal, Summary: Copy + Owned>(
   entries: [Entry<Child, Summary>],
   index: Int,
 ) -> Bool {
@@ -88,28 +88,28 @@ spec fn is_linked<Child: Plain, Summary: Copy + Owned>(
     }
 }
 
-spec fn is_fresh<Child: Plain, Summary: Copy + Owned>(
+spec fn is_fresh<Child: Plain + Equal, Summary: Copy + Owned>(
   entries: [Entry<Child, Summary>],
   link: Slot?,
 ) -> Bool {
   if link is some(slot) { slot < entries.size and not entries[slot].is_stale }
 }
 
-spec fn run_at<Child: Plain, Summary: Copy + Owned>(
+spec fn run_at<Child: Plain + Equal, Summary: Copy + Owned>(
   entries: [Entry<Child, Summary>],
   link: Slot?,
 ) -> [Slot] {
   if link is some(slot) and slot < entries.size { entries[slot].run } else { [] }
 }
 
-spec fn total_at<Child: Plain, Summary: Copy + Owned>(
+spec fn total_at<Child: Plain + Equal, Summary: Copy + Owned>(
   entries: [Entry<Child, Summary>],
   link: Slot?,
 ) -> Summary? {
   if link is some(slot) and slot < entries.size { entries[slot].total } else { none }
 }
 
-spec fn is_summed<Child: Plain, Summary: Copy + Owned>(
+spec fn is_summed<Child: Plain + Equal, Summary: Copy + Owned>(
   entries: [Entry<Child, Summary>],
   index: Int,
   combiner: Combiner<Summary>,
@@ -134,6 +134,19 @@ pub spec fn Row.order(self) -> [Slot] { run_at(@entries, @top) }
 pub spec fn Row.child_in(self, slot: Slot) -> Child? { (try @entries.get(slot)).child }
 pub spec fn Row.share_in(self, slot: Slot) -> Summary? { (try @entries.get(slot)).share }
 pub spec fn Row.kept_total(self) -> Summary? { total_at(@entries, @top) }
+
+// Whether every slot but one has the same child and share in both rows.
+pub spec fn Row.differs_only_in(self, slot: Slot, from: Row<Child, Summary>) -> Bool {
+  every other: Slot {
+    other == slot
+      or (identical(@child_in(other), from.child_in(other))
+        and identical(@share_in(other), from.share_in(other)))
+  }
+}
+
+pub spec fn Row.has(self, child: Child) -> Bool {
+  any slot: Slot { identical(@child_in(slot), some(child)) }
+}
 
 // The total of a refreshed row is the fold of its shares, however the row is balanced.
 pub proof fn Row.total_is_fold(self) {
@@ -166,6 +179,7 @@ spec fn Row.shares_at(self, link: Slot?) -> [Summary?] {
 }
 
 pub fn Row.children(self) -> List<Child> {
+  claim every child in result { @has(child) }
   claim if @is_refreshed() {
     identical(result.map(child => some(child)), @order().map(slot => @child_in(slot)))
   }
@@ -177,6 +191,10 @@ pub fn Row.children(self) -> List<Child> {
 
 // allow(may-not-terminate): each call is a level lower, and a balanced row has under 50 levels.
 fn Row.collect(self, from: Slot?, edit children: List<Child>) {
+  claim if every child in old children { @has(child) } {
+    every child in children { @has(child) }
+  }
+
   claim if is_fresh(@entries, from) {
     identical(
       children.map(child => some(child)),
@@ -226,7 +244,11 @@ fn Row.refresh_from(edit self, from: Slot?, combiner: Combiner<Summary>) {
 }
 
 // A child with no share keeps its position, and adds nothing to the total.
-pub fn Row.set_share(edit self, slot: Slot, take share: Summary?) {
+pub fn Row.set_share(edit self, slot: Slot, child: Child, take share: Summary?) {
+  require @entries[slot].child == child
+  claim @child_in(slot) == child and identical(@share_in(slot), old share)
+  claim @differs_only_in(slot, old self)
+
   @mark_stale(slot)
   @entries[slot].share = share
 }
@@ -260,6 +282,9 @@ fn Row.mark_stale(edit self, from: Slot) {
 }
 
 pub fn Row.insert(edit self, gap: Gap, child: Child, take share: Summary?) -> Slot {
+  claim @child_in(result) == child and identical(@share_in(result), old share)
+  claim @differs_only_in(result, old self)
+
   hook = match gap {
     :end(side) => @empty_hook(:top, side)
     :beside(sibling, side) => @empty_hook(:under(sibling, side), side.opposite())
@@ -283,6 +308,8 @@ fn Row.store(edit self, child: Child, take share: Summary?) -> Slot {
 }
 
 pub fn Row.remove(edit self, slot: Slot) {
+  claim @child_in(slot) is none and @differs_only_in(slot, old self)
+
   if @entries[slot].left is not none and @entries[slot].right is some(right) {
     next = @outermost(right, :left)
     @splice_out(next)

@@ -26,7 +26,7 @@ fn Pair.step(edit self, step: Step) {
     :set_share(pick, share) => {
       edit sibling = @list[Int(pick) % @list.size]
       sibling.share = share
-      @row.set_share(sibling.slot, share)
+      @row.set_share(sibling.slot, sibling.child, share)
     }
   }
 }
