@@ -22,6 +22,8 @@ pub type Tree<Id: Key + Copy + Owned, Summary: Equal + Copy + Owned> {
   pub readonly root: Id,
   hierarchy: Hierarchy<Id, Summary>,
 }
+  // No summary is left waiting to be recomputed.
+  claim @hierarchy.is_settled()
 
 // Makes a tree that has only a root. `combine(left, right)` joins two neighboring summaries. It has
 // to be associative, but needs no identity or inverse, and its order may matter.
@@ -58,7 +60,12 @@ pub fn Tree.apply(edit self, edits: [Edit<Id, Summary>]) -> List<Change<Id, Summ
   }
 
   rehearse(@hierarchy, edits)
-  for step in edits { @hierarchy.perform(step) }
+  for step in edits {
+    invariant @hierarchy.is_tracked()
+
+    @hierarchy.perform(step)
+  }
+
   @hierarchy.settle()
 }
 
@@ -89,4 +96,31 @@ fn Tree.node(self, id: read Id) -> read Node<Summary>? {
   from self
 
   @hierarchy.nodes.at(try @hierarchy.nodes.find(id))
+}
+
+// Every summary is the node's value, combined in sibling order with the summaries of its children
+// that haven't opted out. The same is true of theirs, so it's a fresh fold of the whole branch.
+pub proof fn Tree.summary_is_fold(self, id: Id) {
+  spec combiner = @hierarchy.combiner
+
+  require combiner.is_associative()
+
+  claim if @children(id) returns some(children) {
+    identical(@summary(id), combiner.fold(@value(id), children.map(child => @share(child))))
+  }
+
+  if @hierarchy.nodes.find(id) is some(handle)
+      and @hierarchy.nodes.at(handle).row.children() returns handles
+      and @children(id) returns some(children) {
+    @hierarchy.summary_is_fold(handle, handles)
+    prove every at, child in children { @hierarchy.nodes.find(child) == handles[at] }
+    prove identical(
+      children.map(child => @share(child)),
+      handles.map(child => @hierarchy.share_of(child)),
+    )
+  }
+}
+
+spec fn Tree.share(self, id: Id) -> Summary? {
+  if @is_opted_out(id) == true { none } else { @summary(id) }
 }

@@ -77,6 +77,31 @@ pub spec fn Hierarchy.is_settled(self) -> Bool {
   every handle: Handle<Summary> { not @is_stale(handle) }
 }
 
+pub spec fn Hierarchy.share_of(self, handle: Handle<Summary>) -> Summary? {
+  node = try @nodes.get(handle)
+  if node.is_opted_out { none } else { node.summary }
+}
+
+pub proof fn Hierarchy.summary_is_fold(self, handle: Handle<Summary>, children: [Handle<Summary>]) {
+  require @is_settled(), @combiner.is_associative(), @nodes.has(handle)
+
+  require @nodes.at(handle).row.lists(children)
+
+  spec node = @nodes.at(handle)
+  spec shares = children.map(child => @share_of(child))
+  claim identical(node.summary, @combiner.fold(node.value, shares))
+  claim every child in children { @nodes.has(child) }
+
+  prove not @is_stale(handle)
+  prove every at, child in children { node.row.child_in(node.row.order()[at]) == child }
+  prove identical(shares, node.row.order().map(slot => node.row.share_in(slot)))
+  prove identical(node.row.combiner, @combiner)
+  node.row.total_is_fold(@combiner, shares)
+  prove identical(node.row.kept_total(), @combiner.fold(none, shares))
+  prove identical(node.summary, @combiner.joined(node.value, node.row.kept_total()))
+  @combiner.fold_apart(node.value, shares)
+}
+
 pub fn Hierarchy.new(
   root: read Id,
   take value: Summary,

@@ -144,16 +144,23 @@ pub spec fn Row.differs_only_in(self, slot: Slot, from: Row<Child, Summary>) -> 
   }
 }
 
+// Whether these are the children of a refreshed row, in sibling order.
+pub spec fn Row.lists(self, children: [Child]) -> Bool {
+  identical(children.map(child => some(child)), @order().map(slot => @child_in(slot)))
+}
+
 pub spec fn Row.has(self, child: Child) -> Bool {
   any slot: Slot { identical(@child_in(slot), some(child)) }
 }
 
 // The total of a refreshed row is the fold of its shares, however the row is balanced.
-pub proof fn Row.total_is_fold(self) {
-  require @is_refreshed(), @combiner.is_associative()
-  claim identical(@kept_total(), @combiner.fold(none, @order().map(slot => @share_in(slot))))
+pub proof fn Row.total_is_fold(self, combiner: Combiner<Summary>, shares: [Summary?]) {
+  require @is_refreshed(), identical(combiner, @combiner), combiner.is_associative()
+  require identical(shares, @order().map(slot => @share_in(slot)))
+  claim identical(@kept_total(), combiner.fold(none, shares))
 
   @run_is_folded(@top)
+  prove identical(shares, @shares_at(@top))
 }
 
 proof fn Row.run_is_folded(self, link: Slot?) {
@@ -180,9 +187,7 @@ spec fn Row.shares_at(self, link: Slot?) -> [Summary?] {
 
 pub fn Row.children(self) -> List<Child> {
   claim every child in result { @has(child) }
-  claim if @is_refreshed() {
-    identical(result.map(child => some(child)), @order().map(slot => @child_in(slot)))
-  }
+  claim if @is_refreshed() { @lists(result) }
 
   var children = List<Child>()
   @collect(@top, edit children)
