@@ -11,6 +11,9 @@ fn in_sequence(left: Readings, right: Readings) -> Readings {
 }
 
 pub fn start(root: Int, value: Readings) -> Tree<Int, Readings> {
+  // So `Tree.summary_is_fold` applies to this tree, after any batches.
+  claim result.is_associative()
+
   Tree<Int, Readings>.new(root, value, in_sequence)
 }
 

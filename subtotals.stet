@@ -24,6 +24,7 @@ pub type Tree<Id: Key + Copy + Owned, Summary: Equal + Copy + Owned> {
 }
   // No summary is left waiting to be recomputed.
   claim @hierarchy.is_settled()
+  claim every method { identical(@hierarchy.combiner, old @hierarchy.combiner) }
 
 // Makes a tree that has only a root. `combine(left, right)` joins two neighboring summaries. It has
 // to be associative, but needs no identity or inverse, and its order may matter.
@@ -32,6 +33,8 @@ pub fn Tree.new(
   take value: Summary,
   take combine: fn(Summary, Summary) -> Summary,
 ) -> Tree<Id, Summary> {
+  claim identical(result.hierarchy.combiner.combine, old combine)
+
   Tree { root, hierarchy: Hierarchy.new(root, value, combine) }
 }
 
@@ -61,7 +64,7 @@ pub fn Tree.apply(edit self, edits: [Edit<Id, Summary>]) -> List<Change<Id, Summ
 
   rehearse(@hierarchy, edits)
   for step in edits {
-    invariant @hierarchy.is_tracked()
+    invariant @hierarchy.is_tracked() and identical(@hierarchy.combiner, old @hierarchy.combiner)
 
     @hierarchy.perform(step)
   }
@@ -101,25 +104,28 @@ fn Tree.node(self, id: read Id) -> read Node<Summary>? {
 // Every summary is the node's value, combined in sibling order with the summaries of its children
 // that haven't opted out. The same is true of theirs, so it's a fresh fold of the whole branch.
 pub proof fn Tree.summary_is_fold(self, id: Id) {
-  spec combiner = @hierarchy.combiner
-
-  require combiner.is_associative()
+  require @is_associative()
 
   claim if @children(id) returns some(children) {
-    identical(@summary(id), combiner.fold(@value(id), children.map(child => @share(child))))
+    identical(
+      @summary(id),
+      @hierarchy.combiner.fold(@value(id), children.map(child => @share(child))),
+    )
   }
 
   if @hierarchy.nodes.find(id) is some(handle)
       and @hierarchy.nodes.at(handle).row.children() returns handles
       and @children(id) returns some(children) {
+    shares = handles.map(child => @hierarchy.share_of(child))
     @hierarchy.summary_is_fold(handle, handles)
+    prove identical(@summary(id), @hierarchy.combiner.fold(@value(id), shares))
     prove every at, child in children { @hierarchy.nodes.find(child) == handles[at] }
-    prove identical(
-      children.map(child => @share(child)),
-      handles.map(child => @hierarchy.share_of(child)),
-    )
+    prove identical(children.map(child => @share(child)), shares)
   }
 }
+
+// Whether the tree's combining function is associative.
+pub spec fn Tree.is_associative(self) -> Bool { @hierarchy.combiner.is_associative() }
 
 spec fn Tree.share(self, id: Id) -> Summary? {
   if @is_opted_out(id) == true { none } else { @summary(id) }
