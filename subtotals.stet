@@ -62,9 +62,33 @@ pub fn Tree.apply(edit self, edits: [Edit<Id, Summary>]) -> List<Change<Id, Summ
     every change in result { change.before != change.after }
   }
 
+  // Each report has the node's summaries from before and after the batch.
+  claim if succeeds {
+    every change in result {
+      identical(change.before, (old self).summary(change.id))
+        and identical(change.after, @summary(change.id))
+    }
+  }
+
+  // No change goes unreported, and no node is reported twice.
+  claim if succeeds {
+    every id: Id {
+      identical(@summary(id), (old self).summary(id)) or any change in result { change.id == id }
+    }
+  }
+
+  claim if succeeds {
+    every j in 0..result.size {
+      every i in 0..j { result[i].id != result[j].id }
+    }
+  }
+
   rehearse(@hierarchy, edits)
   for step in edits {
     invariant @hierarchy.is_tracked() and identical(@hierarchy.combiner, old @hierarchy.combiner)
+    invariant every id: Id {
+      identical(@hierarchy.last_reported(id), (old @hierarchy).summary_of(id))
+    }
 
     @hierarchy.perform(step)
   }

@@ -62,6 +62,23 @@ pub type Hierarchy<Id: Key + Copy + Owned, Summary: Equal + Copy + Owned> {
   claim every method except [refresh] {
     if (old self).is_tracked() { @is_tracked() }
   }
+  // Nor does it lose track of what the caller was last told.
+  claim every id: Id {
+    if @removed.has(id) { @nodes.find(id) is none }
+  }
+  claim every method except [settle, refresh] { @has_same_reports(old self) }
+
+spec fn Hierarchy.has_same_reports(self, other: Hierarchy<Id, Summary>) -> Bool {
+  every id: Id { identical(@last_reported(id), other.last_reported(id)) }
+}
+
+pub spec fn Hierarchy.summary_of(self, id: Id) -> Summary? {
+  (try @nodes.get(try @nodes.find(id))).summary
+}
+
+pub spec fn Hierarchy.last_reported(self, id: Id) -> Summary? {
+  if @removed.get(id) is some(summary) { summary } else { @summary_of(id) }
+}
 
 spec fn Hierarchy.is_stale(self, handle: Handle<Summary>) -> Bool {
   @nodes.get(handle) is some(node) and node.is_stale
@@ -74,7 +91,7 @@ pub spec fn Hierarchy.is_tracked(self) -> Bool {
 }
 
 pub spec fn Hierarchy.is_settled(self) -> Bool {
-  every handle: Handle<Summary> { not @is_stale(handle) }
+  @removed.is_empty() and every handle: Handle<Summary> { not @is_stale(handle) }
 }
 
 pub spec fn Hierarchy.share_of(self, handle: Handle<Summary>) -> Summary? {
@@ -216,15 +233,45 @@ fn Hierarchy.touch(edit self, handle: Handle<Summary>) {
 // others whose summaries changed.
 pub fn Hierarchy.settle(edit self) -> List<Change<Id, Summary>> {
   claim if (old self).is_tracked() { @is_settled() }
-
-  var changes = List<Change<Id, Summary>>()
-  for (id, before) in replace(edit @removed, Map()).into_list() {
-    changes.push(Change { id, before, after: none })
+  claim every change in result {
+    change.before != change.after
+      and identical(change.before, (old self).last_reported(change.id))
+      and identical(change.after, @summary_of(change.id))
   }
 
+  claim every id: Id {
+    identical(@summary_of(id), (old self).last_reported(id))
+      or any change in result { change.id == id }
+  }
+
+  claim every j in 0..result.size {
+    every i in 0..j { result[i].id != result[j].id }
+  }
+
+  var changes = @removed.map((id, before) => Change<Id, Summary> { id, before, after: none })
+  @removed = Map()
   affected = @affected()
   for at, handle in reverse affected {
-    invariant @has_parents_first(affected)
+    invariant @has_parents_first(affected) and @removed.is_empty()
+    invariant every change in changes {
+      change.before != change.after
+        and identical(change.before, (old self).last_reported(change.id))
+        and identical(change.after, @summary_of(change.id))
+    }
+
+    invariant every change in changes {
+      if @nodes.find(change.id) is some(done) { not affected[..at].has(done) }
+    }
+
+    invariant every id: Id {
+      identical(@summary_of(id), (old self).last_reported(id))
+        or any change in changes { change.id == id }
+    }
+
+    invariant every j in 0..changes.size {
+      every i in 0..j { changes[i].id != changes[j].id }
+    }
+
     invariant if (old self).is_tracked() {
       every other: Handle<Summary> {
         if @is_stale(other) { affected[..at].has(other) }
@@ -251,6 +298,10 @@ spec fn Hierarchy.has_parents_first(self, handles: [Handle<Summary>]) -> Bool {
 // The touched nodes and all their ancestors, each once, and each after its parent.
 fn Hierarchy.affected(self) -> List<Handle<Summary>> {
   claim @has_parents_first(result)
+  claim every j in 0..result.size {
+    every i in 0..j { result[i] != result[j] }
+  }
+
   claim every handle in @touched {
     if @nodes.has(handle) { result.has(handle) }
   }
@@ -299,6 +350,19 @@ fn Hierarchy.affected(self) -> List<Handle<Summary>> {
 
 // Recomputes a node if it's stale. Its parent only becomes stale if the summary really changed.
 fn Hierarchy.refresh(edit self, handle: Handle<Summary>) -> Change<Id, Summary>? {
+  claim identical(@removed, old @removed)
+  claim every id: Id { @nodes.find(id) == (old @nodes).find(id) }
+  claim every id: Id {
+    result?.id == id or identical(@summary_of(id), (old self).summary_of(id))
+  }
+
+  claim if result is some(change) {
+    @nodes.find(change.id) == handle
+      and change.before != change.after
+      and identical(change.before, (old self).summary_of(change.id))
+      and identical(change.after, @summary_of(change.id))
+  }
+
   claim every other: Handle<Summary> { @parent_of(other) == (old self).parent_of(other) }
   claim every other: Handle<Summary> {
     if @is_stale(other) {
