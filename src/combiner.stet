@@ -11,9 +11,10 @@ pub fn Combiner.join(self, left: read Summary?, right: read Summary?) -> Summary
   @call(first, second)
 }
 
-// The result is optional so that a proof has a value even for a call that would panic.
+// A proof can ask whether a named function returns, but can't ask that of a stored one.
 fn Combiner.call(self, left: Summary, right: Summary) -> Summary? { @combine(left, right) }
 
+// What `join` returns, or none if `combine` would panic, as it may on an overflow.
 pub spec fn Combiner.joined(self, left: Summary?, right: Summary?) -> Summary? {
   first = left else return right
   second = right else return first
@@ -40,8 +41,6 @@ pub spec fn Combiner.is_associative(self) -> Bool {
 proof fn Combiner.regroup(self, a: Summary?, b: Summary?, c: Summary?) {
   require @is_associative()
   claim identical(@joined(@joined(a, b), c), @joined(a, @joined(b, c)))
-
-  unfold @is_associative()
 }
 
 // A run of parts can be folded by itself, which is why a partial total can be kept and reused.
@@ -55,12 +54,6 @@ pub proof fn Combiner.fold_apart(self, start: Summary?, parts: [Summary?]) {
   }
 }
 
-pub proof fn Combiner.fold_in_turn(self, start: Summary?, front: [Summary?], back: [Summary?]) {
-  claim identical(@fold(start, front + back), @fold(@fold(start, front), back))
-
-  if not back.is_empty() { @fold_in_turn(start, front, back[..back.size - 1]) }
-}
-
 pub proof fn Combiner.fold_around(self, left: [Summary?], middle: Summary?, right: [Summary?]) {
   require @is_associative()
   claim identical(
@@ -68,6 +61,5 @@ pub proof fn Combiner.fold_around(self, left: [Summary?], middle: Summary?, righ
     @joined(@joined(@fold(none, left), middle), @fold(none, right)),
   )
 
-  @fold_in_turn(none, left + [middle], right)
   @fold_apart(@fold(none, left + [middle]), right)
 }

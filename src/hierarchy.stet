@@ -109,13 +109,7 @@ pub proof fn Hierarchy.summary_is_fold(self, handle: Handle<Summary>, children: 
   claim identical(node.summary, @combiner.fold(node.value, shares))
   claim every child in children { @nodes.has(child) }
 
-  prove not @is_stale(handle)
-  prove every at, child in children { node.row.child_in(node.row.order()[at]) == child }
-  prove identical(shares, node.row.order().map(slot => node.row.share_in(slot)))
-  prove identical(node.row.combiner, @combiner)
   node.row.total_is_fold(@combiner, shares)
-  prove identical(node.row.kept_total(), @combiner.fold(none, shares))
-  prove identical(node.summary, @combiner.joined(node.value, node.row.kept_total()))
   @combiner.fold_apart(node.value, shares)
 }
 
@@ -252,13 +246,6 @@ pub fn Hierarchy.settle(edit self) -> List<Change<Id, Summary>> {
   @removed = Map()
   affected = @affected()
   for at, handle in reverse affected {
-    invariant @has_parents_first(affected) and @removed.is_empty()
-    invariant every change in changes {
-      change.before != change.after
-        and identical(change.before, (old self).last_reported(change.id))
-        and identical(change.after, @summary_of(change.id))
-    }
-
     invariant every change in changes {
       if @nodes.find(change.id) is some(done) { not affected[..at].has(done) }
     }
@@ -266,10 +253,6 @@ pub fn Hierarchy.settle(edit self) -> List<Change<Id, Summary>> {
     invariant every id: Id {
       identical(@summary_of(id), (old self).last_reported(id))
         or any change in changes { change.id == id }
-    }
-
-    invariant every j in 0..changes.size {
-      every i in 0..j { changes[i].id != changes[j].id }
     }
 
     invariant if (old self).is_tracked() {
@@ -308,11 +291,6 @@ fn Hierarchy.affected(self) -> List<Handle<Summary>> {
 
   var affected = Set<Handle<Summary>>(), path = List<Handle<Summary>>()
   for at, start in @touched {
-    invariant @has_parents_first(affected.keys()) and path.is_empty()
-    invariant every handle in @touched[..at] {
-      if @nodes.has(handle) { affected.has(handle) }
-    }
-
     if not @nodes.has(start) { continue }
     var next: Handle<Summary>? = start
     while next is some(handle) and not affected.has(handle) {
@@ -338,8 +316,6 @@ fn Hierarchy.affected(self) -> List<Handle<Summary>> {
       invariant if path.last() is some(top) and @parent_of(top) is some(parent) {
         affected.has(parent)
       }
-
-      invariant every i in 1..path.size { @parent_of(path[i - 1]) == path[i] }
 
       affected.add(handle)
     }

@@ -267,13 +267,6 @@ fn Row.mark_stale(edit self, from: Slot) {
 
   var next: Slot? = from
   while next is some(slot) and not @entries[slot].is_stale {
-    invariant @top == old @top and @vacant == old @vacant and identical(@combiner, old @combiner)
-    invariant @entries.size == old @entries.size
-    invariant every at, was in old @entries {
-      identical(@entries[at], Entry { ..was, is_stale: @entries[at].is_stale })
-        and (@entries[at].is_stale or not was.is_stale)
-    }
-
     invariant next == from or (from < @entries.size and @entries[from].is_stale)
     invariant every at, entry in @entries {
       entry.is_stale
