@@ -3,6 +3,8 @@
 // An edit leaves every summary as it was, and marks the nodes that it touches as stale. `settle`
 // then brings them up to date together. Edits are taken to be valid, which rehearsal.stet checks.
 
+part proofs/hierarchy
+
 import idmap { NamedIdMap }
 import ./batch { Change, Edit, Place }
 import ./combiner { Combiner }
@@ -38,6 +40,7 @@ pub type Hierarchy<Id: Key + Copy + Owned, Summary: Equal + Copy + Owned> {
   // The last reported summaries of the nodes that edits have removed.
   removed: Map<Id, Summary> = Map(),
 }
+  // Every row's totals are made with the same function.
   claim every handle: Handle<Summary> {
     if @nodes.get(handle) is some(node) { identical(node.row.combiner, @combiner) }
   }
@@ -67,51 +70,6 @@ pub type Hierarchy<Id: Key + Copy + Owned, Summary: Equal + Copy + Owned> {
     if @removed.has(id) { @nodes.find(id) is none }
   }
   claim every method except [settle, refresh] { @has_same_reports(old self) }
-
-spec fn Hierarchy.has_same_reports(self, other: Hierarchy<Id, Summary>) -> Bool {
-  every id: Id { identical(@last_reported(id), other.last_reported(id)) }
-}
-
-pub spec fn Hierarchy.summary_of(self, id: Id) -> Summary? {
-  (try @nodes.get(try @nodes.find(id))).summary
-}
-
-pub spec fn Hierarchy.last_reported(self, id: Id) -> Summary? {
-  if @removed.get(id) is some(summary) { summary } else { @summary_of(id) }
-}
-
-spec fn Hierarchy.is_stale(self, handle: Handle<Summary>) -> Bool {
-  @nodes.get(handle) is some(node) and node.is_stale
-}
-
-pub spec fn Hierarchy.is_tracked(self) -> Bool {
-  every handle: Handle<Summary> {
-    if @is_stale(handle) { @touched.has(handle) }
-  }
-}
-
-pub spec fn Hierarchy.is_settled(self) -> Bool {
-  @removed.is_empty() and every handle: Handle<Summary> { not @is_stale(handle) }
-}
-
-pub spec fn Hierarchy.share_of(self, handle: Handle<Summary>) -> Summary? {
-  node = try @nodes.get(handle)
-  if node.is_opted_out { none } else { node.summary }
-}
-
-pub proof fn Hierarchy.summary_is_fold(self, handle: Handle<Summary>, children: [Handle<Summary>]) {
-  require @is_settled(), @combiner.is_associative(), @nodes.has(handle)
-
-  require @nodes.at(handle).row.lists(children)
-
-  spec node = @nodes.at(handle)
-  spec shares = children.map(child => @share_of(child))
-  claim identical(node.summary, @combiner.fold(node.value, shares))
-  claim every child in children { @nodes.has(child) }
-
-  node.row.total_is_fold(@combiner, shares)
-  @combiner.fold_apart(node.value, shares)
-}
 
 pub fn Hierarchy.new(
   root: read Id,
@@ -266,16 +224,6 @@ pub fn Hierarchy.settle(edit self) -> List<Change<Id, Summary>> {
 
   @touched = []
   changes
-}
-
-spec fn Hierarchy.parent_of(self, handle: Handle<Summary>) -> Handle<Summary>? {
-  (try (try @nodes.get(handle)).seat).parent
-}
-
-spec fn Hierarchy.has_parents_first(self, handles: [Handle<Summary>]) -> Bool {
-  every at, handle in handles {
-    if @parent_of(handle) is some(parent) { handles[..at].has(parent) }
-  }
 }
 
 // The touched nodes and all their ancestors, each once, and each after its parent.

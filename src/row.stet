@@ -7,6 +7,8 @@
 // totals above it as stale, and `refresh` recomputes those. So a batch pays once for each total,
 // and never combines shares that were neighbors only partway through it.
 
+part proofs/row
+
 import ./combiner { Combiner }
 
 // Where a child is stored. It says nothing about the child's position among its siblings.
@@ -38,6 +40,7 @@ pub type Row<Child: Plain + Equal, Summary: Copy + Owned> {
   entries: List<Entry<Child, Summary>> = [],
   vacant: List<Slot> = [],
   top: Slot? = none,
+  // What the totals were made with. Only proofs keep it, so that each node needn't store a copy.
   pub readonly combiner: ProofOnly<Combiner<Summary>>,
 }
   // Each link has a matching one that goes the other way.
@@ -59,130 +62,8 @@ pub type Row<Child: Plain + Equal, Summary: Copy + Owned> {
     @has_same_members(old self)
   }
 
-spec fn Row.has_same_members(self, other: Row<Child, Summary>) -> Bool {
-  @entries.size == other.entries.size and every slot, entry in @entries {
-    identical(entry.child, other.entries[slot].child)
-      and identical(entry.share, other.entries[slot].share)
-  }
-}
-
-spec fn hangs_from<Child: Plain + Equal, Summary: Copy + Owned>(
-  entries: [Entry<Child, Summary>],
-  slot: Slot,
-  above: Slot?,
-) -> Bool {
-  slot < entries.size and entries[slot].child is not none and entries[slot].up == above
-}
-
-spec fn is_linked<Child: Plain + Equal, Summary: Copy + Owned>(
-  entries: [Entry<Child, Summary>],
-  index: Int,
-) -> Bool {
-  entry = entries.get(index) else return false
-  slot = Slot.of(index) else return false
-  (if entry.child is none { entry.left is none and entry.right is none })
-    and (if entry.left is some(left) { hangs_from(entries, left, slot) and entry.right != left })
-    and (if entry.right is some(right) { hangs_from(entries, right, slot) })
-    and if entry.up is some(up) {
-      up < entries.size and (entries[up].left == slot or entries[up].right == slot)
-    }
-}
-
-spec fn is_fresh<Child: Plain + Equal, Summary: Copy + Owned>(
-  entries: [Entry<Child, Summary>],
-  link: Slot?,
-) -> Bool {
-  if link is some(slot) { slot < entries.size and not entries[slot].is_stale }
-}
-
-spec fn run_at<Child: Plain + Equal, Summary: Copy + Owned>(
-  entries: [Entry<Child, Summary>],
-  link: Slot?,
-) -> [Slot] {
-  if link is some(slot) and slot < entries.size { entries[slot].run } else { [] }
-}
-
-spec fn total_at<Child: Plain + Equal, Summary: Copy + Owned>(
-  entries: [Entry<Child, Summary>],
-  link: Slot?,
-) -> Summary? {
-  if link is some(slot) and slot < entries.size { entries[slot].total } else { none }
-}
-
-spec fn is_summed<Child: Plain + Equal, Summary: Copy + Owned>(
-  entries: [Entry<Child, Summary>],
-  index: Int,
-  combiner: Combiner<Summary>,
-) -> Bool {
-  entry = entries.get(index) else return false
-  slot = Slot.of(index) else return false
-  start = combiner.joined(total_at(entries, entry.left), entry.share)
-  identical(entry.total, combiner.joined(start, total_at(entries, entry.right)))
-    and entry.run == run_at(entries, entry.left) + [slot] + run_at(entries, entry.right)
-}
-
 pub fn Row.new(combiner: Combiner<Summary>) -> Row<Child, Summary> {
   Row { combiner: proof_only(combiner) }
-}
-
-// Whether no total is stale.
-pub spec fn Row.is_refreshed(self) -> Bool { is_fresh(@entries, @top) }
-
-// The slots of a refreshed row, in sibling order.
-pub spec fn Row.order(self) -> [Slot] { run_at(@entries, @top) }
-
-pub spec fn Row.child_in(self, slot: Slot) -> Child? { (try @entries.get(slot)).child }
-pub spec fn Row.share_in(self, slot: Slot) -> Summary? { (try @entries.get(slot)).share }
-pub spec fn Row.kept_total(self) -> Summary? { total_at(@entries, @top) }
-
-// Whether every slot but one has the same child and share in both rows.
-pub spec fn Row.differs_only_in(self, slot: Slot, from: Row<Child, Summary>) -> Bool {
-  every other: Slot {
-    other == slot
-      or (identical(@child_in(other), from.child_in(other))
-        and identical(@share_in(other), from.share_in(other)))
-  }
-}
-
-// Whether these are the children of a refreshed row, in sibling order.
-pub spec fn Row.lists(self, children: [Child]) -> Bool {
-  identical(children.map(child => some(child)), @order().map(slot => @child_in(slot)))
-}
-
-pub spec fn Row.has(self, child: Child) -> Bool {
-  any slot: Slot { identical(@child_in(slot), some(child)) }
-}
-
-// The total of a refreshed row is the fold of its shares, however the row is balanced.
-pub proof fn Row.total_is_fold(self, combiner: Combiner<Summary>, shares: [Summary?]) {
-  require @is_refreshed(), identical(combiner, @combiner), combiner.is_associative()
-  require identical(shares, @order().map(slot => @share_in(slot)))
-  claim identical(@kept_total(), combiner.fold(none, shares))
-
-  @run_is_folded(@top)
-  prove identical(shares, @shares_at(@top))
-}
-
-proof fn Row.run_is_folded(self, link: Slot?) {
-  require is_fresh(@entries, link), @combiner.is_associative()
-  decreases run_at(@entries, link).size
-  claim identical(total_at(@entries, link), @combiner.fold(none, @shares_at(link)))
-
-  if link is some(slot) {
-    entry = @entries[slot]
-    prove is_summed(@entries, slot, @combiner)
-    @run_is_folded(entry.left)
-    @run_is_folded(entry.right)
-    prove identical(
-      @shares_at(link),
-      @shares_at(entry.left) + [entry.share] + @shares_at(entry.right),
-    )
-    @combiner.fold_around(@shares_at(entry.left), entry.share, @shares_at(entry.right))
-  }
-}
-
-spec fn Row.shares_at(self, link: Slot?) -> [Summary?] {
-  run_at(@entries, link).map(slot => @share_in(slot))
 }
 
 pub fn Row.children(self) -> List<Child> {
