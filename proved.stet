@@ -12,7 +12,7 @@ fn in_sequence(left: Readings, right: Readings) -> Readings {
 
 pub fn start(root: Int, value: Readings) -> Tree<Int, Readings> {
   // So `Tree.summary_is_fold` applies to this tree, after any batches.
-  claim result.is_associative()
+  claim result.is_lawful()
 
   Tree<Int, Readings>.new(root, value, in_sequence)
 }
@@ -21,5 +21,15 @@ pub fn send(
   edit tree: Tree<Int, Readings>,
   edits: [Edit<Int, Readings>],
 ) -> List<Change<Int, Readings>> {
+  tree.apply(edits)
+}
+
+fn hotter(left: F64, right: F64) -> F64 {
+  if right > left { right } else { left }
+}
+
+// The claims also have to hold of floats, where 0.0 equals -0.0 and NaN equals nothing.
+pub fn send_floats(edits: [Edit<Int, F64>]) -> List<Change<Int, F64>> {
+  var tree = Tree<Int, F64>.new(0, 0.0, hotter)
   tree.apply(edits)
 }

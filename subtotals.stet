@@ -128,7 +128,7 @@ fn Tree.node(self, id: read Id) -> read Node<Summary>? {
 // Every summary is the node's value, combined in sibling order with the summaries of its children
 // that haven't opted out. The same is true of theirs, so it's a fresh fold of the whole branch.
 pub proof fn Tree.summary_is_fold(self, id: Id) {
-  require @is_associative()
+  require @is_lawful()
 
   claim if @children(id) returns some(children) {
     identical(
@@ -148,8 +148,10 @@ pub proof fn Tree.summary_is_fold(self, id: Id) {
   }
 }
 
-// Whether the tree's combining function is associative.
-pub spec fn Tree.is_associative(self) -> Bool { @hierarchy.combiner.is_associative() }
+// Whether the combining function is associative, and `==` tells any two summaries apart.
+pub spec fn Tree.is_lawful(self) -> Bool {
+  @hierarchy.combiner.is_associative() and @hierarchy.combiner.has_exact_equality()
+}
 
 spec fn Tree.share(self, id: Id) -> Summary? {
   if @is_opted_out(id) == true { none } else { @summary(id) }

@@ -35,8 +35,8 @@ pub spec fn Hierarchy.share_of(self, handle: Handle<Summary>) -> Summary? {
 }
 
 pub proof fn Hierarchy.summary_is_fold(self, handle: Handle<Summary>, children: [Handle<Summary>]) {
-  require @is_settled(), @combiner.is_associative(), @nodes.has(handle)
-  require @nodes.at(handle).row.lists(children)
+  require @is_settled(), @combiner.is_associative(), @combiner.has_exact_equality()
+  require @nodes.has(handle), @nodes.at(handle).row.lists(children)
 
   spec node = @nodes.at(handle)
   spec shares = children.map(child => @share_of(child))
