@@ -19,7 +19,7 @@ pub type Node<Summary: Copy + Owned> {
   pub readonly value: Summary,
   // The summary that was last reported, so a new node has none until it's settled.
   pub readonly summary: Summary? = none,
-  pub readonly row: Row<Handle<Summary>, Summary>,
+  pub readonly row: Row<Handle<Summary>, Summary> = Row.new(),
   pub readonly is_opted_out: Bool = false,
   seat: Seat<Summary>? = none,
   is_stale: Bool = false,
@@ -40,9 +40,9 @@ pub type Hierarchy<Id: Key + Copy + Owned, Summary: Equal + Copy + Owned> {
   // The last reported summaries of the nodes that edits have removed.
   removed: Map<Id, Summary> = Map(),
 }
-  // Every row's totals are made with the same function.
+  // A partial total that isn't marked as stale is right.
   claim every handle: Handle<Summary> {
-    if @nodes.get(handle) is some(node) { identical(node.row.combiner, @combiner) }
+    if @nodes.get(handle) is some(node) { node.row.is_summed_by(@combiner) }
   }
   // A row has each child's current share, and the child knows where it sits.
   claim every parent: Handle<Summary> {
@@ -82,7 +82,7 @@ pub fn Hierarchy.new(
 
   var nodes = NamedIdMap.new<Id, Node<Summary>>()
   combiner = Combiner { combine }
-  _ = nodes.add(root, Node { value, summary: value, row: Row.new(combiner) })
+  _ = nodes.add(root, Node { value, summary: value })
   Hierarchy { nodes, combiner }
 }
 
@@ -104,7 +104,7 @@ fn Hierarchy.handle(self, id: read Id) -> Handle<Summary> {
 fn Hierarchy.insert(edit self, id: read Id, take value: Summary, place: Place<Id>) {
   // An id that's removed and inserted in one batch is one node to the caller, and gets one report.
   summary = @removed.swap_remove(id)
-  node = Node<Summary> { value, summary, row: Row.new(@combiner), is_stale: true }
+  node = Node<Summary> { value, summary, is_stale: true }
   handle = @nodes.add(id, node) else panic("a rehearsed insert has a free id")
   @touched.push(handle)
   @attach(handle, place)
@@ -146,7 +146,7 @@ fn Hierarchy.set_opted_out(edit self, handle: Handle<Summary>, is_opted_out: Boo
 }
 
 fn Hierarchy.attach(edit self, handle: Handle<Summary>, place: Place<Id>) {
-  proved require @nodes.get(handle) is some(node) and node.seat is none
+  require @nodes.get(handle) is some(node) and node.seat is none
 
   (parent, gap) = @locate(place)
   @touch(parent)

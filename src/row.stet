@@ -40,18 +40,17 @@ pub type Row<Child: Plain + Equal, Summary: Copy + Owned> {
   entries: List<Entry<Child, Summary>> = [],
   vacant: List<Slot> = [],
   top: Slot? = none,
-  // What the totals were made with. Only proofs keep it, so that each node needn't store a copy.
-  pub readonly combiner: ProofOnly<Combiner<Summary>>,
 }
   // Each link has a matching one that goes the other way.
   claim if @top is some(top) { hangs_from(@entries, top, none) }
   claim every slot in 0..@entries.size { is_linked(@entries, slot) }
-  // A total that isn't marked as stale is right.
-  claim every slot, entry in @entries { entry.is_stale or is_summed(@entries, slot, @combiner) }
+  // An entry that isn't stale covers all that hangs from it, and none of that is stale.
+  claim every slot, entry in @entries { entry.is_stale or has_whole_run(@entries, slot) }
   claim every entry in @entries {
     entry.is_stale or (is_fresh(@entries, entry.left) and is_fresh(@entries, entry.right))
   }
-  claim every method { identical(@combiner, old @combiner) }
+  // An edit marks each total that it would make wrong.
+  claim every method except [refresh, refresh_from] { @stays_summed(old self) }
   // A slot is only reused when nothing is in it.
   claim every slot in @vacant { slot < @entries.size and @entries[slot].child is none }
   claim every j in 0..@vacant.size {
@@ -62,9 +61,7 @@ pub type Row<Child: Plain + Equal, Summary: Copy + Owned> {
     @has_same_members(old self)
   }
 
-pub fn Row.new(combiner: Combiner<Summary>) -> Row<Child, Summary> {
-  Row { combiner: proof_only(combiner) }
-}
+pub fn Row.new() -> Row<Child, Summary> { Row {} }
 
 pub fn Row.children(self) -> List<Child> {
   claim every child in result { @has(child) }
@@ -101,14 +98,14 @@ pub fn Row.total(self) -> read Summary? { @total_from(@top) }
 fn Row.total_from(self, from: Slot?) -> read Summary? { try @entries[try from].total }
 
 pub fn Row.refresh(edit self, combiner: Combiner<Summary>) {
-  proved require identical(combiner, @combiner)
+  claim if (old self).is_summed_by(combiner) { @is_summed_by(combiner) }
 
   @refresh_from(@top, combiner)
 }
 
 // allow(may-not-terminate): each call is a level lower, and a balanced row has under 50 levels.
 fn Row.refresh_from(edit self, from: Slot?, combiner: Combiner<Summary>) {
-  proved require identical(combiner, @combiner)
+  claim if (old self).is_summed_by(combiner) { @is_summed_by(combiner) }
   claim is_fresh(@entries, from) and @top == old @top
   claim every slot, was in old @entries {
     @entries.get(slot) is some(now)

@@ -8,11 +8,7 @@ data Sibling { child: Int, slot: Slot, share: Text? }
 fn joined(left: Text, right: Text) -> Text { left + right }
 
 // A row, and a plain list that takes the same steps.
-type Pair {
-  row: Row<Int, Text> = Row.new(Combiner { combine: joined }),
-  list: List<Sibling> = [],
-  inserted: Int = 0,
-}
+type Pair { row: Row<Int, Text> = Row.new(), list: List<Sibling> = [], inserted: Int = 0 }
 
 fn Pair.step(edit self, step: Step) {
   match step {

@@ -52,17 +52,28 @@ spec fn total_at<Child: Plain + Equal, Summary: Copy + Owned>(
   if link is some(slot) and slot < entries.size { entries[slot].total } else { none }
 }
 
-// Whether an entry's total and run are made from its own share and the two entries below it.
-spec fn is_summed<Child: Plain + Equal, Summary: Copy + Owned>(
+spec fn has_whole_run<Child: Plain + Equal, Summary: Copy + Owned>(
   entries: [Entry<Child, Summary>],
   index: Int,
-  combiner: Combiner<Summary>,
 ) -> Bool {
   entry = entries.get(index) else return false
   slot = Slot.of(index) else return false
-  start = combiner.joined(total_at(entries, entry.left), entry.share)
-  identical(entry.total, combiner.joined(start, total_at(entries, entry.right)))
-    and entry.run == run_at(entries, entry.left) + [slot] + run_at(entries, entry.right)
+  entry.run == run_at(entries, entry.left) + [slot] + run_at(entries, entry.right)
+}
+
+// Whether each total that isn't stale is made from its entry's share and the two totals below it.
+pub spec fn Row.is_summed_by(self, combiner: Combiner<Summary>) -> Bool {
+  every entry in @entries {
+    start = combiner.joined(total_at(@entries, entry.left), entry.share)
+    entry.is_stale
+      or identical(entry.total, combiner.joined(start, total_at(@entries, entry.right)))
+  }
+}
+
+spec fn Row.stays_summed(self, earlier: Row<Child, Summary>) -> Bool {
+  every combiner: Combiner<Summary> {
+    if earlier.is_summed_by(combiner) { @is_summed_by(combiner) }
+  }
 }
 
 // Whether no total is stale.
@@ -95,29 +106,29 @@ pub spec fn Row.has(self, child: Child) -> Bool {
 
 // The total of a refreshed row is the fold of its shares, however the row is balanced.
 pub proof fn Row.total_is_fold(self, combiner: Combiner<Summary>, shares: [Summary?]) {
-  require @is_refreshed(), identical(combiner, @combiner), combiner.is_associative()
+  require @is_refreshed(), @is_summed_by(combiner), combiner.is_associative()
   require identical(shares, @order().map(slot => @share_in(slot)))
   claim identical(@kept_total(), combiner.fold(none, shares))
 
-  @run_is_folded(@top)
+  @run_is_folded(combiner, @top)
   prove identical(shares, @shares_at(@top))
 }
 
-proof fn Row.run_is_folded(self, link: Slot?) {
-  require is_fresh(@entries, link), @combiner.is_associative()
+proof fn Row.run_is_folded(self, combiner: Combiner<Summary>, link: Slot?) {
+  require is_fresh(@entries, link), @is_summed_by(combiner), combiner.is_associative()
   decreases run_at(@entries, link).size
-  claim identical(total_at(@entries, link), @combiner.fold(none, @shares_at(link)))
+  claim identical(total_at(@entries, link), combiner.fold(none, @shares_at(link)))
 
   if link is some(slot) {
     entry = @entries[slot]
-    prove is_summed(@entries, slot, @combiner)
-    @run_is_folded(entry.left)
-    @run_is_folded(entry.right)
+    prove has_whole_run(@entries, slot)
+    @run_is_folded(combiner, entry.left)
+    @run_is_folded(combiner, entry.right)
     prove identical(
       @shares_at(link),
       @shares_at(entry.left) + [entry.share] + @shares_at(entry.right),
     )
-    @combiner.fold_around(@shares_at(entry.left), entry.share, @shares_at(entry.right))
+    combiner.fold_around(@shares_at(entry.left), entry.share, @shares_at(entry.right))
   }
 }
 
