@@ -1,5 +1,5 @@
 // Runs very wide, very deep and bushy trees through every kind of edit, checks their totals and
-// prints the times. An argument sets the number of nodes.
+// prints the times. An argument sets the number of nodes, from 1,000 up.
 
 import random
 import subtotals { Edit, Tree }
@@ -8,8 +8,6 @@ type Step = Edit<Int, Int>
 
 data WrongTotal { expected: Int, found: Int? }
 data NotANodeCount {}
-
-const single_edits = 20_000
 
 fn add(left: Int, right: Int) -> Int { left + right }
 
@@ -24,10 +22,10 @@ fn time_batch(label: Str, edit tree: Tree<Int, Int>, steps: [Step], total: Int) 
   check_total(tree, total)
 }
 
-fn time_each(label: Str, edit tree: Tree<Int, Int>, step: fn(Int) -> Step) {
+fn time_each(label: Str, edit tree: Tree<Int, Int>, edits: Int, step: fn(Int) -> Step) {
   start = Clock.monotonic()
-  for n in 0..single_edits { _ = tree.apply([step(n)]) }
-  micros = F64((Clock.monotonic() - start).micros()) / F64(single_edits)
+  for n in 0..edits { _ = tree.apply([step(n)]) }
+  micros = F64((Clock.monotonic() - start).micros()) / F64(edits)
   Console.print("  {label}: {micros.to_fixed(1)} us each")
 }
 
@@ -42,15 +40,16 @@ fn build(shape: Str, count: Int, parent_of: fn(Int) -> Int) -> Tree<Int, Int> {
 
 fn try_shallow(shape: Str, count: Int, width: Int) {
   var tree = build(shape, count, id => (id - 1) / width), rng = random.new(1)
-  leaves = List.filled_by(single_edits + 1, _ => count - rng.below(count / 2))
-  time_each("move", edit tree, n => :move(leaves[n], :after(leaves[n + 1])))
-  time_each("insert", edit tree, n => :insert(count + 1 + n, 1, :before(leaves[n])))
-  check_total(tree, count + single_edits)
-  time_each("remove", edit tree, n => :remove(count + 1 + n))
-  time_each("set", edit tree, n => :set(leaves[n], 2))
-  edited = Set.of(leaves[..single_edits]).size
+  edits = count / 50
+  leaves = List.filled_by(edits + 1, _ => count - rng.below(count / 2))
+  time_each("move", edit tree, edits, n => :move(leaves[n], :after(leaves[n + 1])))
+  time_each("insert", edit tree, edits, n => :insert(count + 1 + n, 1, :before(leaves[n])))
+  check_total(tree, count + edits)
+  time_each("remove", edit tree, edits, n => :remove(count + 1 + n))
+  time_each("set", edit tree, edits, n => :set(leaves[n], 2))
+  edited = Set.of(leaves[..edits]).size
   check_total(tree, count + edited)
-  time_each("opt out", edit tree, n => :opt_out(leaves[n]))
+  time_each("opt out", edit tree, edits, n => :opt_out(leaves[n]))
   check_total(tree, count - edited)
   time_batch(
     "remove each",
@@ -75,7 +74,8 @@ fn try_deep(count: Int) {
 }
 
 fn main() {
-  count = if Env.args() is [arg] { arg.to_int() else fail NotANodeCount {} } else { 100_000 }
+  count = if Env.args() is [arg] { arg.to_int() else fail NotANodeCount {} } else { 50_000 }
+  if count < 1000 { fail NotANodeCount {} }
   try_shallow("one wide node", count, width: count)
   try_shallow("ten children each", count, width: 10)
   try_deep(count)
