@@ -211,3 +211,21 @@ test "a whole branch can be inserted in one batch" {
   expect tree.apply(outline().inserts(:before("b"))).size == 6
   expect tree.summary("r") == "RAXYMNQB"
 }
+
+fn add(left: Int, right: Int) -> Int { left + right }
+
+test "values that are only neighbors partway through a batch are never combined" {
+  var tree = Tree<Int, Int>.new(0, 0, add)
+  _ = tree.apply([:insert(1, Int.max_value(), :last_in(0))])
+  changes = tree.apply([:insert(2, Int.max_value(), :last_in(0)), :remove(1)])
+  expect changes.map(change => change.id) == [1, 2]
+}
+
+fn latest(_left: F64, right: F64) -> F64 { right }
+
+test "== decides whether a summary has changed" {
+  var tree = Tree<Int, F64>.new(0, 0.0, latest)
+  expect tree.apply([:set(0, -0.0)]).is_empty()
+  _ = tree.apply([:set(0, 0.0 / 0.0)])
+  expect tree.apply([:set(0, 0.0 / 0.0)]).size == 1
+}
