@@ -11,3 +11,11 @@
 4. A batch that would put a node beneath itself changes nothing, and nor does any other batch that's refused.
 5. A branch that opts out adds nothing to the totals above it, and its own summaries stay right.
 6. An edit recomputes only along the paths that it affects, and never refolds all the children of a wide node.
+
+## Other rules
+- An id that's removed and inserted again in one batch gets at most one report, which compares its summaries at the two ends of the batch. The new node has no children, and hasn't opted out.
+- A node that's inserted and removed in one batch isn't reported.
+- Moving a node next to itself, or opting it in or out when it already is, is accepted and changes nothing.
+- A branch stays opted out when it moves.
+- The root can opt out, which changes no summary. Moving it is always refused.
+- `Tree.of` refuses a repeated id with `:id_in_use`. That refusal's `index` counts the inserts and opt-outs that it made up, so go by its `id`.

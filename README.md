@@ -1,2 +1,82 @@
 # subtotals
-Keeps a summary of every branch of a changing hierarchy, and reports which summaries changed.
+A Stet package that keeps a summary of every branch of a changing hierarchy, such as folder sizes, project progress or unread badges. You supply a tree and a way to combine neighboring summaries, and send batches of edits. It recomputes only along the affected paths, and returns the old and new summary of each node that really changed.
+
+## Start
+Add it to your project with `stet add PATH/TO/THIS/FOLDER local/subtotals`.
+
+```stet
+import local/subtotals { Tree }
+
+fn add(left: Int, right: Int) -> Int { left + right }
+
+fn main() {
+  // The ids are Texts, and the summaries are counts of unread mail.
+  var unread = Tree<Text, Int>.new("all", 0, add)
+  _ = unread.apply([
+    :insert("inbox", 2, :last_in("all")),
+    :insert("bills", 3, :last_in("inbox")),
+    :insert("spam", 40, :after("inbox")),
+    :opt_out("spam"),
+  ])
+
+  for change in unread.apply([:set("spam", 41), :move("bills", :first_in("all"))]) {
+    Console.print("{change.id}: {change.before else 0} -> {change.after else 0}")
+  }
+}
+```
+That prints these two lines. "all" isn't reported, since it still has 5.
+```text
+inbox: 5 -> 2
+spam: 40 -> 41
+```
+demo/main.stet is a longer example, which starts from a nested tree and handles a refusal.
+
+## Summaries
+A node's summary is its own value, combined with its children's summaries from first to last, apart from children that have opted out. Values and summaries have one type, so use a record to keep several things, such as tasks done and tasks in all.
+
+- `combine(left, right)` is a named function, and **has to be associative**, since any run of neighbors may be combined first. It needs no identity and no inverse, and its order may matter. So a maximum or joining text will do. For an average, keep a sum and a count.
+- `==` decides whether a summary has changed. If the new one is equal, the old one is kept, and recomputing stops there.
+- Adding floats isn't quite associative, so such a total can change in its last digits when siblings are regrouped. Add integers or Decimals instead. A NaN equals nothing, and so is reported each time it's recomputed.
+
+## Calls
+| Call | What it does |
+|-|-|
+| `Tree<Id, Summary>.new(root, value, combine)` | Makes a tree with one node. |
+| `Tree.of(branch, combine)` | Makes one from a nested `Branch { id, value, children, is_opted_out }`. |
+| `tree.apply(edits)` | Makes a batch of edits in order, and returns the changes. |
+| `branch.inserts(place)` | Returns the edits that insert a whole nested branch. |
+| `tree.summary(id)`, `value(id)`, `parent(id)`, `children(id)`, `is_opted_out(id)` | Read a node, or return none if it isn't in the tree. |
+| `tree.root`, `size()`, `has(id)` | Read the tree. |
+
+| Edit | What it does |
+|-|-|
+| `:insert(id, value, place)` | Adds a node. A place is `:first_in(parent)`, `:last_in(parent)`, `:before(sibling)` or `:after(sibling)`. |
+| `:remove(id)` | Removes a node and everything beneath it. |
+| `:move(id, place)` | Moves a node and everything beneath it. |
+| `:set(id, value)` | Gives a node a new value. |
+| `:opt_out(id)`, `:opt_in(id)` | Leaves a branch out of its parent's total, or counts it again. It keeps its own summaries either way. |
+
+Each `Change { id, before, after }` compares the tree before the batch with the tree after it. An inserted node has no `before`, and a removed one has no `after`. Removed nodes come first, and each of the rest comes before its ancestors.
+
+If an edit can't be made, the batch changes nothing, and fails with `Refusal { index, id, reason }`. The reason is `:unknown_id`, `:id_in_use`, `:beneath_itself`, `:removes_root` or `:beside_root`.
+
+## Cost
+A node keeps its children in a balanced tree of partial totals. So an edit calls `combine` O(log width) times at each ancestor, until a summary stays the same or has opted out, and a batch recomputes each total at most once. Reading a summary is a lookup. A batch also walks once through the ancestors of what it touched, each move to a new parent walks up to the root to rule out a cycle, and a removal visits its branch.
+
+With a million nodes that add up Ints, all under one parent or ten under each, building took 0.4 s and a one-edit batch took 1.5 to 3.5 µs. In a chain a million deep, changing the deepest value took 80 ms, and each move down there took 20 ms. Memory peaked at 320 MB. To measure that yourself, run `stet build test/scale.stet -o tmp/scale && tmp/scale 1000000`.
+
+## What's proved and what's tested
+These are proved, for calls that don't panic:
+- After any batch, every summary is the node's value combined in order with the summaries of those of its `children` that haven't opted out. That supposes that `combine` is associative on all values and that `==` tells all summaries apart. So it leaves out floats, Sets and Maps, and sums that can overflow in one grouping and not in another, like `add` above.
+- A batch reports exactly the nodes whose summaries changed, each once, with their summaries from before and after it.
+- A batch that's refused leaves the tree exactly as it was.
+
+The proofs are checked for the types and functions in proved.stet, the demo and the scale script. One of those functions depends on order and has no inverse, and is proved to meet both conditions.
+
+These are only tested, mostly against a model that folds every branch afresh:
+- Which batches are refused, including every one that would put a node beneath itself.
+- That each edit does what it says, such as putting a node in the right place, and that a nested `Branch` becomes the right tree.
+- The order of the reports.
+- How little is recomputed, and that calls end without a panic, even in very wide or deep trees.
+
+The proofs rely on a few checks that run on every call, such as that a link is free before it's used. Only a bug in the package could fail one. Nothing checks that your `combine` is associative, and if it panics, so does `apply`.
