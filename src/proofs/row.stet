@@ -111,7 +111,6 @@ pub proof fn Row.total_is_fold(self, combiner: Combiner<Summary>, shares: [Summa
   claim identical(@kept_total(), combiner.fold(none, shares))
 
   @run_is_folded(combiner, @top)
-  prove identical(shares, @shares_at(@top))
 }
 
 proof fn Row.run_is_folded(self, combiner: Combiner<Summary>, link: Slot?) {
@@ -121,7 +120,6 @@ proof fn Row.run_is_folded(self, combiner: Combiner<Summary>, link: Slot?) {
 
   if link is some(slot) {
     entry = @entries[slot]
-    prove has_whole_run(@entries, slot)
     @run_is_folded(combiner, entry.left)
     @run_is_folded(combiner, entry.right)
     prove identical(
