@@ -1,12 +1,15 @@
-// Runs very wide, very deep and bushy trees through every kind of edit, checks their totals and
-// prints the times. An argument sets the number of nodes, from 1,000 up.
+// Runs very wide, very deep and bushy trees through every kind of edit, and builds them from nested
+// branches. It checks their totals and prints the times. An argument sets the number of nodes, from
+// 1,000 up.
 
 import random
-import subtotals { Edit, Tree }
+import subtotals { Branch, Edit, Tree }
 
 type Step = Edit<Int, Int>
+type Nested = Branch<Int, Int>
 
 data WrongTotal { expected: Int, found: Int? }
+data WrongNode { id: Int }
 data NotANodeCount {}
 
 fn add(left: Int, right: Int) -> Int { left + right }
@@ -73,10 +76,50 @@ fn try_deep(count: Int) {
   time_batch("remove the top", edit tree, [:remove(1)], total: 0)
 }
 
+fn wide_branch(count: Int) -> Nested {
+  children = List<Nested>.filled_by(count - 1, n => Nested { id: n + 2, value: 1 })
+  Nested { id: 1, value: 1, children }
+}
+
+fn deep_branch(count: Int) -> Nested {
+  var top = Nested { id: count, value: 1 }
+  for id in reverse 1..count { top = Nested { id, value: 1, children: [top] } }
+  top
+}
+
+// The branch's nodes are numbered from 1 to `count` in sibling order, and are each worth 1.
+fn try_nested(shape: Str, top: Nested, count: Int, parent_of: fn(Int) -> Int) {
+  Console.print("{shape}, {count} nodes")
+  made = Tree.of(top, add)
+  if made.summary(1) != count { fail WrongTotal { expected: count, found: made.summary(1) } }
+
+  var host = Tree<Int, Int>.new(0, 0, add)
+  time_batch("insert", edit host, top.inserts(:last_in(0)), total: count)
+  var children = List<Int>()
+  for id in 2..=count {
+    parent = parent_of(id)
+    if made.parent(id) != parent or host.parent(id) != parent { fail WrongNode { id } }
+    if parent == 1 { children.push(id) }
+  }
+
+  if made.children(1) != children or host.children(1) != children { fail WrongNode { id: 1 } }
+}
+
+fn try_deeper_than_stack() {
+  depth = 2_000_000
+  steps = deep_branch(depth).inserts(:last_in(0))
+  for id in 1..=depth {
+    if steps.get(id - 1) != :insert(id, 1, :last_in(id - 1)) { fail WrongNode { id } }
+  }
+}
+
 fn main() {
   count = if Env.args() is [arg] { arg.to_int() else fail NotANodeCount {} } else { 50_000 }
   if count < 1000 { fail NotANodeCount {} }
   try_shallow("one wide node", count, width: count)
   try_shallow("ten children each", count, width: 10)
   try_deep(count)
+  try_nested("a wide nested branch", wide_branch(count), count, _ => 1)
+  try_nested("a deep nested branch", deep_branch(count), count, id => id - 1)
+  try_deeper_than_stack()
 }
