@@ -7,7 +7,7 @@
 // totals above it as stale, and `refresh` recomputes those. So a batch pays once for each total,
 // and never combines shares that were neighbors only partway through it.
 
-part proofs/row
+part proofs/row, proofs/layout, proofs/relinking
 
 import ./combiner { Combiner }
 
@@ -40,6 +40,8 @@ pub type Row<Child: Plain + Equal, Summary: Copy + Owned> {
   entries: List<Entry<Child, Summary>> = [],
   vacant: List<Slot> = [],
   top: Slot? = none,
+  // The sibling order that the links have to agree with.
+  layout: ProofOnly<Layout> = proof_only(Layout {}),
 }
   // Each link has a matching one that goes the other way.
   claim if @top is some(top) { hangs_from(@entries, top, none) }
@@ -61,11 +63,16 @@ pub type Row<Child: Plain + Equal, Summary: Copy + Owned> {
     @has_same_members(old self)
   }
 
-pub fn Row.new() -> Row<Child, Summary> { Row {} }
+pub fn Row.new() -> Row<Child, Summary> {
+  claim result.is_ordered() and result.lineup().is_empty()
+
+  Row {}
+}
 
 pub fn Row.children(self) -> List<Child> {
   claim every child in result { @has(child) }
   claim if @is_refreshed() { @lists(result) }
+  claim if @is_ordered() { identical(result.map(child => some(child)), @lineup()) }
 
   var children = List<Child>()
   @collect(@top, edit children)
@@ -86,6 +93,13 @@ fn Row.collect(self, from: Slot?, edit children: List<Child>) {
     )
   }
 
+  claim if @is_laid_out() and from is some(top) and @layout.span(top) is some(span) {
+    identical(
+      children.map(child => some(child)),
+      (old children).map(child => some(child)) + @lineup()[span.start..span.end],
+    )
+  }
+
   slot = from else return
   @collect(@entries[slot].left, edit children)
   children.push(@entries[slot].child else panic("a linked entry has a child"))
@@ -99,6 +113,8 @@ fn Row.total_from(self, from: Slot?) -> read Summary? { try @entries[try from].t
 
 pub fn Row.refresh(edit self, combiner: Combiner<Summary>) {
   claim if (old self).is_summed_by(combiner) { @is_summed_by(combiner) }
+  claim if (old self).is_ordered() { @is_ordered() }
+  claim identical(@lineup(), (old self).lineup())
 
   @refresh_from(@top, combiner)
 }
@@ -106,7 +122,7 @@ pub fn Row.refresh(edit self, combiner: Combiner<Summary>) {
 // allow(may-not-terminate): each call is a level lower, and a balanced row has under 50 levels.
 fn Row.refresh_from(edit self, from: Slot?, combiner: Combiner<Summary>) {
   claim if (old self).is_summed_by(combiner) { @is_summed_by(combiner) }
-  claim is_fresh(@entries, from) and @top == old @top
+  claim is_fresh(@entries, from) and @has_same_links(old self)
   claim every slot, was in old @entries {
     @entries.get(slot) is some(now)
       and now.left == was.left
@@ -131,6 +147,8 @@ pub fn Row.set_share(edit self, slot: Slot, child: Child, take share: Summary?) 
   require @entries[slot].child == child
   claim @child_in(slot) == child and identical(@share_in(slot), old share)
   claim @differs_only_in(slot, old self)
+  claim if (old self).is_ordered() { @is_ordered() }
+  claim identical(@lineup(), (old self).lineup())
 
   @mark_stale(slot)
   @entries[slot].share = share
@@ -138,7 +156,7 @@ pub fn Row.set_share(edit self, slot: Slot, child: Child, take share: Summary?) 
 
 // It can stop at an entry that's already stale, since all those above one are stale too.
 fn Row.mark_stale(edit self, from: Slot) {
-  claim @entries[from].is_stale and @top == old @top and @vacant == old @vacant
+  claim @entries[from].is_stale and @has_same_links(old self) and @vacant == old @vacant
   claim every slot, was in old @entries {
     @entries.get(slot) is some(now) and identical(now, Entry { ..was, is_stale: now.is_stale })
   }
@@ -159,20 +177,62 @@ fn Row.mark_stale(edit self, from: Slot) {
 
 pub fn Row.insert(edit self, gap: Gap, child: Child, take share: Summary?) -> Slot {
   claim @child_in(result) == child and identical(@share_in(result), old share)
-  claim @differs_only_in(result, old self)
+  claim @differs_only_in(result, old self) and (old self).child_in(result) is none
+
+  spec was = (old self).lineup()
+  spec at = (old self).position_of_gap(gap)
+  spec is_sound = (old self).is_ordered()
+    and if gap is :beside(sibling, _) { (old self).child_in(sibling) is not none }
+  claim if is_sound {
+    @is_ordered()
+      and 0 <= at <= was.size
+      and identical(@lineup(), was[..at] + [some(child)] + was[at..])
+  }
 
   hook = match gap {
     :end(side) => @empty_hook(:top, side)
     :beside(sibling, side) => @empty_hook(:under(sibling, side), side.opposite())
   }
 
+  prove if is_sound {
+    @is_laid_out() and @is_in_row(hook) and @position_of_hook(hook) == at
+  } by {
+    unfold @is_ordered()
+  }
+
   slot = @store(child, share)
-  @hang(hook, slot)
+  prove if is_sound {
+    @is_laid_out() and @can_hang_leaf(hook, slot) and @position_of_hook(hook) == at
+  }
+
+  @hang_leaf(hook, slot)
+  prove if is_sound { @is_placed(slot) and @fits(slot) }
   @rebalance(@entries[slot].up)
+  proof if is_sound { @insert_is_ordered(old self, slot, child, at) }
   slot
 }
 
+fn Row.hang_leaf(edit self, hook: Hook, slot: Slot) {
+  spec was = old self
+  spec at = was.position_of_hook(hook)
+  spec is_sound = was.is_laid_out() and was.can_hang_leaf(hook, slot)
+  claim if is_sound {
+    @is_laid_out()
+      and 0 <= at <= was.layout.order.size
+      and @layout.order == was.layout.order[..at] + [slot] + was.layout.order[at..]
+      and every other: Slot { @is_placed(other) == (other == slot or was.is_placed(other)) }
+  }
+
+  @hang(hook, slot)
+  @layout = proof_only(@layout.with_leaf(slot, @position_of_hook(hook)))
+  proof if is_sound { @leaf_is_laid_out(was, hook, slot) }
+}
+
 fn Row.store(edit self, child: Child, take share: Summary?) -> Slot {
+  claim if (old self).is_ordered() { @keeps_order(old self) and not @is_placed(result) }
+  claim @left_of(result) is none and @right_of(result) is none
+  claim every slot: Slot { @position(slot) == (old self).position(slot) }
+
   entry = Entry<Child, Summary> { child, share }
   if @vacant.pop() is some(slot) {
     @entries[slot] = entry
@@ -180,25 +240,46 @@ fn Row.store(edit self, child: Child, take share: Summary?) -> Slot {
   }
 
   @entries.push(entry)
+  @layout = proof_only(Layout { ..@layout, spans: @layout.spans + [none] })
   Slot(@entries.size - 1)
 }
 
 pub fn Row.remove(edit self, slot: Slot) {
   claim @child_in(slot) is none and @differs_only_in(slot, old self)
 
+  spec was = (old self).lineup()
+  spec at = (old self).position(slot)
+  spec is_sound = (old self).is_ordered() and (old self).child_in(slot) is not none
+  claim if is_sound {
+    @is_ordered() and 0 <= at < was.size and identical(@lineup(), was.without(at))
+  }
+
+  prove if is_sound { @is_laid_out() and @is_placed(slot) and @fits(slot) } by {
+    unfold @is_ordered()
+  }
+
   if @entries[slot].left is not none and @entries[slot].right is some(right) {
     next = @outermost(right, :left)
+    prove if is_sound {
+      @fits(next) and @can_splice_out(next) and @position(next) == at + 1
+    }
+
     @splice_out(next)
+    prove if is_sound { @layout.order[at] == slot and @position(slot) == at }
     @substitute(slot, next)
   } else {
     @splice_out(slot)
   }
 
+  prove if is_sound { @layout.order == (old @layout).order.without(at) }
   @vacate(slot)
+  proof if is_sound { @removal_is_ordered(old self, slot) }
 }
 
 fn Row.vacate(edit self, slot: Slot) {
   require @is_loose(slot), @entries[slot].left is none, @entries[slot].right is none
+  claim @has_same_links(old self)
+  claim if (old self).is_laid_out() { @is_laid_out() }
 
   // A vacant slot mustn't hold on to summaries, which may be large.
   @entries[slot] = Entry { child: none, share: none }
@@ -207,28 +288,74 @@ fn Row.vacate(edit self, slot: Slot) {
 
 // Unlinks an entry that has at most one entry directly below it.
 fn Row.splice_out(edit self, slot: Slot) {
+  spec was = old self
+  claim if was.can_splice_out(slot) {
+    @is_laid_out()
+      and @layout.order == was.layout.order.without(was.position(slot))
+      and every other: Slot {
+        @is_placed(other) == (other != slot and was.is_placed(other))
+      }
+  }
+
   above = @entries[slot].up
   hook = @hook_of(slot)
   _ = @unhook(hook)
   below = @unhook(:under(slot, :left)) else @unhook(:under(slot, :right))
   @hang(hook, below)
+  @layout = proof_only(@layout.without(slot))
+  proof if was.can_splice_out(slot) {
+    was.links_agree(slot)
+    prove below == (was.left_of(slot) else was.right_of(slot))
+    @splice_is_laid_out(was, slot, below)
+  }
+
   @rebalance(above)
 }
 
 // Puts an unlinked entry in the place of a linked one.
 fn Row.substitute(edit self, slot: Slot, heir: Slot) {
+  spec was = old self
+  claim if was.is_laid_out() and was.is_placed(slot) and not was.is_placed(heir) {
+    @is_laid_out()
+      and @layout.order == was.layout.order.with_item_at(was.position(slot), heir)
+      and every other: Slot {
+        @is_placed(other) == (other == heir or (other != slot and was.is_placed(other)))
+      }
+  }
+
   hook = @hook_of(slot)
   _ = @unhook(hook)
+  @hand_down(slot, heir)
+  @hang(hook, heir)
+  @layout = proof_only(@layout.with_heir(slot, heir))
+  proof if was.is_laid_out() and was.is_placed(slot) and not was.is_placed(heir) {
+    was.links_agree(slot)
+    @heir_is_laid_out(was, slot, heir)
+  }
+
+  @measure(heir)
+}
+
+// Gives the heir what hangs from an entry.
+fn Row.hand_down(edit self, slot: Slot, heir: Slot) {
+  claim if slot != heir { @is_handed_down(old self, slot, heir) }
+
   @rehang(:under(slot, :left), :under(heir, :left))
   @rehang(:under(slot, :right), :under(heir, :right))
-  @hang(hook, heir)
-  @measure(heir)
 }
 
 // Restores the balance from an entry upward, after something was added or removed just below it.
 fn Row.rebalance(edit self, from: Slot?) {
+  spec is_sound = (old self).is_laid_out()
+    and if from is some(first) { (old self).is_placed(first) }
+  claim if is_sound { @keeps_order(old self) }
+
   var next = from
   while next is some(slot) {
+    invariant if is_sound {
+      @keeps_order(old self) and if next is some(entry) { @is_placed(entry) }
+    }
+
     height = @entries[slot].height
     raised = @balance(slot)
     if @entries[raised].height == height { return }
@@ -238,6 +365,10 @@ fn Row.rebalance(edit self, from: Slot?) {
 
 // Evens out an entry's two sides, and returns the entry that then stands in its place.
 fn Row.balance(edit self, slot: Slot) -> Slot {
+  claim if (old self).is_laid_out() and (old self).is_placed(slot) {
+    @keeps_order(old self) and @is_placed(result)
+  }
+
   side: Side = if @lean(slot, :left) > 0 { :left } else { :right }
   if @lean(slot, side) < 2 {
     @measure(slot)
@@ -251,12 +382,24 @@ fn Row.balance(edit self, slot: Slot) -> Slot {
 
 // Raises the entry on one side of this one into its place, and returns it.
 fn Row.rotate(edit self, slot: Slot, side: Side) -> Slot {
+  claim if (old self).is_laid_out() and (old self).is_placed(slot) {
+    @keeps_order(old self) and @is_placed(result)
+  }
+
   hook = @hook_of(slot)
   _ = @unhook(hook)
   raised = @unhook(:under(slot, side)) else panic("a rotation raises the taller side")
   @rehang(:under(raised, side.opposite()), :under(slot, side))
   @hang(:under(raised, side.opposite()), slot)
   @hang(hook, raised)
+  @layout = proof_only(@layout.rotated(slot, raised))
+  proof if (old self).is_laid_out() and (old self).is_placed(slot) {
+    (old self).links_agree(slot)
+    prove (old self).link_at(:under(slot, side)) == raised
+    (old self).links_agree(raised)
+    @rotation_is_laid_out(old self, slot, side, raised)
+  }
+
   @measure(slot)
   @measure(raised)
   raised
@@ -272,6 +415,9 @@ fn Row.height(self, of: Slot?) -> Int {
 }
 
 fn Row.measure(edit self, slot: Slot) {
+  claim @has_same_links(old self)
+  claim if (old self).is_laid_out() { @is_laid_out() }
+
   below = max(@height(@entries[slot].left), @height(@entries[slot].right))
   @entries[slot].height = u8(below + 1)
 }
@@ -281,6 +427,7 @@ fn Row.hang(edit self, hook: Hook, loose: Slot?) {
   require @at(hook) is none
   require if hook is :under(above, _) { @entries[above].child is not none }
   require if loose is some(slot) { @is_loose(slot) }
+  claim @is_relinked(old self, hook, loose, moved: loose, up: hook.owner())
 
   slot = loose else return
   match hook {
@@ -294,6 +441,9 @@ fn Row.hang(edit self, hook: Hook, loose: Slot?) {
 }
 
 fn Row.unhook(edit self, hook: Hook) -> Slot? {
+  claim result == (old self).link_at(hook)
+  claim @is_relinked(old self, hook, none, moved: result, up: none)
+
   slot = try @at(hook)
   match hook {
     :top => @top = none
@@ -308,6 +458,15 @@ fn Row.unhook(edit self, hook: Hook) -> Slot? {
 }
 
 fn Row.rehang(edit self, from: Hook, to: Hook) {
+  spec loose = (old self).link_at(from)
+  claim identical(@layout, old @layout)
+  claim @top == (old self).rehung(:top, from, to)
+  claim every slot: Slot {
+    @left_of(slot) == (old self).rehung(:under(slot, :left), from, to)
+      and @right_of(slot) == (old self).rehung(:under(slot, :right), from, to)
+      and @up_of(slot) == if loose == slot { to.owner() } else { (old self).up_of(slot) }
+  }
+
   loose = @unhook(from)
   @hang(to, loose)
 }
@@ -329,19 +488,34 @@ fn Row.is_loose(self, slot: Slot) -> Bool {
 }
 
 fn Row.hook_of(self, slot: Slot) -> Hook {
+  claim result.owner() == @up_of(slot) and if result != :top { @link_at(result) == slot }
+
   above = @entries[slot].up else return :top
   :under(above, if @entries[above].left == slot { :left } else { :right })
 }
 
 // The empty hook at one end of all that hangs from this hook.
 fn Row.empty_hook(self, from: Hook, side: Side) -> Hook {
+  claim @link_at(result) is none
+  claim if @is_laid_out() and @is_in_row(from) {
+    @is_in_row(result) and @position_of_hook(result) == @edge_of(from, side)
+  }
+
   slot = @at(from) else return from
   :under(@outermost(slot, side), side)
 }
 
 fn Row.outermost(self, from: Slot, side: Side) -> Slot {
+  claim @link_at(:under(result, side)) is none
+  claim if @is_laid_out() and @is_placed(from) { @shares_edge(result, from, side) }
+
   var slot = from
-  while @at(:under(slot, side)) is some(below) { slot = below }
+  while @at(:under(slot, side)) is some(below) {
+    invariant if @is_laid_out() and @is_placed(from) { @shares_edge(slot, from, side) }
+
+    slot = below
+  }
+
   slot
 }
 
