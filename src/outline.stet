@@ -1,0 +1,197 @@
+// What a batch means, said of a plain outline that has no summaries, handles or balanced rows. Only
+// proofs use it: a Tree refuses just what its outline does, and ends up just as its outline does.
+//
+// It's the measure of the real code, so it mustn't call any of that.
+
+part proofs/outline
+
+import ./batch { Edit, Place, Reason }
+
+pub spec data Item<Id: Key + Copy + Owned, Summary: Copy + Owned> {
+  value: Summary,
+  parent: Id? = none,
+  children: List<Id> = [],
+  is_opted_out: Bool = false,
+}
+
+pub spec data Outline<Id: Key + Copy + Owned, Summary: Copy + Owned> {
+  root: Id,
+  items: SpecMap<Id, Item<Id, Summary>>,
+}
+
+// Why an edit can't be made, and the node that's at fault.
+pub data Objection<Id> { id: Id, reason: Reason }
+
+spec data Steps { count: Int }
+
+pub spec fn Outline.new(root: Id, value: Summary) -> Outline<Id, Summary> {
+  Outline { root, items: SpecMap<Id, Item<Id, Summary>>().with_entry(root, Item { value }) }
+}
+
+pub spec fn Outline.get(self, id: Id) -> Item<Id, Summary>? { @items.get(id) }
+pub spec fn Outline.has(self, id: Id) -> Bool { @get(id) is not none }
+pub spec fn Outline.parent(self, id: Id) -> Id? { (try @get(id)).parent }
+
+spec fn Outline.ancestor(self, id: Id, steps: Int) -> Id? {
+  if steps <= 0 { return id }
+  parent = try @parent(id)
+  @ancestor(parent, steps - 1)
+}
+
+// Whether a node is `top` or is beneath it.
+pub spec fn Outline.is_within(self, id: Id, top: Id) -> Bool {
+  opaque
+  any steps: Steps { @ancestor(id, steps.count) == top }
+}
+
+// Whether every node leads up to the root, and no further.
+pub spec fn Outline.is_rooted(self) -> Bool {
+  opaque
+  @has(@root) and @parent(@root) is none and every id: Id {
+    if @has(id) { @is_within(id, @root) }
+  }
+}
+
+// Whether each edit can be made, once those before it have been.
+pub spec fn Outline.accepts(self, edits: [Edit<Id, Summary>]) -> Bool {
+  last = edits.last() else return true
+  earlier = edits[..edits.size - 1]
+  @accepts(earlier) and @after_all(earlier).objection(last) is none
+}
+
+pub spec fn Outline.objection(self, step: Edit<Id, Summary>) -> Objection<Id>? {
+  match step {
+    :insert(id, _, place) => {
+      if @has(id) { Objection { id, reason: :id_in_use } } else { @objection_to_place(place) }
+    }
+    :remove(id) => if id == @root {
+      Objection { id, reason: :removes_root }
+    } else {
+      @objection_to_id(id)
+    }
+    :move(id, place) =>
+      @objection_to_id(id) else @objection_to_place(place) else @objection_to_cycle(id, place)
+    :set(id, _) | :opt_out(id) | :opt_in(id) => @objection_to_id(id)
+  }
+}
+
+pub spec fn Outline.objection_to_id(self, id: Id) -> Objection<Id>? {
+  if @has(id) { none } else { Objection { id, reason: :unknown_id } }
+}
+
+pub spec fn Outline.objection_to_place(self, place: Place<Id>) -> Objection<Id>? {
+  match place {
+    :first_in(id) | :last_in(id) => @objection_to_id(id)
+    :before(id) | :after(id) => if id == @root {
+      Objection { id, reason: :beside_root }
+    } else {
+      @objection_to_id(id)
+    }
+  }
+}
+
+spec fn Outline.objection_to_cycle(self, id: Id, place: Place<Id>) -> Objection<Id>? {
+  parent = try @parent_at(place)
+  if @is_within(parent, id) { Objection { id, reason: :beneath_itself } } else { none }
+}
+
+pub spec fn Outline.after_all(self, edits: [Edit<Id, Summary>]) -> Outline<Id, Summary> {
+  last = edits.last() else return self
+  @after_all(edits[..edits.size - 1]).after(last)
+}
+
+// The outline after an edit that it has no objection to.
+pub spec fn Outline.after(self, step: Edit<Id, Summary>) -> Outline<Id, Summary> {
+  match step {
+    :insert(id, value, place) => @with_item(id, Item { value }).attached(id, place)
+    :remove(id) => @detached(id).without_branch(id, self)
+    :move(id, place) => {
+      is_beside_itself = place == :before(id) or place == :after(id)
+      if is_beside_itself { self } else { @detached(id).attached(id, place) }
+    }
+    :set(id, value) => @with_value(id, value)
+    :opt_out(id) => @with_opted_out(id, true)
+    :opt_in(id) => @with_opted_out(id, false)
+  }
+}
+
+pub spec fn Outline.attached(self, id: Id, place: Place<Id>) -> Outline<Id, Summary> {
+  parent = @parent_at(place) else return self
+  siblings = @children(parent)
+  at = position_among(siblings, place)
+  @with_children(parent, siblings[..at] + [id] + siblings[at..]).with_parent(id, parent)
+}
+
+pub spec fn Outline.detached(self, id: Id) -> Outline<Id, Summary> {
+  parent = @parent(id) else return self
+  siblings = @children(parent)
+  others = if siblings.find(id) is some(at) { siblings.without(at) } else { siblings }
+  @with_children(parent, others).with_parent(id, none)
+}
+
+// Leaves out the nodes that were within `top` in an earlier outline.
+pub spec fn Outline.without_branch(
+  self,
+  top: Id,
+  earlier: Outline<Id, Summary>,
+) -> Outline<Id, Summary> {
+  opaque
+
+  claim result.root == @root and every id: Id {
+    identical(result.get(id), if earlier.is_within(id, top) { none } else { @get(id) })
+  }
+
+  Outline { ..self, items: @items.filter((id, _) => not earlier.is_within(id, top)) }
+}
+
+pub spec fn Outline.children(self, id: Id) -> [Id] {
+  if @get(id) is some(item) { item.children } else { [] }
+}
+
+pub spec fn Outline.parent_at(self, place: Place<Id>) -> Id? {
+  match place {
+    :first_in(parent) | :last_in(parent) => parent
+    :before(sibling) | :after(sibling) => @parent(sibling)
+  }
+}
+
+pub spec fn position_among<Id: Key + Copy + Owned>(siblings: [Id], place: Place<Id>) -> Int {
+  claim 0 <= result <= siblings.size
+
+  match place {
+    :first_in(_) => 0
+    :last_in(_) => siblings.size
+    :before(sibling) => siblings.find(sibling) else 0
+    :after(sibling) => if siblings.find(sibling) is some(at) { at + 1 } else { 0 }
+  }
+}
+
+pub spec fn Outline.with_value(self, id: Id, value: Summary) -> Outline<Id, Summary> {
+  item = @get(id) else return self
+  @with_item(id, Item { ..item, value })
+}
+
+pub spec fn Outline.with_opted_out(self, id: Id, is_opted_out: Bool) -> Outline<Id, Summary> {
+  item = @get(id) else return self
+  @with_item(id, Item { ..item, is_opted_out })
+}
+
+spec fn Outline.with_parent(self, id: Id, parent: Id?) -> Outline<Id, Summary> {
+  item = @get(id) else return self
+  @with_item(id, Item { ..item, parent })
+}
+
+spec fn Outline.with_children(self, id: Id, children: [Id]) -> Outline<Id, Summary> {
+  item = @get(id) else return self
+  @with_item(id, Item { ..item, children })
+}
+
+pub spec fn Outline.with_item(self, id: Id, item: Item<Id, Summary>) -> Outline<Id, Summary> {
+  opaque
+
+  claim result.root == @root and every other: Id {
+    identical(result.get(other), if other == id { some(item) } else { @get(other) })
+  }
+
+  Outline { ..self, items: @items.with_entry(id, item) }
+}

@@ -1,0 +1,278 @@
+// Why the edits that an outline accepts leave every node leading up to the root.
+
+part of outline
+
+// An edit that isn't refused makes no cycle, and cuts off no node.
+pub proof fn Outline.stays_rooted(self, step: Edit<Id, Summary>) {
+  require @is_rooted(), @objection(step) is none
+  claim @after(step).is_rooted() and @after(step).root == @root
+
+  @parents_exist()
+  match step {
+    :insert(id, value, place) => @insert_stays_rooted(id, value, place)
+    :remove(id) => @removal_stays_rooted(id)
+    :move(id, place) => if place != :before(id) and place != :after(id) {
+      @move_stays_rooted(id, place)
+    }
+    else => @rooted_if_kept(@after(step))
+  }
+}
+
+proof fn Outline.insert_stays_rooted(self, id: Id, value: Summary, place: Place<Id>) {
+  spec next = @with_item(id, Item { value }).attached(id, place)
+
+  require @is_rooted(), not @has(id), @objection_to_place(place) is none
+
+  claim next.is_rooted() and next.root == @root
+
+  @parents_exist()
+  if @parent_at(place) is some(parent) {
+    @with_item(id, Item { value }).attached_is_reparented(id, place, parent)
+    @still_leads_up(next, parent)
+    next.within_by_parent(id, @root)
+    @rooted_if_kept(next)
+  }
+}
+
+proof fn Outline.move_stays_rooted(self, id: Id, place: Place<Id>) {
+  spec next = @detached(id).attached(id, place)
+
+  require @is_rooted(),
+    @objection(:move(id, place)) is none,
+    place != :before(id),
+    place != :after(id)
+
+  claim next.is_rooted() and next.root == @root
+
+  @parents_exist()
+  if @parent_at(place) is some(parent) {
+    @leads_to_root(parent)
+    @detached_is_reparented(id)
+    @detached(id).attached_is_reparented(id, place, parent)
+    @within_by_parent(id, id)
+    @outside_still_leads_up(next, id, parent)
+    next.within_by_parent(id, @root)
+    @rooted_if_kept(next)
+  }
+}
+
+proof fn Outline.removal_stays_rooted(self, top: Id) {
+  spec next = @detached(top).without_branch(top, self)
+
+  require @is_rooted(), @has(top), top != @root
+
+  claim next.is_rooted() and next.root == @root
+
+  @parents_exist()
+  @detached_is_reparented(top)
+  @within_by_parent(top, top)
+  @within_by_parent(@root, top)
+  prove every id: Id {
+    if next.has(id) { next.is_within(id, @root) }
+  } by {
+    @outside_still_leads_up(next, top, id)
+  }
+
+  unfold next.is_rooted()
+}
+
+// Whether this outline has an earlier one's nodes under the same parents, except for one node.
+pub spec fn Outline.is_reparented(
+  self,
+  earlier: Outline<Id, Summary>,
+  id: Id,
+  parent: Id?,
+) -> Bool {
+  @root == earlier.root and every other: Id {
+    @has(other) == earlier.has(other)
+      and @parent(other) == if other == id { parent } else { earlier.parent(other) }
+  }
+}
+
+proof fn Outline.attached_is_reparented(self, id: Id, place: Place<Id>, parent: Id) {
+  require @has(id), @parent_at(place) == parent
+  claim @attached(id, place).is_reparented(self, id, parent)
+}
+
+pub proof fn Outline.detached_is_reparented(self, id: Id) {
+  claim @detached(id).is_reparented(self, id, none)
+}
+
+pub proof fn Outline.within_by_parent(self, id: Id, top: Id) {
+  claim @is_within(id, top)
+    == (id == top or (@parent(id) is some(parent) and @is_within(parent, top)))
+
+  unfold @is_within(id, top)
+  @ancestor_is_above(id, 0)
+  if @parent(id) is some(parent) {
+    unfold @is_within(parent, top)
+    prove every steps: Steps {
+      if @ancestor(parent, steps.count) == top { @is_within(id, top) }
+    } by {
+      @ancestor_is_above(id, max(steps.count, 0) + 1)
+    }
+
+    prove every steps: Steps {
+      if @ancestor(id, steps.count) == top and id != top { @is_within(parent, top) }
+    } by {
+      @ancestor_is_above(parent, steps.count - 1)
+    }
+  }
+}
+
+proof fn Outline.ancestor_is_above(self, id: Id, count: Int) {
+  claim if @ancestor(id, count) is some(top) { @is_within(id, top) }
+
+  if @ancestor(id, count) is some(top) { @steps_show_within(id, top, Steps { count }) }
+}
+
+proof fn Outline.steps_show_within(self, id: Id, top: Id, steps: Steps) {
+  require @ancestor(id, steps.count) == top
+  claim @is_within(id, top)
+
+  unfold @is_within(id, top)
+}
+
+pub proof fn Outline.leads_to_root(self, id: Id) {
+  require @is_rooted(), @has(id)
+  claim @is_within(id, @root)
+
+  unfold @is_rooted()
+}
+
+proof fn Outline.has_depth(self, id: Id) {
+  require @is_rooted(), @has(id)
+  claim any steps: Steps { @ancestor(id, steps.count) == @root }
+
+  @leads_to_root(id)
+  unfold @is_within(id, @root)
+}
+
+// Every node but the root has a parent, which is in the outline.
+pub proof fn Outline.parents_exist(self) {
+  require @is_rooted()
+  claim @has(@root) and @parent(@root) is none
+  claim every id: Id {
+    if @has(id) and id != @root { @parent(id) is some(parent) and @has(parent) }
+  } by {
+    @leads_to_root(id)
+    @within_by_parent(id, @root)
+    if @parent(id) is some(parent) { @within_by_parent(parent, @root) }
+  }
+
+  unfold @is_rooted()
+}
+
+// Whether each node has the same parent in the next outline, or is known to lead to its root.
+spec fn Outline.is_kept_in(self, next: Outline<Id, Summary>) -> Bool {
+  every id: Id {
+    if @has(id) { next.parent(id) == @parent(id) or next.is_within(id, @root) }
+  }
+}
+
+proof fn Outline.rooted_if_kept(self, next: Outline<Id, Summary>) {
+  require @is_rooted(),
+    @is_kept_in(next),
+    next.root == @root,
+    next.has(@root),
+    next.parent(@root) is none
+  require every id: Id {
+    if next.has(id) { @has(id) or next.is_within(id, @root) }
+  }
+
+  claim next.is_rooted()
+
+  prove every id: Id {
+    if @has(id) { next.is_within(id, @root) }
+  } by {
+    @still_leads_up(next, id)
+  }
+
+  unfold next.is_rooted()
+}
+
+proof fn Outline.still_leads_up(self, next: Outline<Id, Summary>, id: Id) {
+  require @is_rooted(), @is_kept_in(next), @has(id)
+  claim next.is_within(id, @root)
+
+  @has_depth(id)
+  prove every steps: Steps {
+    if @ancestor(id, steps.count) == @root { next.is_within(id, @root) }
+  } by {
+    @still_leads_up_from(next, id, steps.count)
+  }
+}
+
+proof fn Outline.still_leads_up_from(self, next: Outline<Id, Summary>, id: Id, depth: Int) {
+  require @is_kept_in(next), @ancestor(id, depth) == @root
+  claim next.is_within(id, @root)
+
+  next.within_by_parent(id, @root)
+  if depth > 0 and @parent(id) is some(parent) { @still_leads_up_from(next, parent, depth - 1) }
+}
+
+// Whether each node outside a branch has the same parent in the next outline.
+spec fn Outline.is_kept_outside(self, next: Outline<Id, Summary>, top: Id) -> Bool {
+  every id: Id { @is_within(id, top) or next.parent(id) == @parent(id) }
+}
+
+proof fn Outline.outside_still_leads_up(self, next: Outline<Id, Summary>, top: Id, id: Id) {
+  require @is_rooted(), @is_kept_outside(next, top), @has(id), not @is_within(id, top)
+  claim next.is_within(id, @root)
+
+  @has_depth(id)
+  prove every steps: Steps {
+    if @ancestor(id, steps.count) == @root { next.is_within(id, @root) }
+  } by {
+    @outside_still_leads_up_from(next, top, id, steps.count)
+  }
+}
+
+proof fn Outline.outside_still_leads_up_from(
+  self,
+  next: Outline<Id, Summary>,
+  top: Id,
+  id: Id,
+  depth: Int,
+) {
+  require @is_kept_outside(next, top), @ancestor(id, depth) == @root, not @is_within(id, top)
+  claim next.is_within(id, @root)
+
+  next.within_by_parent(id, @root)
+  @within_by_parent(id, top)
+  if depth > 0 and @parent(id) is some(parent) {
+    @outside_still_leads_up_from(next, top, parent, depth - 1)
+  }
+}
+
+// A node that leads up to the root isn't beneath itself.
+pub proof fn Outline.has_no_cycle(self, id: Id, parent: Id) {
+  require @is_rooted(), @parent(id) == parent
+  claim not @is_within(parent, id)
+
+  @has_depth(id)
+  @parents_exist()
+  unfold @is_within(parent, id)
+  prove every depth: Steps {
+    every lap: Steps {
+      if @ancestor(id, depth.count) == @root { @ancestor(parent, lap.count) != id }
+    }
+  } by {
+    @ancestor_is_nearer(parent, depth.count - 1, lap.count, depth.count)
+  }
+}
+
+// An ancestor is no further from the root than the node is.
+proof fn Outline.ancestor_is_nearer(self, id: Id, depth: Int, steps: Int, further: Int) {
+  require @parent(@root) is none
+  decreases max(depth, 0)
+  claim if 0 <= depth < further
+      and @ancestor(id, depth) == @root
+      and @ancestor(id, steps) is some(above) {
+    @ancestor(above, further) is none
+  }
+
+  if depth > 0 and @parent(id) is some(parent) {
+    @ancestor_is_nearer(parent, depth - 1, steps - 1, if steps > 0 { further } else { further - 1 })
+  }
+}
