@@ -3,11 +3,12 @@
 // An edit leaves every summary as it was, and marks the nodes that it touches as stale. `settle`
 // then brings them up to date together. Edits are taken to be valid, which rehearsal.stet checks.
 
-part proofs/hierarchy
+part proofs/hierarchy, proofs/matching
 
 import idmap { NamedIdMap }
 import ./batch { Change, Edit, Place }
 import ./combiner { Combiner }
+import ./outline as plain { Item, Outline, position_among }
 import ./row { Gap, Row, Slot }
 
 pub type Handle<Summary> = idmap.Id<Node<Summary>>
@@ -54,6 +55,15 @@ pub type Hierarchy<Id: Key + Copy + Owned, Summary: Equal + Copy + Owned> {
       }
     }
   }
+  // A node sits where it says that it does, in a row whose links agree with its sibling order.
+  claim every handle: Handle<Summary> {
+    if @nodes.get(handle) is some(node) and node.seat is some(seat) {
+      @nodes.get(seat.parent) is some(parent) and parent.row.child_in(seat.slot) == handle
+    }
+  }
+  claim every handle: Handle<Summary> {
+    if @nodes.get(handle) is some(node) { node.row.is_ordered() }
+  }
   // A summary that isn't marked as stale agrees with the node's value and its row.
   claim every handle: Handle<Summary> {
     if @nodes.get(handle) is some(node) and not node.is_stale {
@@ -78,22 +88,31 @@ pub fn Hierarchy.new(
   take value: Summary,
   take combine: fn(Summary, Summary) -> Summary,
 ) -> Hierarchy<Id, Summary> {
-  claim result.is_settled()
+  claim result.is_settled() and result.matches(Outline<Id, Summary>.new(root, old value))
 
   var nodes = NamedIdMap.new<Id, Node<Summary>>()
   combiner = Combiner { combine }
   _ = nodes.add(root, Node { value, summary: value })
-  Hierarchy { nodes, combiner }
+  hierarchy = Hierarchy { nodes, combiner }
+  prove every id: Id {
+    hierarchy.matches_at(Outline<Id, Summary>.new(root, old value), id)
+  }
+
+  hierarchy
 }
 
 pub fn Hierarchy.perform(edit self, step: Edit<Id, Summary>) {
+  claim every outline: Outline<Id, Summary> {
+    if (old self).matches(outline) and outline.is_rooted() { @matches(outline.after(step)) }
+  }
+
   match step {
     :insert(id, value, place) => @insert(id, value, place)
-    :remove(id) => @remove(@handle(id))
+    :remove(id) => @remove(id)
     :move(id, place) => @move(id, place)
-    :set(id, value) => @set(@handle(id), value)
-    :opt_out(id) => @set_opted_out(@handle(id), true)
-    :opt_in(id) => @set_opted_out(@handle(id), false)
+    :set(id, value) => @set(id, value)
+    :opt_out(id) => @set_opted_out(id, true)
+    :opt_in(id) => @set_opted_out(id, false)
   }
 }
 
@@ -102,20 +121,62 @@ fn Hierarchy.handle(self, id: read Id) -> Handle<Summary> {
 }
 
 fn Hierarchy.insert(edit self, id: read Id, take value: Summary, place: Place<Id>) {
+  claim every outline: Outline<Id, Summary> {
+    if (old self).matches(outline) {
+      @matches(outline.with_item(id, Item { value: old value }).attached(id, place))
+    }
+  }
+
   // An id that's removed and inserted in one batch is one node to the caller, and gets one report.
   summary = @removed.swap_remove(id)
   node = Node<Summary> { value, summary, is_stale: true }
   handle = @nodes.add(id, node) else panic("a rehearsed insert has a free id")
   @touched.push(handle)
+  prove @is_added(old self, id, handle)
+  prove every outline: Outline<Id, Summary> {
+    if (old self).matches(outline) { @matches(outline.with_item(id, Item { value: old value })) }
+  } by {
+    @added_matches(old self, outline, id, old value, handle)
+  }
+
   @attach(handle, place)
 }
 
-fn Hierarchy.remove(edit self, branch: Handle<Summary>) {
+fn Hierarchy.remove(edit self, id: read Id) {
+  claim every outline: Outline<Id, Summary> {
+    if (old self).matches(outline) and outline.is_rooted() { @matches(outline.after(:remove(id))) }
+  }
+
+  branch = @handle(id)
   @detach(branch)
+  spec detached = self
+  @discard(branch)
+  prove every outline: Outline<Id, Summary> {
+    if (old self).matches(outline) and outline.is_rooted() { @matches(outline.after(:remove(id))) }
+  } by {
+    @discarded_matches(detached, outline, id, branch)
+  }
+}
+
+// Drops a branch that has been detached.
+fn Hierarchy.discard(edit self, branch: Handle<Summary>) {
+  require @nodes.get(branch) is some(top) and top.seat is none
+  claim @is_discarded(old self, branch)
+
   var pending: List<Handle<Summary>> = [branch]
   while pending.pop() is some(handle) {
     invariant every doomed in pending {
       if @nodes.get(doomed)?.parent() is some(parent) { not @nodes.has(parent) }
+    }
+
+    invariant @is_part_of(old self) and (pending.has(branch) or not @nodes.has(branch))
+    invariant every doomed in pending { @is_cut_off(old self, branch, doomed) }
+    invariant every other: Handle<Summary> {
+      if (old @nodes).has(other) and not @nodes.has(other) { @is_cut_off(old self, branch, other) }
+    }
+
+    invariant every other: Handle<Summary> {
+      if @parent_of(other) is some(parent) { @nodes.has(parent) or pending.has(other) }
     }
 
     id = copy @nodes.name_of(handle)
@@ -126,6 +187,10 @@ fn Hierarchy.remove(edit self, branch: Handle<Summary>) {
 }
 
 fn Hierarchy.move(edit self, id: read Id, place: Place<Id>) {
+  claim every outline: Outline<Id, Summary> {
+    if (old self).matches(outline) { @matches(outline.after(:move(id, place))) }
+  }
+
   // A node that's put next to itself is already there.
   if place is :before(sibling) | :after(sibling) and sibling == id { return }
   handle = @handle(id)
@@ -133,33 +198,97 @@ fn Hierarchy.move(edit self, id: read Id, place: Place<Id>) {
   @attach(handle, place)
 }
 
-fn Hierarchy.set(edit self, handle: Handle<Summary>, take value: Summary) {
+fn Hierarchy.set(edit self, id: read Id, take value: Summary) {
+  claim every outline: Outline<Id, Summary> {
+    if (old self).matches(outline) { @matches(outline.with_value(id, old value)) }
+  }
+
+  handle = @handle(id)
   @touch(handle)
   @nodes.at(handle).value = value
+  prove @is_rewritten(old self, handle)
+  prove every outline: Outline<Id, Summary> {
+    if (old self).matches(outline) { @matches(outline.with_value(id, old value)) }
+  } by {
+    @rewritten_matches(old self, outline, id, handle)
+  }
 }
 
-fn Hierarchy.set_opted_out(edit self, handle: Handle<Summary>, is_opted_out: Bool) {
+fn Hierarchy.set_opted_out(edit self, id: read Id, is_opted_out: Bool) {
+  claim every outline: Outline<Id, Summary> {
+    if (old self).matches(outline) { @matches(outline.with_opted_out(id, is_opted_out)) }
+  } by {
+    if (old @nodes).find(id) is some(handle) { @rewritten_matches(old self, outline, id, handle) }
+  }
+
+  handle = @handle(id)
   if @nodes.at(handle).is_opted_out == is_opted_out { return }
   if @nodes.at(handle).parent() is some(parent) { @touch(parent) }
   @nodes.at(handle).is_opted_out = is_opted_out
   pass_share_up(edit @nodes, handle)
+  prove @is_rewritten(old self, handle)
 }
 
 fn Hierarchy.attach(edit self, handle: Handle<Summary>, place: Place<Id>) {
   require @nodes.get(handle) is some(node) and node.seat is none
+  claim every id: Id {
+    every outline: Outline<Id, Summary> {
+      if (old @nodes).find(id) == handle and (old self).matches(outline) {
+        @matches(outline.attached(id, place))
+      }
+    }
+  }
 
   (parent, gap) = @locate(place)
+  spec at = @nodes.at(parent).row.position_of_gap(gap)
+  prove @is_place(place, parent, at)
   @touch(parent)
   share = @nodes.at(handle).share()
   slot = @nodes.at(parent).row.insert(gap, handle, share)
   @nodes.at(handle).seat = Seat { parent, slot }
+  prove @is_attached(old self, handle, parent, at)
+  prove every id: Id {
+    every outline: Outline<Id, Summary> {
+      if (old @nodes).find(id) == handle and (old self).matches(outline) {
+        @matches(outline.attached(id, place))
+      }
+    }
+  } by {
+    @attached_matches(old self, outline, id, place, parent, at)
+  }
 }
 
 fn Hierarchy.detach(edit self, handle: Handle<Summary>) {
+  claim every id: Id {
+    every outline: Outline<Id, Summary> {
+      if (old @nodes).find(id) == handle and (old self).matches(outline) {
+        @matches(outline.detached(id))
+      }
+    }
+  }
+
+  claim @has_same_ids(old self)
+
   seat = @seat(handle)
   @touch(seat.parent)
   @nodes.at(seat.parent).row.remove(seat.slot)
   @nodes.at(handle).seat = none
+  prove every other: Handle<Summary> {
+    if @nodes.get(other) is some(node) and not node.is_stale {
+      (old @nodes).get(other) is some(was) and identical(node, Node { ..was, seat: node.seat })
+    }
+  }
+
+  prove @is_detached(old self, handle, seat.parent)
+  prove every id: Id {
+    every outline: Outline<Id, Summary> {
+      if (old @nodes).find(id) == handle and (old self).matches(outline) {
+        @matches(outline.detached(id))
+      }
+    }
+  } by {
+    @detached_matches(old self, outline, id, seat.parent)
+  }
 }
 
 fn Hierarchy.locate(self, place: Place<Id>) -> (Handle<Summary>, Gap) {
@@ -178,6 +307,13 @@ fn Hierarchy.seat(self, handle: Handle<Summary>) -> Seat<Summary> {
 }
 
 fn Hierarchy.touch(edit self, handle: Handle<Summary>) {
+  claim @has_same_ids(old self) and identical(@combiner, old @combiner)
+  claim (old @nodes).get(handle) is some(node)
+    and identical(@nodes.get(handle), some(Node { ..node, is_stale: true }))
+  claim every other: Handle<Summary> {
+    other == handle or identical(@nodes.get(other), (old @nodes).get(other))
+  }
+
   if @nodes.at(handle).is_stale { return }
   @nodes.at(handle).is_stale = true
   @touched.push(handle)
@@ -186,6 +322,7 @@ fn Hierarchy.touch(edit self, handle: Handle<Summary>) {
 // Recomputes each stale summary once, children first. Returns the removed nodes, and then the
 // others whose summaries changed.
 pub fn Hierarchy.settle(edit self) -> List<Change<Id, Summary>> {
+  claim @has_same_shape(old self)
   claim if (old self).is_tracked() { @is_settled() }
   claim every change in result {
     change.before != change.after
@@ -206,6 +343,7 @@ pub fn Hierarchy.settle(edit self) -> List<Change<Id, Summary>> {
   @removed = Map()
   affected = @affected()
   for at, handle in reverse affected {
+    invariant @has_same_shape(old self)
     invariant every change in changes {
       if @nodes.find(change.id) is some(done) { not affected[..at].has(done) }
     }
@@ -277,7 +415,7 @@ fn Hierarchy.affected(self) -> List<Handle<Summary>> {
 // Recomputes a node if it's stale. Its parent only becomes stale if the summary really changed.
 fn Hierarchy.refresh(edit self, handle: Handle<Summary>) -> Change<Id, Summary>? {
   claim identical(@removed, old @removed)
-  claim every id: Id { @nodes.find(id) == (old @nodes).find(id) }
+  claim @has_same_shape(old self)
   claim every id: Id {
     result?.id == id or identical(@summary_of(id), (old self).summary_of(id))
   }
@@ -289,7 +427,6 @@ fn Hierarchy.refresh(edit self, handle: Handle<Summary>) -> Change<Id, Summary>?
       and identical(change.after, @summary_of(change.id))
   }
 
-  claim every other: Handle<Summary> { @parent_of(other) == (old self).parent_of(other) }
   claim every other: Handle<Summary> {
     if @is_stale(other) {
       @parent_of(handle) == other or (other != handle and (old self).is_stale(other))

@@ -176,12 +176,12 @@ pub spec fn Outline.with_opted_out(self, id: Id, is_opted_out: Bool) -> Outline<
   @with_item(id, Item { ..item, is_opted_out })
 }
 
-spec fn Outline.with_parent(self, id: Id, parent: Id?) -> Outline<Id, Summary> {
+pub spec fn Outline.with_parent(self, id: Id, parent: Id?) -> Outline<Id, Summary> {
   item = @get(id) else return self
   @with_item(id, Item { ..item, parent })
 }
 
-spec fn Outline.with_children(self, id: Id, children: [Id]) -> Outline<Id, Summary> {
+pub spec fn Outline.with_children(self, id: Id, children: [Id]) -> Outline<Id, Summary> {
   item = @get(id) else return self
   @with_item(id, Item { ..item, children })
 }

@@ -73,9 +73,22 @@ pub fn Row.children(self) -> List<Child> {
   claim every child in result { @has(child) }
   claim if @is_refreshed() { @lists(result) }
   claim if @is_ordered() { identical(result.map(child => some(child)), @lineup()) }
+  claim if @is_ordered() {
+    every slot: Slot {
+      if @child_in(slot) is some(child) { result.has(child) }
+    }
+  }
 
   var children = List<Child>()
   @collect(@top, edit children)
+  proof if @is_ordered() {
+    @lineup_is_exact()
+    prove identical(children.map(child => some(child)), @lineup())
+    prove every slot: Slot {
+      if @child_in(slot) is some(child) { children[@position(slot)] == child }
+    }
+  }
+
   children
 }
 

@@ -150,7 +150,13 @@ pub spec fn Row.is_ordered(self) -> Bool {
 }
 
 // The children in sibling order.
-pub spec fn Row.lineup(self) -> [Child?] { @layout.order.map(slot => @child_in(slot)) }
+pub spec fn Row.lineup(self) -> [Child?] {
+  opaque
+
+  claim result.size == @layout.order.size
+
+  @layout.order.map(slot => @child_in(slot))
+}
 
 pub spec fn Row.position(self, slot: Slot) -> Int { @layout.span(slot)?.at else 0 }
 

@@ -276,3 +276,47 @@ proof fn Outline.ancestor_is_nearer(self, id: Id, depth: Int, steps: Int, furthe
     @ancestor_is_nearer(parent, depth - 1, steps - 1, if steps > 0 { further } else { further - 1 })
   }
 }
+
+// A set of nodes is a branch if it has the top, and any other node just when it has its parent.
+pub proof fn Outline.branch_is_unique(self, top: Id, is_member: fn(Id) -> Bool) {
+  require @is_rooted()
+  require every id: Id {
+    if @has(id) {
+      is_member(id) == (id == top or (@parent(id) is some(parent) and is_member(parent)))
+    }
+  }
+
+  claim every id: Id {
+    if @has(id) { is_member(id) == @is_within(id, top) }
+  } by {
+    @has_depth(id)
+    prove every steps: Steps {
+      if @ancestor(id, steps.count) == @root { is_member(id) == @is_within(id, top) }
+    } by {
+      @branch_is_unique_from(top, id, steps.count, is_member)
+    }
+  }
+}
+
+proof fn Outline.branch_is_unique_from(
+  self,
+  top: Id,
+  start: Id,
+  depth: Int,
+  is_member: fn(Id) -> Bool,
+) {
+  require @is_rooted(), @ancestor(start, depth) == @root
+  require every id: Id {
+    if @has(id) {
+      is_member(id) == (id == top or (@parent(id) is some(parent) and is_member(parent)))
+    }
+  }
+
+  claim is_member(start) == @is_within(start, top)
+
+  @parents_exist()
+  @within_by_parent(start, top)
+  if depth > 0 and @parent(start) is some(parent) {
+    @branch_is_unique_from(top, parent, depth - 1, is_member)
+  }
+}

@@ -1,0 +1,458 @@
+// What it means for a hierarchy to match an outline, and why the two still match after each edit.
+
+part of hierarchy
+
+// Whether the two have the same ids, each with the same value, opt-out, parent and children.
+pub spec fn Hierarchy.matches(self, outline: Outline<Id, Summary>) -> Bool {
+  opaque
+  every id: Id { @matches_at(outline, id) }
+}
+
+spec fn Hierarchy.matches_at(self, outline: Outline<Id, Summary>, id: Id) -> Bool {
+  handle = @nodes.find(id) else return not outline.has(id)
+  item = outline.get(id) else return false
+  identical(@value_of(handle), some(item.value))
+    and @is_opted_out(handle) == item.is_opted_out
+    and identical(@lineup_of(handle), @handles_of(item.children))
+    and if item.parent is some(parent) {
+      @nodes.find(parent) is not none and @parent_of(handle) == @nodes.find(parent)
+    } else {
+      @parent_of(handle) is none
+    }
+}
+
+spec fn Hierarchy.handles_of(self, ids: [Id]) -> [Handle<Summary>?] {
+  ids.map(id => @nodes.find(id))
+}
+
+spec fn Hierarchy.value_of(self, handle: Handle<Summary>) -> Summary? {
+  (try @nodes.get(handle)).value
+}
+
+spec fn Hierarchy.is_opted_out(self, handle: Handle<Summary>) -> Bool {
+  @nodes.get(handle) is some(node) and node.is_opted_out
+}
+
+spec fn Hierarchy.lineup_of(self, handle: Handle<Summary>) -> [Handle<Summary>?] {
+  if @nodes.get(handle) is some(node) { node.row.lineup() } else { [] }
+}
+
+// A node's position among its siblings.
+spec fn Hierarchy.position_of(self, handle: Handle<Summary>) -> Int {
+  node = @nodes.get(handle) else return 0
+  seat = node.seat else return 0
+  parent = @nodes.get(seat.parent) else return 0
+  parent.row.position(seat.slot)
+}
+
+// Whether a place is this position among this parent's children.
+spec fn Hierarchy.is_place(self, place: Place<Id>, parent: Handle<Summary>, at: Int) -> Bool {
+  match place {
+    :first_in(id) => @nodes.find(id) == parent and at == 0
+    :last_in(id) => @nodes.find(id) == parent and at == @lineup_of(parent).size
+    :before(id) => @nodes.find(id) is some(sibling)
+      and @parent_of(sibling) == parent
+      and at == @position_of(sibling)
+    :after(id) => @nodes.find(id) is some(sibling)
+      and @parent_of(sibling) == parent
+      and at == @position_of(sibling) + 1
+  }
+}
+
+spec fn Hierarchy.has_same_ids(self, was: Hierarchy<Id, Summary>) -> Bool {
+  every id: Id { @nodes.find(id) == was.nodes.find(id) }
+}
+
+spec fn Hierarchy.has_same_contents_at(
+  self,
+  was: Hierarchy<Id, Summary>,
+  handle: Handle<Summary>,
+) -> Bool {
+  identical(@value_of(handle), was.value_of(handle))
+    and @is_opted_out(handle) == was.is_opted_out(handle)
+}
+
+spec fn Hierarchy.has_same_links_at(
+  self,
+  was: Hierarchy<Id, Summary>,
+  handle: Handle<Summary>,
+) -> Bool {
+  @parent_of(handle) == was.parent_of(handle)
+    and identical(@lineup_of(handle), was.lineup_of(handle))
+}
+
+// Whether nothing has changed that an outline shows.
+pub spec fn Hierarchy.has_same_shape(self, was: Hierarchy<Id, Summary>) -> Bool {
+  @has_same_ids(was) and every handle: Handle<Summary> {
+    @has_same_contents_at(was, handle) and @has_same_links_at(was, handle)
+  }
+}
+
+// Each of the next five says what one change does to the shape, and that it does nothing else.
+spec fn Hierarchy.is_rewritten(self, was: Hierarchy<Id, Summary>, handle: Handle<Summary>) -> Bool {
+  @has_same_ids(was) and every other: Handle<Summary> {
+    @has_same_links_at(was, other) and (other == handle or @has_same_contents_at(was, other))
+  }
+}
+
+spec fn Hierarchy.is_added(
+  self,
+  was: Hierarchy<Id, Summary>,
+  id: Id,
+  handle: Handle<Summary>,
+) -> Bool {
+  was.nodes.find(id) is none
+    and not was.nodes.has(handle)
+    and @nodes.find(id) == handle
+    and @parent_of(handle) is none
+    and @lineup_of(handle).is_empty()
+    and not @is_opted_out(handle)
+    and (every other: Id { other == id or @nodes.find(other) == was.nodes.find(other) })
+    and every other: Handle<Summary> {
+      other == handle or (@has_same_contents_at(was, other) and @has_same_links_at(was, other))
+    }
+}
+
+spec fn Hierarchy.is_attached(
+  self,
+  was: Hierarchy<Id, Summary>,
+  handle: Handle<Summary>,
+  parent: Handle<Summary>,
+  at: Int,
+) -> Bool {
+  siblings = was.lineup_of(parent)
+  0 <= at <= siblings.size
+    and identical(@lineup_of(parent), siblings[..at] + [some(handle)] + siblings[at..])
+    and @parent_of(handle) == parent
+    and @differs_only_between(was, handle, parent)
+}
+
+spec fn Hierarchy.is_detached(
+  self,
+  was: Hierarchy<Id, Summary>,
+  handle: Handle<Summary>,
+  parent: Handle<Summary>,
+) -> Bool {
+  siblings = was.lineup_of(parent)
+  was.parent_of(handle) == parent
+    and 0 <= was.position_of(handle) < siblings.size
+    and identical(@lineup_of(parent), siblings.without(was.position_of(handle)))
+    and @parent_of(handle) is none
+    and @differs_only_between(was, handle, parent)
+}
+
+spec fn Hierarchy.is_discarded(self, was: Hierarchy<Id, Summary>, branch: Handle<Summary>) -> Bool {
+  @is_part_of(was) and every handle: Handle<Summary> {
+    if was.nodes.has(handle) { @nodes.has(handle) != @is_cut_off(was, branch, handle) }
+  }
+}
+
+spec fn Hierarchy.differs_only_between(
+  self,
+  was: Hierarchy<Id, Summary>,
+  child: Handle<Summary>,
+  parent: Handle<Summary>,
+) -> Bool {
+  @has_same_ids(was) and every other: Handle<Summary> {
+    @has_same_contents_at(was, other)
+      and (other == child or @parent_of(other) == was.parent_of(other))
+      and (other == parent or identical(@lineup_of(other), was.lineup_of(other)))
+  }
+}
+
+// Whether the nodes that are left are just as they were.
+spec fn Hierarchy.is_part_of(self, was: Hierarchy<Id, Summary>) -> Bool {
+  (every handle: Handle<Summary> {
+    if @nodes.has(handle) { identical(@nodes.get(handle), was.nodes.get(handle)) }
+  })
+    and every id: Id {
+      @nodes.find(id)
+        == if was.nodes.find(id) is some(handle) and @nodes.has(handle) {
+          some(handle)
+        } else {
+          none
+        }
+    }
+}
+
+// Whether a node is the top of the branch that's being removed, or its parent has gone.
+spec fn Hierarchy.is_cut_off(
+  self,
+  was: Hierarchy<Id, Summary>,
+  branch: Handle<Summary>,
+  handle: Handle<Summary>,
+) -> Bool {
+  handle == branch or (was.parent_of(handle) is some(parent) and not @nodes.has(parent))
+}
+
+pub proof fn Hierarchy.same_shape_matches(
+  self,
+  was: Hierarchy<Id, Summary>,
+  outline: Outline<Id, Summary>,
+) {
+  require @has_same_shape(was), was.matches(outline)
+  claim @matches(outline)
+
+  prove every id: Id { @matches_at(outline, id) } by { was.node_matches(outline, id) }
+
+  unfold @matches(outline)
+}
+
+proof fn Hierarchy.node_matches(self, outline: Outline<Id, Summary>, id: Id) {
+  require @matches(outline)
+  claim @matches_at(outline, id)
+
+  unfold @matches(outline)
+}
+
+pub proof fn Hierarchy.has_one_id_each(self) {
+  claim every a: Id {
+    every b: Id {
+      if @nodes.find(a) is some(handle) and @nodes.find(b) == handle { a == b }
+    }
+  }
+}
+
+proof fn Hierarchy.position_matches(
+  self,
+  outline: Outline<Id, Summary>,
+  id: Id,
+  handle: Handle<Summary>,
+) {
+  require @matches(outline), @nodes.find(id) == handle, @parent_of(handle) is not none
+  claim outline.parent(id) is some(parent)
+    and @nodes.find(parent) == @parent_of(handle)
+    and outline.children(parent).find(id) == @position_of(handle)
+
+  @node_matches(outline, id)
+  @has_one_id_each()
+  if outline.parent(id) is some(parent)
+      and @parent_of(handle) is some(above)
+      and @nodes.get(above) is some(node) {
+    @node_matches(outline, parent)
+    node.row.lineup_is_exact()
+    siblings = outline.children(parent)
+    prove identical(node.row.lineup(), @handles_of(siblings))
+    prove 0 <= @position_of(handle) < siblings.size
+      and node.row.lineup()[@position_of(handle)] == handle
+    prove siblings[@position_of(handle)] == id
+    prove every at, sibling in siblings {
+      if sibling == id { at == @position_of(handle) }
+    } by {
+      prove node.row.lineup()[at] == handle
+    }
+  }
+}
+
+proof fn Hierarchy.rewritten_matches(
+  self,
+  was: Hierarchy<Id, Summary>,
+  outline: Outline<Id, Summary>,
+  id: Id,
+  handle: Handle<Summary>,
+) {
+  require was.matches(outline), was.nodes.find(id) == handle, @is_rewritten(was, handle)
+  claim if @value_of(handle) is some(value) and @is_opted_out(handle) == was.is_opted_out(handle) {
+    @matches(outline.with_value(id, value))
+  }
+
+  claim if identical(@value_of(handle), was.value_of(handle)) {
+    @matches(outline.with_opted_out(id, @is_opted_out(handle)))
+  }
+
+  was.node_matches(outline, id)
+  was.has_one_id_each()
+  if outline.get(id) is some(item) and @value_of(handle) is some(value) {
+    next = outline.with_item(id, Item { ..item, value, is_opted_out: @is_opted_out(handle) })
+    prove every other: Id { @matches_at(next, other) } by { was.node_matches(outline, other) }
+    prove @matches(next) by { unfold @matches(next) }
+  }
+}
+
+proof fn Hierarchy.added_matches(
+  self,
+  was: Hierarchy<Id, Summary>,
+  outline: Outline<Id, Summary>,
+  id: Id,
+  value: Summary,
+  handle: Handle<Summary>,
+) {
+  spec next = outline.with_item(id, Item { value })
+
+  require was.matches(outline),
+    @is_added(was, id, handle),
+    identical(@value_of(handle), some(value))
+
+  claim @matches(next)
+
+  prove every other: Id { @matches_at(next, other) } by {
+    was.node_matches(outline, other)
+    was.children_match(outline, other)
+    was.node_matches(outline, id)
+    prove identical(@handles_of(outline.children(other)), was.handles_of(outline.children(other)))
+  }
+
+  unfold @matches(next)
+}
+
+// A node's children are just the nodes that have it as their parent.
+pub proof fn Hierarchy.children_match(self, outline: Outline<Id, Summary>, id: Id) {
+  require @matches(outline)
+  claim every child in outline.children(id) { outline.parent(child) == id }
+
+  @node_matches(outline, id)
+  @has_one_id_each()
+  if @nodes.find(id) is some(handle) and @nodes.get(handle) is some(node) {
+    node.row.lineup_is_exact()
+    prove every at, child in outline.children(id) { outline.parent(child) == id } by {
+      prove node.row.lineup()[at] == @nodes.find(child)
+      @node_matches(outline, child)
+    }
+  }
+}
+
+proof fn Hierarchy.attached_matches(
+  self,
+  was: Hierarchy<Id, Summary>,
+  outline: Outline<Id, Summary>,
+  id: Id,
+  place: Place<Id>,
+  parent: Handle<Summary>,
+  at: Int,
+) {
+  spec next = outline.attached(id, place)
+
+  require was.matches(outline), was.is_place(place, parent, at)
+  require was.nodes.find(id) is some(handle) and @is_attached(was, handle, parent, at)
+
+  claim @matches(next)
+
+  was.has_one_id_each()
+  was.place_matches(outline, place, parent, at)
+  if outline.parent_at(place) is some(above) {
+    was.node_matches(outline, above)
+    was.node_matches(outline, id)
+    siblings = outline.children(above)
+    @relinked_matches(was, outline, id, above, above, siblings[..at] + [id] + siblings[at..])
+  }
+}
+
+proof fn Hierarchy.place_matches(
+  self,
+  outline: Outline<Id, Summary>,
+  place: Place<Id>,
+  parent: Handle<Summary>,
+  at: Int,
+) {
+  require @matches(outline), @is_place(place, parent, at)
+  claim outline.parent_at(place) is some(id)
+    and @nodes.find(id) == parent
+    and position_among(outline.children(id), place) == at
+
+  match place {
+    :first_in(id) | :last_in(id) => @node_matches(outline, id)
+    :before(id) | :after(id) => if @nodes.find(id) is some(sibling) {
+      @position_matches(outline, id, sibling)
+    }
+  }
+}
+
+proof fn Hierarchy.detached_matches(
+  self,
+  was: Hierarchy<Id, Summary>,
+  outline: Outline<Id, Summary>,
+  id: Id,
+  parent: Handle<Summary>,
+) {
+  require was.matches(outline)
+  require was.nodes.find(id) is some(handle) and @is_detached(was, handle, parent)
+  claim @matches(outline.detached(id))
+
+  if was.nodes.find(id) is some(handle) {
+    was.position_matches(outline, id, handle)
+    if outline.parent(id) is some(above) {
+      was.node_matches(outline, above)
+      @relinked_matches(
+        was,
+        outline,
+        id,
+        none,
+        above,
+        outline.children(above).without(was.position_of(handle)),
+      )
+    }
+  }
+}
+
+// The two still match if `id` gets the same new parent in both, and `above` the same new children.
+proof fn Hierarchy.relinked_matches(
+  self,
+  was: Hierarchy<Id, Summary>,
+  outline: Outline<Id, Summary>,
+  id: Id,
+  new_parent: Id?,
+  above: Id,
+  children: [Id],
+) {
+  spec next = outline.with_children(above, children).with_parent(id, new_parent)
+
+  require was.matches(outline), new_parent is none or new_parent == above
+  require was.nodes.find(id) is some(handle)
+    and was.nodes.find(above) is some(parent)
+    and @differs_only_between(was, handle, parent)
+    and identical(@lineup_of(parent), was.handles_of(children))
+    and @parent_of(handle) == if new_parent is none { none } else { some(parent) }
+
+  claim @matches(next)
+
+  was.has_one_id_each()
+  was.node_matches(outline, id)
+  was.node_matches(outline, above)
+  prove every other: Id { @matches_at(next, other) } by {
+    was.node_matches(outline, other)
+    prove identical(@handles_of(next.children(other)), was.handles_of(next.children(other)))
+  }
+
+  unfold @matches(next)
+}
+
+proof fn Hierarchy.discarded_matches(
+  self,
+  was: Hierarchy<Id, Summary>,
+  outline: Outline<Id, Summary>,
+  top: Id,
+  branch: Handle<Summary>,
+) {
+  spec loose = outline.detached(top)
+  spec next = loose.without_branch(top, outline)
+
+  require outline.is_rooted(),
+    was.matches(loose),
+    was.nodes.find(top) == branch,
+    @is_discarded(was, branch)
+
+  claim @matches(next)
+
+  was.has_one_id_each()
+  outline.detached_is_reparented(top)
+  prove every id: Id {
+    if outline.has(id) {
+      (@nodes.find(id) is none)
+        == (id == top or (outline.parent(id) is some(parent) and @nodes.find(parent) is none))
+    }
+  } by {
+    was.node_matches(loose, id)
+  }
+
+  outline.branch_is_unique(top, id => @nodes.find(id) is none)
+  prove every id: Id { @matches_at(next, id) } by {
+    was.node_matches(loose, id)
+    was.children_match(loose, id)
+    if @nodes.find(id) is not none {
+      prove every child in loose.children(id) { @nodes.find(child) is not none }
+      prove identical(@handles_of(loose.children(id)), was.handles_of(loose.children(id)))
+    }
+  }
+
+  unfold @matches(next)
+}
