@@ -6,6 +6,7 @@ pub module
 import ./src/batch
 import ./src/branch
 import ./src/hierarchy { Hierarchy, Node }
+import ./src/outline as plain { Outline }
 import ./src/rehearsal { rehearse }
 
 pub type Branch<Id, Summary> = branch.Branch<Id, Summary>
@@ -21,7 +22,13 @@ pub type Reason = batch.Reason
 pub type Tree<Id: Key + Copy + Owned, Summary: Equal + Copy + Owned> {
   pub readonly root: Id,
   hierarchy: Hierarchy<Id, Summary>,
+  // What the tree should be, after the batches that it has accepted.
+  outline: ProofOnly<Outline<Id, Summary>>,
 }
+  // The tree has just its outline's nodes, with the same values, opt-outs, parents and children.
+  claim @hierarchy.matches(@outline)
+  // Every node leads up to the root.
+  claim @outline.is_rooted() and @outline.root == @root
   // No summary is left waiting to be recomputed.
   claim @hierarchy.is_settled()
   claim every method { identical(@hierarchy.combiner, old @hierarchy.combiner) }
@@ -34,8 +41,11 @@ pub fn Tree.new(
   take combine: fn(Summary, Summary) -> Summary,
 ) -> Tree<Id, Summary> {
   claim identical(result.hierarchy.combiner.combine, old combine)
+  claim identical(result.outline, Outline<Id, Summary>.new(old root, old value))
 
-  Tree { root, hierarchy: Hierarchy.new(root, value, combine) }
+  outline: ProofOnly<Outline<Id, Summary>> = proof_only(Outline<Id, Summary>.new(root, value))
+  prove outline.is_rooted() by { outline.within_by_parent(root, root) }
+  Tree { root, hierarchy: Hierarchy.new(root, value, combine), outline }
 }
 
 // Makes a tree from nested branches, as `new` and a batch of inserts would. It's refused if two
@@ -54,6 +64,14 @@ pub fn Tree.of(
 // ancestors. If any edit is refused, none is made.
 pub fn Tree.apply(edit self, edits: [Edit<Id, Summary>]) -> List<Change<Id, Summary>>
     fails Refusal<Id> {
+  // A batch is only refused for the first edit that can't be made, and with the right reason.
+  claim if fails refusal { (old @outline).refuses(edits, refusal) }
+
+  // It's only accepted if each edit can be made, and then each does just what it says.
+  claim if succeeds {
+    (old @outline).accepts(edits) and identical(@outline, (old @outline).after_all(edits))
+  }
+
   // A batch that's refused changes nothing.
   claim if fails { identical(self, old self) }
 
@@ -83,17 +101,28 @@ pub fn Tree.apply(edit self, edits: [Edit<Id, Summary>]) -> List<Change<Id, Summ
     }
   }
 
-  rehearse(@hierarchy, edits)
-  for step in edits {
+  rehearse(@hierarchy, @outline, edits)
+  for at, step in edits {
+    invariant @hierarchy.matches(@outline.after_all(edits[..at]))
     invariant @hierarchy.is_tracked() and identical(@hierarchy.combiner, old @hierarchy.combiner)
     invariant every id: Id {
       identical(@hierarchy.last_reported(id), (old @hierarchy).summary_of(id))
     }
 
+    proof {
+      @outline.is_rooted_throughout(edits, at)
+      @outline.takes_one_more(edits, at)
+    }
+
     @hierarchy.perform(step)
   }
 
-  @hierarchy.settle()
+  proof @outline.is_rooted_throughout(edits, edits.size)
+  @outline = proof_only(@outline.after_all(edits))
+  spec edited = @hierarchy
+  changes = @hierarchy.settle()
+  proof @hierarchy.same_shape_matches(edited, @outline)
+  changes
 }
 
 // The number of nodes, including the root.

@@ -5,7 +5,7 @@
 
 part proofs/outline
 
-import ./batch { Edit, Place, Reason }
+import ./batch { Edit, Place, Reason, Refusal }
 
 pub spec data Item<Id: Key + Copy + Owned, Summary: Copy + Owned> {
   value: Summary,
@@ -57,6 +57,14 @@ pub spec fn Outline.accepts(self, edits: [Edit<Id, Summary>]) -> Bool {
   last = edits.last() else return true
   earlier = edits[..edits.size - 1]
   @accepts(earlier) and @after_all(earlier).objection(last) is none
+}
+
+// Whether a refusal names the first edit that can't be made, and says what's wrong with it.
+pub spec fn Outline.refuses(self, edits: [Edit<Id, Summary>], refusal: Refusal<Id>) -> Bool {
+  step = edits.get(refusal.index) else return false
+  earlier = edits[..refusal.index]
+  @accepts(earlier)
+    and @after_all(earlier).objection(step) == Objection { id: refusal.id, reason: refusal.reason }
 }
 
 pub spec fn Outline.objection(self, step: Edit<Id, Summary>) -> Objection<Id>? {

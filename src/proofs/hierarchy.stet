@@ -47,7 +47,7 @@ pub proof fn Hierarchy.summary_is_fold(self, handle: Handle<Summary>, children: 
   @combiner.fold_apart(node.value, shares)
 }
 
-spec fn Hierarchy.parent_of(self, handle: Handle<Summary>) -> Handle<Summary>? {
+pub spec fn Hierarchy.parent_of(self, handle: Handle<Summary>) -> Handle<Summary>? {
   (try (try @nodes.get(handle)).seat).parent
 }
 

@@ -198,7 +198,7 @@ pub proof fn Hierarchy.same_shape_matches(
   unfold @matches(outline)
 }
 
-proof fn Hierarchy.node_matches(self, outline: Outline<Id, Summary>, id: Id) {
+pub proof fn Hierarchy.node_matches(self, outline: Outline<Id, Summary>, id: Id) {
   require @matches(outline)
   claim @matches_at(outline, id)
 

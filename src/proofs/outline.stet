@@ -2,6 +2,28 @@
 
 part of outline
 
+// Every node leads up to the root after each edit of a batch that's accepted.
+pub proof fn Outline.is_rooted_throughout(self, edits: [Edit<Id, Summary>], done: Int) {
+  require @is_rooted(), @accepts(edits), 0 <= done <= edits.size
+  decreases edits.size
+  claim @after_all(edits[..done]).is_rooted() and @after_all(edits[..done]).root == @root
+
+  if edits.last() is some(last) {
+    earlier = edits[..edits.size - 1]
+    @is_rooted_throughout(earlier, min(done, earlier.size))
+    if done == edits.size { @after_all(earlier).stays_rooted(last) }
+  }
+}
+
+pub proof fn Outline.takes_one_more(self, edits: [Edit<Id, Summary>], at: Int) {
+  spec so_far = @after_all(edits[..at])
+
+  require 0 <= at < edits.size
+
+  claim identical(@after_all(edits[..at + 1]), so_far.after(edits[at]))
+  claim @accepts(edits[..at + 1]) == (@accepts(edits[..at]) and so_far.objection(edits[at]) is none)
+}
+
 // An edit that isn't refused makes no cycle, and cuts off no node.
 pub proof fn Outline.stays_rooted(self, step: Edit<Id, Summary>) {
   require @is_rooted(), @objection(step) is none
@@ -89,7 +111,7 @@ pub spec fn Outline.is_reparented(
   }
 }
 
-proof fn Outline.attached_is_reparented(self, id: Id, place: Place<Id>, parent: Id) {
+pub proof fn Outline.attached_is_reparented(self, id: Id, place: Place<Id>, parent: Id) {
   require @has(id), @parent_at(place) == parent
   claim @attached(id, place).is_reparented(self, id, parent)
 }
@@ -117,6 +139,17 @@ pub proof fn Outline.within_by_parent(self, id: Id, top: Id) {
     } by {
       @ancestor_is_above(parent, steps.count - 1)
     }
+  }
+}
+
+pub proof fn Outline.within_by_parents(self) {
+  claim every id: Id {
+    every top: Id {
+      @is_within(id, top)
+        == (id == top or (@parent(id) is some(parent) and @is_within(parent, top)))
+    }
+  } by {
+    @within_by_parent(id, top)
   }
 }
 
