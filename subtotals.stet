@@ -154,8 +154,57 @@ fn Tree.node(self, id: read Id) -> read Node<Summary>? {
   @hierarchy.nodes.at(try @hierarchy.nodes.find(id))
 }
 
+// The methods that read a tree show just what's in its outline.
+pub proof fn Tree.reads_as_outline(self, id: Id) {
+  claim @has(id) == @outline.has(id)
+  claim if @outline.get(id) is some(item) {
+    identical(@value(id), some(item.value)) and @is_opted_out(id) == item.is_opted_out
+  } else {
+    @value(id) is none and @is_opted_out(id) is none and @summary(id) is none
+  }
+
+  claim if @parent(id) returns parent { parent == @outline.parent(id) }
+  claim if @children(id) returns children {
+    if children is some(ids) {
+      @outline.has(id) and ids == @outline.children(id)
+    } else {
+      not @outline.has(id)
+    }
+  }
+
+  @hierarchy.node_matches(@outline, id)
+  @hierarchy.has_one_id_each()
+  if @hierarchy.nodes.find(id) is some(handle)
+      and @hierarchy.nodes.at(handle).row.children() returns handles
+      and @children(id) returns some(ids) {
+    prove every at, child in ids { @hierarchy.nodes.find(child) == handles[at] }
+    prove ids.size == @outline.children(id).size
+    prove every at, child in @outline.children(id) { @hierarchy.nodes.find(child) == handles[at] }
+  }
+}
+
+// Every node leads up to the root, none is beneath itself, and each is listed by its parent alone.
+pub proof fn Tree.is_one_tree(self, id: Id) {
+  require @has(id)
+  claim @outline.is_within(id, @root) and @outline.lists_its_children(id)
+  claim if @parent(id) returns some(parent) { not @outline.is_within(parent, id) }
+
+  @reads_as_outline(id)
+  @outline.leads_to_root(id)
+  @hierarchy.children_are_listed(@outline, id)
+  if @outline.parent(id) is some(parent) { @outline.has_no_cycle(id, parent) }
+}
+
+// Every summary is a fresh fold of its whole branch, which reads only values.
+pub proof fn Tree.summary_is_fresh_fold(self, id: Id) {
+  require @is_lawful()
+  claim identical(@summary(id), @outline.fresh_fold(id, @hierarchy.combiner))
+
+  @hierarchy.summary_is_fresh_fold(@outline, id)
+}
+
 // Every summary is the node's value, combined in sibling order with the summaries of its children
-// that haven't opted out. The same is true of theirs, so it's a fresh fold of the whole branch.
+// that haven't opted out.
 pub proof fn Tree.summary_is_fold(self, id: Id) {
   require @is_lawful()
 

@@ -6,6 +6,7 @@
 part proofs/outline
 
 import ./batch { Edit, Place, Reason, Refusal }
+import ./combiner { Combiner }
 
 pub spec data Item<Id: Key + Copy + Owned, Summary: Copy + Owned> {
   value: Summary,
@@ -50,6 +51,45 @@ pub spec fn Outline.is_rooted(self) -> Bool {
   @has(@root) and @parent(@root) is none and every id: Id {
     if @has(id) { @is_within(id, @root) }
   }
+}
+
+// Whether a node's children are just those that have it as their parent, each once.
+pub spec fn Outline.lists_its_children(self, id: Id) -> Bool {
+  (every child: Id { @children(id).has(child) == (@parent(child) == id) })
+    and every at, child in @children(id) { @children(id).find(child) == at }
+}
+
+// A node's value, combined from first to last with the fresh folds of the children that count.
+pub spec fn Outline.fresh_fold(self, id: Id, combiner: Combiner<Summary>) -> Summary? {
+  require @is_rooted()
+
+  @fold_first(@children(id).size, id, combiner)
+}
+
+// The same, with only the first `count` of its children.
+pub spec fn Outline.fold_first(self, count: Int, id: Id, combiner: Combiner<Summary>) -> Summary? {
+  require @is_rooted()
+  decreases (@branch_size(id), max(count, 0))
+
+  item = try @get(id)
+  child = item.children.get(count - 1) else return item.value
+  earlier = @fold_first(count - 1, id, combiner)
+  if not @counts_toward(child, id) { return earlier }
+  combiner.joined(earlier, @fold_first(@children(child).size, child, combiner))
+}
+
+pub spec fn Outline.counts_toward(self, child: Id, parent: Id) -> Bool {
+  // This is why a recursion down a branch ends.
+  claim if result and @is_rooted() { 0 <= @branch_size(child) < @branch_size(parent) } by {
+    @child_is_smaller(parent, child, @items.keys())
+    @parents_exist()
+  }
+
+  @get(child) is some(item) and item.parent == parent and not item.is_opted_out
+}
+
+pub spec fn Outline.branch_size(self, top: Id) -> Int {
+  @items.keys().count(id => @is_within(id, top))
 }
 
 // Whether each edit can be made, once those before it have been.

@@ -47,6 +47,62 @@ pub proof fn Hierarchy.summary_is_fold(self, handle: Handle<Summary>, children: 
   @combiner.fold_apart(node.value, shares)
 }
 
+pub proof fn Hierarchy.summary_is_fresh_fold(self, outline: Outline<Id, Summary>, id: Id) {
+  require @is_settled(), @combiner.is_associative(), @combiner.has_exact_equality()
+  require @matches(outline), outline.is_rooted()
+  decreases outline.branch_size(id)
+  claim identical(@summary_of(id), outline.fresh_fold(id, @combiner))
+
+  @node_matches(outline, id)
+  prove every child in outline.children(id) {
+    if outline.counts_toward(child, id) {
+      identical(@summary_of(child), outline.fresh_fold(child, @combiner))
+    }
+  } by {
+    @summary_is_fresh_fold(outline, child)
+  }
+
+  if @nodes.find(id) is some(handle) and @nodes.get(handle) is some(node) {
+    shares = @shares_under(outline, id)
+    @row_has_shares(outline, id, node)
+    node.row.total_is_fold(@combiner, shares)
+    @combiner.fold_apart(node.value, shares)
+    outline.folds_its_shares(id, @combiner, shares)
+  }
+}
+
+// What each of a node's children adds to its summary.
+spec fn Hierarchy.shares_under(self, outline: Outline<Id, Summary>, id: Id) -> [Summary?] {
+  outline.children(id)
+    .map(child => if outline.counts_toward(child, id) { @summary_of(child) } else { none })
+}
+
+proof fn Hierarchy.row_has_shares(
+  self,
+  outline: Outline<Id, Summary>,
+  id: Id,
+  node: Node<Summary>,
+) {
+  require @is_settled(), @matches(outline), outline.is_rooted()
+  require @nodes.find(id) is some(handle) and identical(@nodes.get(handle), some(node))
+  claim node.row.is_refreshed()
+  claim identical(@shares_under(outline, id), node.row.order().map(slot => node.row.share_in(slot)))
+
+  @node_matches(outline, id)
+  @children_match(outline, id)
+  node.row.totals_cover_lineup()
+  children = outline.children(id)
+  prove node.row.order().size == children.size
+  prove every at, slot in node.row.order() {
+    identical(@shares_under(outline, id)[at], node.row.share_in(slot))
+  } by {
+    prove node.row.child_in(slot) == node.row.lineup()[at]
+    prove node.row.child_in(slot) == @nodes.find(children[at])
+    node.row.lineup_is_exact()
+    @node_matches(outline, children[at])
+  }
+}
+
 pub spec fn Hierarchy.parent_of(self, handle: Handle<Summary>) -> Handle<Summary>? {
   (try (try @nodes.get(handle)).seat).parent
 }

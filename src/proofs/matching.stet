@@ -295,8 +295,7 @@ proof fn Hierarchy.added_matches(
   unfold @matches(next)
 }
 
-// A node's children are just the nodes that have it as their parent.
-pub proof fn Hierarchy.children_match(self, outline: Outline<Id, Summary>, id: Id) {
+proof fn Hierarchy.children_match(self, outline: Outline<Id, Summary>, id: Id) {
   require @matches(outline)
   claim every child in outline.children(id) { outline.parent(child) == id }
 
@@ -455,4 +454,29 @@ proof fn Hierarchy.discarded_matches(
   }
 
   unfold @matches(next)
+}
+
+pub proof fn Hierarchy.children_are_listed(self, outline: Outline<Id, Summary>, id: Id) {
+  require @matches(outline)
+  claim outline.lists_its_children(id)
+
+  @children_match(outline, id)
+  prove every child: Id {
+    if outline.parent(child) == id { outline.children(id).has(child) }
+  } by {
+    @node_matches(outline, child)
+    if @nodes.find(child) is some(handle) { @position_matches(outline, child, handle) }
+  }
+
+  @node_matches(outline, id)
+  if @nodes.find(id) is some(handle) and @nodes.get(handle) is some(node) {
+    node.row.lineup_is_exact()
+    children = outline.children(id)
+    prove every j in 0..children.size {
+      every i in 0..j { children[i] != children[j] }
+    } by {
+      prove node.row.lineup()[i] == @nodes.find(children[i])
+        and node.row.lineup()[j] == @nodes.find(children[j])
+    }
+  }
 }

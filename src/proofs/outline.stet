@@ -353,3 +353,49 @@ proof fn Outline.branch_is_unique_from(
     @branch_is_unique_from(top, parent, depth - 1, is_member)
   }
 }
+
+proof fn Outline.child_is_smaller(self, parent: Id, child: Id, ids: [Id]) {
+  require @is_rooted(), @parent(child) == parent
+  claim ids.count(id => @is_within(id, child)) + Int(ids.has(parent))
+    <= ids.count(id => @is_within(id, parent))
+
+  if ids.last() is some(last) {
+    @child_is_smaller(parent, child, ids[..ids.size - 1])
+    @has_no_cycle(child, parent)
+    @within_by_parent(parent, parent)
+    unfold @is_within(last, child)
+    prove every steps: Steps {
+      if @ancestor(last, steps.count) == child { @is_within(last, parent) }
+    } by {
+      @is_within_parent(last, steps.count, child, parent)
+    }
+  }
+}
+
+proof fn Outline.is_within_parent(self, id: Id, steps: Int, child: Id, parent: Id) {
+  require @ancestor(id, steps) == child, @parent(child) == parent
+  claim @is_within(id, parent)
+
+  @within_by_parent(id, parent)
+  @within_by_parent(parent, parent)
+  if steps > 0 and @parent(id) is some(above) { @is_within_parent(above, steps - 1, child, parent) }
+}
+
+pub proof fn Outline.folds_its_shares(
+  self,
+  id: Id,
+  combiner: Combiner<Summary>,
+  shares: [Summary?],
+) {
+  require @is_rooted(), shares.size <= @children(id).size
+  require every at, share in shares {
+    child = @children(id)[at]
+    identical(share, if @counts_toward(child, id) { @fresh_fold(child, combiner) } else { none })
+  }
+
+  claim if @get(id) is some(item) {
+    identical(@fold_first(shares.size, id, combiner), combiner.fold(item.value, shares))
+  }
+
+  if not shares.is_empty() { @folds_its_shares(id, combiner, shares[..shares.size - 1]) }
+}
