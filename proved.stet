@@ -1,7 +1,7 @@
 // Generic code is proved for the types and functions that it's given, so this file gives it some.
 // The package's users can't import it.
 
-import ./subtotals { Change, Edit, Tree }
+import ./subtotals { Branch, Change, Edit, Tree }
 
 // A summary that depends on the order of its parts, and has no inverse and no identity.
 pub data Readings { first: Int, last: Int, highest: Int }
@@ -11,7 +11,7 @@ fn in_sequence(left: Readings, right: Readings) -> Readings {
 }
 
 pub fn start(root: Int, value: Readings) -> Tree<Int, Readings> {
-  // So `Tree.summary_is_fold` applies to this tree, after any batches.
+  // So `readings_are_folded` applies to this tree, after any batches.
   claim result.is_lawful()
 
   Tree<Int, Readings>.new(root, value, in_sequence)
@@ -22,6 +22,66 @@ pub fn send(
   edits: [Edit<Int, Readings>],
 ) -> List<Change<Int, Readings>> {
   tree.apply(edits)
+}
+
+pub proof fn readings_are_folded(tree: Tree<Int, Readings>, id: Int) {
+  require tree.is_lawful()
+  claim tree.summary(id) == tree.fresh_fold(id)
+
+  tree.summary_is_fresh_fold(id)
+}
+
+// This is the function in README.md's example and in the demo. It can overflow.
+fn add(left: Int, right: Int) -> Int { left + right }
+
+fn itself(size: Int) -> Int { size }
+
+pub fn start_sizes(top: Branch<Text, Int>) -> Tree<Text, Int> {
+  claim if succeeds { result.adds_up(itself) }
+
+  Tree.of(top, add)
+}
+
+// After any batch, refused or not, every size is the exact sum of its branch.
+pub fn send_sizes(edit tree: Tree<Text, Int>, edits: [Edit<Text, Int>]) -> List<Change<Text, Int>> {
+  claim if (old tree).adds_up(itself) { tree.adds_up(itself) }
+  claim every id: Text {
+    if tree.adds_up(itself) and tree.has(id) {
+      tree.summary(id) is some(size) and size == tree.fresh_sum(id, itself)
+    }
+  } by {
+    tree.summary_is_fresh_sum(id, itself)
+  }
+
+  tree.apply(edits)
+}
+
+// One field of a record can be a sum, whatever is done with the others.
+pub data Folder { bytes: Int, newest: Int }
+
+fn merge(left: Folder, right: Folder) -> Folder {
+  Folder { bytes: left.bytes + right.bytes, newest: max(left.newest, right.newest) }
+}
+
+fn bytes_of(folder: Folder) -> Int { folder.bytes }
+
+pub fn make_folders(edits: [Edit<Int, Folder>]) -> Tree<Int, Folder> {
+  claim if succeeds {
+    every id: Int {
+      if result.summary(id) is some(folder) { folder.bytes == result.fresh_sum(id, bytes_of) }
+    }
+  }
+
+  var tree = Tree<Int, Folder>.new(0, Folder { bytes: 0, newest: 0 }, merge)
+  _ = tree.apply(edits)
+  prove tree.adds_up(bytes_of)
+  prove every id: Int {
+    if tree.summary(id) is some(folder) { folder.bytes == tree.fresh_sum(id, bytes_of) }
+  } by {
+    tree.summary_is_fresh_sum(id, bytes_of)
+  }
+
+  tree
 }
 
 fn hotter(left: F64, right: F64) -> F64 {

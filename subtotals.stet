@@ -54,6 +54,8 @@ pub fn Tree.of(
   top: Branch<Id, Summary>,
   take combine: fn(Summary, Summary) -> Summary,
 ) -> Tree<Id, Summary> fails Refusal<Id> {
+  claim if succeeds { identical(result.hierarchy.combiner.combine, old combine) }
+
   var tree = Tree<Id, Summary>.new(top.id, top.value, combine)
   _ = tree.apply(branch.edits_to_fill(top))
   tree
@@ -198,9 +200,18 @@ pub proof fn Tree.is_one_tree(self, id: Id) {
 // Every summary is a fresh fold of its whole branch, which reads only values.
 pub proof fn Tree.summary_is_fresh_fold(self, id: Id) {
   require @is_lawful()
-  claim identical(@summary(id), @outline.fresh_fold(id, @hierarchy.combiner))
+  claim identical(@summary(id), @fresh_fold(id))
 
   @hierarchy.summary_is_fresh_fold(@outline, id)
+}
+
+// If `combine` adds up an amount, every summary has its exact sum over the whole branch.
+pub proof fn Tree.summary_is_fresh_sum(self, id: Id, amount: fn(Summary) -> Int) {
+  require @adds_up(amount), @has(id)
+  claim @summary(id) is some(summary) and amount(summary) == @fresh_sum(id, amount)
+
+  @reads_as_outline(id)
+  @hierarchy.summary_is_fresh_sum(@outline, id, amount)
 }
 
 // Every summary is the node's value, combined in sibling order with the summaries of its children
@@ -229,6 +240,19 @@ pub proof fn Tree.summary_is_fold(self, id: Id) {
 // Whether the combining function is associative, and `==` tells any two summaries apart.
 pub spec fn Tree.is_lawful(self) -> Bool {
   @hierarchy.combiner.is_associative() and @hierarchy.combiner.has_exact_equality()
+}
+
+// Whether the combining function adds up this amount unless it panics, and `==` is exact.
+pub spec fn Tree.adds_up(self, amount: fn(Summary) -> Int) -> Bool {
+  @hierarchy.combiner.adds(amount) and @hierarchy.combiner.has_exact_equality()
+}
+
+pub spec fn Tree.fresh_fold(self, id: Id) -> Summary? {
+  @outline.fresh_fold(id, @hierarchy.combiner)
+}
+
+pub spec fn Tree.fresh_sum(self, id: Id, amount: fn(Summary) -> Int) -> Int {
+  @outline.fresh_sum(id, amount)
 }
 
 spec fn Tree.share(self, id: Id) -> Summary? {

@@ -4,7 +4,7 @@ pub data Combiner<Summary: Copy + Owned> { combine: fn(Summary, Summary) -> Summ
 
 // Combines two neighbors, either of which may be missing, so that `combine` needs no identity.
 pub fn Combiner.join(self, left: read Summary?, right: read Summary?) -> Summary? {
-  claim identical(result, @joined(left, right))
+  claim identical(result, @joined(left, right)) and @can_join(left, right)
 
   first = left else return right
   second = right else return first
@@ -19,6 +19,11 @@ pub spec fn Combiner.joined(self, left: Summary?, right: Summary?) -> Summary? {
   first = left else return right
   second = right else return first
   if @call(first, second) returns _ { @call(first, second) } else { none }
+}
+
+// Whether `join` returns.
+pub spec fn Combiner.can_join(self, left: Summary?, right: Summary?) -> Bool {
+  left is none or right is none or @joined(left, right) is not none
 }
 
 // Combines `start` with each of the parts in turn, from first to last.
@@ -36,6 +41,19 @@ pub spec fn Combiner.is_associative(self) -> Bool {
       }
     }
   }
+}
+
+// Whether `combine` adds up some amount, such as a size, whenever it doesn't panic.
+pub spec fn Combiner.adds(self, amount: fn(Summary) -> Int) -> Bool {
+  every left: Summary {
+    every right: Summary {
+      if @joined(left, right) is some(both) { amount(both) == amount(left) + amount(right) }
+    }
+  }
+}
+
+pub spec fn amount_in<Summary: Copy + Owned>(share: Summary?, amount: fn(Summary) -> Int) -> Int {
+  if share is some(summary) { amount(summary) } else { 0 }
 }
 
 // Whether summaries that are `==` are the same in every way. That isn't so of 0.0 and -0.0, or of
@@ -72,4 +90,10 @@ pub proof fn Combiner.fold_around(self, left: [Summary?], middle: Summary?, righ
   )
 
   @fold_apart(@fold(none, left + [middle]), right)
+}
+
+pub proof fn Combiner.join_adds(self, left: Summary?, right: Summary?, amount: fn(Summary) -> Int) {
+  require @adds(amount), @can_join(left, right)
+  claim amount_in(@joined(left, right), amount)
+    == amount_in(left, amount) + amount_in(right, amount)
 }

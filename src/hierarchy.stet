@@ -3,11 +3,11 @@
 // An edit leaves every summary as it was, and marks the nodes that it touches as stale. `settle`
 // then brings them up to date together. Edits are taken to be valid, which rehearsal.stet checks.
 
-part proofs/hierarchy, proofs/matching
+part proofs/hierarchy, proofs/matching, proofs/sums
 
 import idmap { NamedIdMap }
 import ./batch { Change, Edit, Place }
-import ./combiner { Combiner }
+import ./combiner { Combiner, amount_in }
 import ./outline as plain { Item, Outline, position_among }
 import ./row { Gap, Row, Slot }
 
@@ -68,6 +68,7 @@ pub type Hierarchy<Id: Key + Copy + Owned, Summary: Equal + Copy + Owned> {
   claim every handle: Handle<Summary> {
     if @nodes.get(handle) is some(node) and not node.is_stale {
       node.row.is_refreshed()
+        and @combiner.can_join(node.value, node.row.kept_total())
         and if @combiner.has_exact_equality() {
           identical(node.summary, @combiner.joined(node.value, node.row.kept_total()))
         }

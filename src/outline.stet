@@ -6,7 +6,7 @@
 part proofs/outline
 
 import ./batch { Edit, Place, Reason, Refusal }
-import ./combiner { Combiner }
+import ./combiner { Combiner, amount_in }
 
 pub spec data Item<Id: Key + Copy + Owned, Summary: Copy + Owned> {
   value: Summary,
@@ -76,6 +76,24 @@ pub spec fn Outline.fold_first(self, count: Int, id: Id, combiner: Combiner<Summ
   earlier = @fold_first(count - 1, id, combiner)
   if not @counts_toward(child, id) { return earlier }
   combiner.joined(earlier, @fold_first(@children(child).size, child, combiner))
+}
+
+// The exact sum of an amount over a node's value and the branches that count toward it.
+pub spec fn Outline.fresh_sum(self, id: Id, amount: fn(Summary) -> Int) -> Int {
+  require @is_rooted()
+
+  @sum_first(@children(id).size, id, amount)
+}
+
+pub spec fn Outline.sum_first(self, count: Int, id: Id, amount: fn(Summary) -> Int) -> Int {
+  require @is_rooted()
+  decreases (@branch_size(id), max(count, 0))
+
+  item = @get(id) else return 0
+  child = item.children.get(count - 1) else return amount(item.value)
+  earlier = @sum_first(count - 1, id, amount)
+  if not @counts_toward(child, id) { return earlier }
+  earlier + @sum_first(@children(child).size, child, amount)
 }
 
 pub spec fn Outline.counts_toward(self, child: Id, parent: Id) -> Bool {

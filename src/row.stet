@@ -9,7 +9,7 @@
 
 part proofs/row, proofs/layout, proofs/relinking
 
-import ./combiner { Combiner }
+import ./combiner { Combiner, amount_in }
 
 // Where a child is stored. It says nothing about the child's position among its siblings.
 pub type Slot = u32

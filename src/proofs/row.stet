@@ -64,9 +64,13 @@ spec fn has_whole_run<Child: Plain + Equal, Summary: Copy + Owned>(
 // Whether each total that isn't stale is made from its entry's share and the two totals below it.
 pub spec fn Row.is_summed_by(self, combiner: Combiner<Summary>) -> Bool {
   every entry in @entries {
-    start = combiner.joined(total_at(@entries, entry.left), entry.share)
+    left = total_at(@entries, entry.left)
+    right = total_at(@entries, entry.right)
+    start = combiner.joined(left, entry.share)
     entry.is_stale
-      or identical(entry.total, combiner.joined(start, total_at(@entries, entry.right)))
+      or (identical(entry.total, combiner.joined(start, right))
+        and combiner.can_join(left, entry.share)
+        and combiner.can_join(start, right))
   }
 }
 
@@ -127,6 +131,45 @@ proof fn Row.run_is_folded(self, combiner: Combiner<Summary>, link: Slot?) {
       @shares_at(entry.left) + [entry.share] + @shares_at(entry.right),
     )
     combiner.fold_around(@shares_at(entry.left), entry.share, @shares_at(entry.right))
+  }
+}
+
+// If shares are added up, the total is their exact sum, even if another grouping would overflow.
+pub proof fn Row.total_is_sum(
+  self,
+  combiner: Combiner<Summary>,
+  shares: [Summary?],
+  amount: fn(Summary) -> Int,
+) {
+  require @is_refreshed(), @is_summed_by(combiner), combiner.adds(amount)
+  require identical(shares, @order().map(slot => @share_in(slot)))
+  claim amount_in(@kept_total(), amount) == shares.sum(share => amount_in(share, amount))
+
+  @run_is_summed(combiner, @top, amount)
+}
+
+proof fn Row.run_is_summed(
+  self,
+  combiner: Combiner<Summary>,
+  link: Slot?,
+  amount: fn(Summary) -> Int,
+) {
+  require is_fresh(@entries, link), @is_summed_by(combiner), combiner.adds(amount)
+  decreases run_at(@entries, link).size
+  claim amount_in(total_at(@entries, link), amount)
+    == @shares_at(link).sum(share => amount_in(share, amount))
+
+  if link is some(slot) {
+    entry = @entries[slot]
+    left = total_at(@entries, entry.left)
+    @run_is_summed(combiner, entry.left, amount)
+    @run_is_summed(combiner, entry.right, amount)
+    prove identical(
+      @shares_at(link),
+      @shares_at(entry.left) + [entry.share] + @shares_at(entry.right),
+    )
+    combiner.join_adds(left, entry.share, amount)
+    combiner.join_adds(combiner.joined(left, entry.share), total_at(@entries, entry.right), amount)
   }
 }
 

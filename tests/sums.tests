@@ -1,0 +1,34 @@
+// Sums near the limit of an Int. They're proved to be exact, but only for calls that don't panic.
+
+import subtotals { Edit, Tree }
+
+// `under` picks a file's parent from the nodes before it.
+data File { under: u8, weight: u8 }
+
+fn add(left: Int, right: Int) -> Int { left + right }
+
+test "sizes that are never negative don't overflow while their total fits" (files: List<File>) {
+  unit = Int.max_value() / (1 + files.sum(file => Int(file.weight)))
+  sizes = files.map(file => unit * file.weight)
+  var tree = Tree<Int, Int>.new(0, Int.max_value(), add), edits = List<Edit<Int, Int>>()
+  for at, file in files {
+    edits.push(:insert(at + 1, sizes[at], :last_in(Int(file.under) % (at + 1))))
+  }
+
+  edits.push(:set(0, Int.max_value() - sizes.sum()))
+  expect tree.apply(edits).size == files.size
+  expect tree.summary(0) == Int.max_value()
+
+  // A file that was counted in both places for a moment would overflow.
+  for id in 1..=files.size {
+    expect tree.apply([:move(id, :first_in(0))]).all(change => change.id != 0)
+  }
+
+  for at, size in sizes { expect tree.summary(at + 1) == size }
+}
+
+test "a sum is exact even if adding from first to last would overflow" {
+  var tree = Tree<Int, Int>.new(0, Int.max_value(), add)
+  _ = tree.apply([:insert(1, 5, :last_in(0)), :insert(2, -10, :last_in(0))])
+  expect tree.summary(0) == Int.max_value() - 5
+}
