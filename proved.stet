@@ -74,7 +74,6 @@ pub fn make_folders(edits: [Edit<Int, Folder>]) -> Tree<Int, Folder> {
 
   var tree = Tree<Int, Folder>.new(0, Folder { bytes: 0, newest: 0 }, merge)
   _ = tree.apply(edits)
-  prove tree.adds_up(bytes_of)
   prove every id: Int {
     if tree.summary(id) is some(folder) { folder.bytes == tree.fresh_sum(id, bytes_of) }
   } by {

@@ -44,7 +44,7 @@ pub fn Tree.new(
   claim identical(result.outline, Outline<Id, Summary>.new(old root, old value))
 
   outline: ProofOnly<Outline<Id, Summary>> = proof_only(Outline<Id, Summary>.new(root, value))
-  prove outline.is_rooted() by { outline.within_by_parent(root, root) }
+  prove outline.is_rooted()
   Tree { root, hierarchy: Hierarchy.new(root, value, combine), outline }
 }
 
@@ -119,7 +119,6 @@ pub fn Tree.apply(edit self, edits: [Edit<Id, Summary>]) -> List<Change<Id, Summ
     @hierarchy.perform(step)
   }
 
-  proof @outline.is_rooted_throughout(edits, edits.size)
   @outline = proof_only(@outline.after_all(edits))
   spec edited = @hierarchy
   changes = @hierarchy.settle()
@@ -192,7 +191,6 @@ pub proof fn Tree.is_one_tree(self, id: Id) {
   claim if @parent(id) returns some(parent) { not @outline.is_within(parent, id) }
 
   @reads_as_outline(id)
-  @outline.leads_to_root(id)
   @hierarchy.children_are_listed(@outline, id)
   if @outline.parent(id) is some(parent) { @outline.has_no_cycle(id, parent) }
 }
@@ -210,7 +208,6 @@ pub proof fn Tree.summary_is_fresh_sum(self, id: Id, amount: fn(Summary) -> Int)
   require @adds_up(amount), @has(id)
   claim @summary(id) is some(summary) and amount(summary) == @fresh_sum(id, amount)
 
-  @reads_as_outline(id)
   @hierarchy.summary_is_fresh_sum(@outline, id, amount)
 }
 

@@ -94,12 +94,7 @@ pub fn Hierarchy.new(
   var nodes = NamedIdMap.new<Id, Node<Summary>>()
   combiner = Combiner { combine }
   _ = nodes.add(root, Node { value, summary: value })
-  hierarchy = Hierarchy { nodes, combiner }
-  prove every id: Id {
-    hierarchy.matches_at(Outline<Id, Summary>.new(root, old value), id)
-  }
-
-  hierarchy
+  Hierarchy { nodes, combiner }
 }
 
 pub fn Hierarchy.perform(edit self, step: Edit<Id, Summary>) {
@@ -344,7 +339,6 @@ pub fn Hierarchy.settle(edit self) -> List<Change<Id, Summary>> {
   @removed = Map()
   affected = @affected()
   for at, handle in reverse affected {
-    invariant @has_same_shape(old self)
     invariant every change in changes {
       if @nodes.find(change.id) is some(done) { not affected[..at].has(done) }
     }

@@ -38,10 +38,7 @@ pub fn rehearse<Id: Key + Copy + Owned, Summary: Equal + Copy + Owned>(
   claim if is_sound and fails refusal { outline.refuses(edits, refusal) }
 
   var rehearsal = Rehearsal<Id, Summary> { tree, outline }
-  proof if is_sound {
-    tree.has_one_id_each()
-    prove every id: Id { rehearsal.mirrors_at(outline, id) } by { tree.node_matches(outline, id) }
-  }
+  proof if is_sound { tree.has_one_id_each() }
 
   for index, step in edits {
     spec so_far = outline.after_all(edits[..index])
@@ -55,10 +52,7 @@ pub fn rehearse<Id: Key + Copy + Owned, Summary: Equal + Copy + Owned>(
     rehearsal.outline = proof_only(so_far)
     prove if is_sound { rehearsal.is_ready() }
     rehearsal.perform(step)
-    proof if is_sound {
-      so_far.stays_rooted(step)
-      outline.takes_one_more(edits, index)
-    }
+    proof if is_sound { so_far.stays_rooted(step) }
   }
 }
 
@@ -108,7 +102,6 @@ fn Rehearsal.remove(edit self, id: Id) fails Refusal<Id> {
     was.gives(refusal, was.outline.objection(:remove(id)))
   }
 
-  proof if @is_ready() { @outline.parents_exist() }
   branch = @node(id)
   if @parent(branch) is none { fail @refusal(id, :removes_root) }
   @mark_removed(branch)

@@ -81,13 +81,7 @@ pub fn Row.children(self) -> List<Child> {
 
   var children = List<Child>()
   @collect(@top, edit children)
-  proof if @is_ordered() {
-    @lineup_is_exact()
-    prove identical(children.map(child => some(child)), @lineup())
-    prove every slot: Slot {
-      if @child_in(slot) is some(child) { children[@position(slot)] == child }
-    }
-  }
+  proof if @is_ordered() { @lineup_is_exact() }
 
   children
 }
@@ -523,11 +517,7 @@ fn Row.outermost(self, from: Slot, side: Side) -> Slot {
   claim if @is_laid_out() and @is_placed(from) { @shares_edge(result, from, side) }
 
   var slot = from
-  while @at(:under(slot, side)) is some(below) {
-    invariant if @is_laid_out() and @is_placed(from) { @shares_edge(slot, from, side) }
-
-    slot = below
-  }
+  while @at(:under(slot, side)) is some(below) { slot = below }
 
   slot
 }

@@ -92,13 +92,9 @@ proof fn Hierarchy.row_has_shares(
   @children_match(outline, id)
   node.row.totals_cover_lineup()
   children = outline.children(id)
-  prove node.row.order().size == children.size
   prove every at, slot in node.row.order() {
     identical(@shares_under(outline, id)[at], node.row.share_in(slot))
   } by {
-    prove node.row.child_in(slot) == node.row.lineup()[at]
-    prove node.row.child_in(slot) == @nodes.find(children[at])
-    node.row.lineup_is_exact()
     @node_matches(outline, children[at])
   }
 }

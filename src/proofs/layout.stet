@@ -236,8 +236,6 @@ pub proof fn Row.lineup_is_exact(self) {
       and identical(@child_in(@slot_at(at)), child)
       and @position(@slot_at(at)) == at
   }
-
-  unfold @is_ordered()
 }
 
 // The totals of a refreshed row cover all its children, in sibling order.
@@ -245,8 +243,6 @@ pub proof fn Row.totals_cover_lineup(self) {
   require @is_ordered(), @is_refreshed()
   claim identical(@order().map(slot => @child_in(slot)), @lineup())
 
-  unfold @is_ordered()
-  unfold @lineup()
   @run_is_span(@top, 0, @layout.order.size)
 }
 
@@ -257,7 +253,6 @@ proof fn Row.run_is_span(self, link: Slot?, start: Int, end: Int) {
   claim run_at(@entries, link) == @layout.order[start..end]
 
   if link is some(slot) {
-    prove @fits(slot)
     @run_is_span(@left_of(slot), start, @position(slot))
     @run_is_span(@right_of(slot), @position(slot) + 1, end)
   }

@@ -192,17 +192,11 @@ pub proof fn Hierarchy.same_shape_matches(
 ) {
   require @has_same_shape(was), was.matches(outline)
   claim @matches(outline)
-
-  prove every id: Id { @matches_at(outline, id) } by { was.node_matches(outline, id) }
-
-  unfold @matches(outline)
 }
 
 pub proof fn Hierarchy.node_matches(self, outline: Outline<Id, Summary>, id: Id) {
   require @matches(outline)
   claim @matches_at(outline, id)
-
-  unfold @matches(outline)
 }
 
 pub proof fn Hierarchy.has_one_id_each(self) {
@@ -229,7 +223,6 @@ proof fn Hierarchy.position_matches(
   if outline.parent(id) is some(parent)
       and @parent_of(handle) is some(above)
       and @nodes.get(above) is some(node) {
-    @node_matches(outline, parent)
     node.row.lineup_is_exact()
     siblings = outline.children(parent)
     prove identical(node.row.lineup(), @handles_of(siblings))
@@ -260,12 +253,10 @@ proof fn Hierarchy.rewritten_matches(
     @matches(outline.with_opted_out(id, @is_opted_out(handle)))
   }
 
-  was.node_matches(outline, id)
   was.has_one_id_each()
   if outline.get(id) is some(item) and @value_of(handle) is some(value) {
     next = outline.with_item(id, Item { ..item, value, is_opted_out: @is_opted_out(handle) })
-    prove every other: Id { @matches_at(next, other) } by { was.node_matches(outline, other) }
-    prove @matches(next) by { unfold @matches(next) }
+    prove every other: Id { @matches_at(next, other) }
   }
 }
 
@@ -286,7 +277,6 @@ proof fn Hierarchy.added_matches(
   claim @matches(next)
 
   prove every other: Id { @matches_at(next, other) } by {
-    was.node_matches(outline, other)
     was.children_match(outline, other)
     was.node_matches(outline, id)
     prove identical(@handles_of(outline.children(other)), was.handles_of(outline.children(other)))
@@ -299,15 +289,7 @@ proof fn Hierarchy.children_match(self, outline: Outline<Id, Summary>, id: Id) {
   require @matches(outline)
   claim every child in outline.children(id) { outline.parent(child) == id }
 
-  @node_matches(outline, id)
   @has_one_id_each()
-  if @nodes.find(id) is some(handle) and @nodes.get(handle) is some(node) {
-    node.row.lineup_is_exact()
-    prove every at, child in outline.children(id) { outline.parent(child) == id } by {
-      prove node.row.lineup()[at] == @nodes.find(child)
-      @node_matches(outline, child)
-    }
-  }
 }
 
 proof fn Hierarchy.attached_matches(
@@ -326,11 +308,9 @@ proof fn Hierarchy.attached_matches(
 
   claim @matches(next)
 
-  was.has_one_id_each()
   was.place_matches(outline, place, parent, at)
   if outline.parent_at(place) is some(above) {
     was.node_matches(outline, above)
-    was.node_matches(outline, id)
     siblings = outline.children(above)
     @relinked_matches(was, outline, id, above, above, siblings[..at] + [id] + siblings[at..])
   }
@@ -405,14 +385,10 @@ proof fn Hierarchy.relinked_matches(
   claim @matches(next)
 
   was.has_one_id_each()
-  was.node_matches(outline, id)
   was.node_matches(outline, above)
   prove every other: Id { @matches_at(next, other) } by {
-    was.node_matches(outline, other)
     prove identical(@handles_of(next.children(other)), was.handles_of(next.children(other)))
   }
-
-  unfold @matches(next)
 }
 
 proof fn Hierarchy.discarded_matches(
@@ -432,8 +408,6 @@ proof fn Hierarchy.discarded_matches(
 
   claim @matches(next)
 
-  was.has_one_id_each()
-  outline.detached_is_reparented(top)
   prove every id: Id {
     if outline.has(id) {
       (@nodes.find(id) is none)
@@ -445,15 +419,12 @@ proof fn Hierarchy.discarded_matches(
 
   outline.branch_is_unique(top, id => @nodes.find(id) is none)
   prove every id: Id { @matches_at(next, id) } by {
-    was.node_matches(loose, id)
     was.children_match(loose, id)
     if @nodes.find(id) is not none {
       prove every child in loose.children(id) { @nodes.find(child) is not none }
       prove identical(@handles_of(loose.children(id)), was.handles_of(loose.children(id)))
     }
   }
-
-  unfold @matches(next)
 }
 
 pub proof fn Hierarchy.children_are_listed(self, outline: Outline<Id, Summary>, id: Id) {
@@ -464,19 +435,11 @@ pub proof fn Hierarchy.children_are_listed(self, outline: Outline<Id, Summary>, 
   prove every child: Id {
     if outline.parent(child) == id { outline.children(id).has(child) }
   } by {
-    @node_matches(outline, child)
     if @nodes.find(child) is some(handle) { @position_matches(outline, child, handle) }
   }
 
   @node_matches(outline, id)
   if @nodes.find(id) is some(handle) and @nodes.get(handle) is some(node) {
     node.row.lineup_is_exact()
-    children = outline.children(id)
-    prove every j in 0..children.size {
-      every i in 0..j { children[i] != children[j] }
-    } by {
-      prove node.row.lineup()[i] == @nodes.find(children[i])
-        and node.row.lineup()[j] == @nodes.find(children[j])
-    }
   }
 }

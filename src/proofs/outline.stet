@@ -29,7 +29,6 @@ pub proof fn Outline.stays_rooted(self, step: Edit<Id, Summary>) {
   require @is_rooted(), @objection(step) is none
   claim @after(step).is_rooted() and @after(step).root == @root
 
-  @parents_exist()
   match step {
     :insert(id, value, place) => @insert_stays_rooted(id, value, place)
     :remove(id) => @removal_stays_rooted(id)
@@ -49,10 +48,8 @@ proof fn Outline.insert_stays_rooted(self, id: Id, value: Summary, place: Place<
 
   @parents_exist()
   if @parent_at(place) is some(parent) {
-    @with_item(id, Item { value }).attached_is_reparented(id, place, parent)
     @still_leads_up(next, parent)
     next.within_by_parent(id, @root)
-    @rooted_if_kept(next)
   }
 }
 
@@ -72,6 +69,8 @@ proof fn Outline.move_stays_rooted(self, id: Id, place: Place<Id>) {
     @detached_is_reparented(id)
     @detached(id).attached_is_reparented(id, place, parent)
     @within_by_parent(id, id)
+
+    // The new parent is outside the branch, so it still leads to the root, and then so does `id`.
     @outside_still_leads_up(next, id, parent)
     next.within_by_parent(id, @root)
     @rooted_if_kept(next)
@@ -88,14 +87,11 @@ proof fn Outline.removal_stays_rooted(self, top: Id) {
   @parents_exist()
   @detached_is_reparented(top)
   @within_by_parent(top, top)
-  @within_by_parent(@root, top)
   prove every id: Id {
     if next.has(id) { next.is_within(id, @root) }
   } by {
     @outside_still_leads_up(next, top, id)
   }
-
-  unfold next.is_rooted()
 }
 
 // Whether this outline has an earlier one's nodes under the same parents, except for one node.
@@ -124,20 +120,11 @@ pub proof fn Outline.within_by_parent(self, id: Id, top: Id) {
   claim @is_within(id, top)
     == (id == top or (@parent(id) is some(parent) and @is_within(parent, top)))
 
-  unfold @is_within(id, top)
-  @ancestor_is_above(id, 0)
   if @parent(id) is some(parent) {
-    unfold @is_within(parent, top)
     prove every steps: Steps {
       if @ancestor(parent, steps.count) == top { @is_within(id, top) }
     } by {
       @ancestor_is_above(id, max(steps.count, 0) + 1)
-    }
-
-    prove every steps: Steps {
-      if @ancestor(id, steps.count) == top and id != top { @is_within(parent, top) }
-    } by {
-      @ancestor_is_above(parent, steps.count - 1)
     }
   }
 }
@@ -155,30 +142,11 @@ pub proof fn Outline.within_by_parents(self) {
 
 proof fn Outline.ancestor_is_above(self, id: Id, count: Int) {
   claim if @ancestor(id, count) is some(top) { @is_within(id, top) }
-
-  if @ancestor(id, count) is some(top) { @steps_show_within(id, top, Steps { count }) }
-}
-
-proof fn Outline.steps_show_within(self, id: Id, top: Id, steps: Steps) {
-  require @ancestor(id, steps.count) == top
-  claim @is_within(id, top)
-
-  unfold @is_within(id, top)
 }
 
 pub proof fn Outline.leads_to_root(self, id: Id) {
   require @is_rooted(), @has(id)
   claim @is_within(id, @root)
-
-  unfold @is_rooted()
-}
-
-proof fn Outline.has_depth(self, id: Id) {
-  require @is_rooted(), @has(id)
-  claim any steps: Steps { @ancestor(id, steps.count) == @root }
-
-  @leads_to_root(id)
-  unfold @is_within(id, @root)
 }
 
 // Every node but the root has a parent, which is in the outline.
@@ -187,13 +155,7 @@ pub proof fn Outline.parents_exist(self) {
   claim @has(@root) and @parent(@root) is none
   claim every id: Id {
     if @has(id) and id != @root { @parent(id) is some(parent) and @has(parent) }
-  } by {
-    @leads_to_root(id)
-    @within_by_parent(id, @root)
-    if @parent(id) is some(parent) { @within_by_parent(parent, @root) }
   }
-
-  unfold @is_rooted()
 }
 
 // Whether each node has the same parent in the next outline, or is known to lead to its root.
@@ -220,15 +182,12 @@ proof fn Outline.rooted_if_kept(self, next: Outline<Id, Summary>) {
   } by {
     @still_leads_up(next, id)
   }
-
-  unfold next.is_rooted()
 }
 
 proof fn Outline.still_leads_up(self, next: Outline<Id, Summary>, id: Id) {
   require @is_rooted(), @is_kept_in(next), @has(id)
   claim next.is_within(id, @root)
 
-  @has_depth(id)
   prove every steps: Steps {
     if @ancestor(id, steps.count) == @root { next.is_within(id, @root) }
   } by {
@@ -253,7 +212,6 @@ proof fn Outline.outside_still_leads_up(self, next: Outline<Id, Summary>, top: I
   require @is_rooted(), @is_kept_outside(next, top), @has(id), not @is_within(id, top)
   claim next.is_within(id, @root)
 
-  @has_depth(id)
   prove every steps: Steps {
     if @ancestor(id, steps.count) == @root { next.is_within(id, @root) }
   } by {
@@ -272,7 +230,6 @@ proof fn Outline.outside_still_leads_up_from(
   claim next.is_within(id, @root)
 
   next.within_by_parent(id, @root)
-  @within_by_parent(id, top)
   if depth > 0 and @parent(id) is some(parent) {
     @outside_still_leads_up_from(next, top, parent, depth - 1)
   }
@@ -283,9 +240,6 @@ pub proof fn Outline.has_no_cycle(self, id: Id, parent: Id) {
   require @is_rooted(), @parent(id) == parent
   claim not @is_within(parent, id)
 
-  @has_depth(id)
-  @parents_exist()
-  unfold @is_within(parent, id)
   prove every depth: Steps {
     every lap: Steps {
       if @ancestor(id, depth.count) == @root { @ancestor(parent, lap.count) != id }
@@ -322,7 +276,6 @@ pub proof fn Outline.branch_is_unique(self, top: Id, is_member: fn(Id) -> Bool) 
   claim every id: Id {
     if @has(id) { is_member(id) == @is_within(id, top) }
   } by {
-    @has_depth(id)
     prove every steps: Steps {
       if @ancestor(id, steps.count) == @root { is_member(id) == @is_within(id, top) }
     } by {
@@ -347,7 +300,6 @@ proof fn Outline.branch_is_unique_from(
 
   claim is_member(start) == @is_within(start, top)
 
-  @parents_exist()
   @within_by_parent(start, top)
   if depth > 0 and @parent(start) is some(parent) {
     @branch_is_unique_from(top, parent, depth - 1, is_member)
@@ -362,8 +314,6 @@ proof fn Outline.child_is_smaller(self, parent: Id, child: Id, ids: [Id]) {
   if ids.last() is some(last) {
     @child_is_smaller(parent, child, ids[..ids.size - 1])
     @has_no_cycle(child, parent)
-    @within_by_parent(parent, parent)
-    unfold @is_within(last, child)
     prove every steps: Steps {
       if @ancestor(last, steps.count) == child { @is_within(last, parent) }
     } by {
@@ -377,7 +327,6 @@ proof fn Outline.is_within_parent(self, id: Id, steps: Int, child: Id, parent: I
   claim @is_within(id, parent)
 
   @within_by_parent(id, parent)
-  @within_by_parent(parent, parent)
   if steps > 0 and @parent(id) is some(above) { @is_within_parent(above, steps - 1, child, parent) }
 }
 

@@ -122,7 +122,6 @@ proof fn Rehearsal.removal_mirrors(
   }
 
   was.outline.branch_is_unique(top, id => @ref_of(id) is none)
-  was.outline.detached_is_reparented(top)
   prove every id: Id { @mirrors_at(next, id) } by { prove was.mirrors_at(was.outline, id) }
 }
 
@@ -186,7 +185,6 @@ proof fn Rehearsal.move_mirrors(
 
   claim @mirrors(next)
 
-  prove was.mirrors_at(was.outline, id)
   if was.outline.parent_at(place) is some(above) {
     was.outline.detached_is_reparented(id)
     if place != :before(id) and place != :after(id) {
@@ -195,6 +193,4 @@ proof fn Rehearsal.move_mirrors(
 
     prove next.is_reparented(was.outline, id, above)
   }
-
-  prove every other: Id { @mirrors_at(next, other) } by { prove was.mirrors_at(was.outline, other) }
 }

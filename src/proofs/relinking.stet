@@ -81,10 +81,6 @@ proof fn Row.links_agree(self, slot: Slot) {
   }
 
   claim if @right_of(slot) is some(right) { @is_placed(right) and @up_of(right) == slot }
-
-  prove @fits(slot)
-
-  if @up_of(slot) is some(up) { prove @fits(up) }
 }
 
 // The entry just before a span is above it. So only one empty hook lies between two neighbors.
@@ -93,10 +89,7 @@ proof fn Row.neighbor_is_above(self, slot: Slot, span: Span) {
   decreases @layout.order.size - span.end
   claim @layout.span(@layout.order[span.start - 1]) is some(neighbor) and neighbor.end >= span.end
 
-  prove @fits(slot)
-
   if @up_of(slot) is some(up) and @layout.span(up) is some(above) {
-    prove @fits(up)
     if @left_of(up) == slot { @neighbor_is_above(up, above) }
   }
 }
@@ -108,12 +101,10 @@ proof fn Row.empty_hook_is_alone(self, a: Hook, b: Hook) {
   }
 
   if a is :under(slot, _) and @layout.span(slot) is some(span) {
-    prove @fits(slot)
     if span.start > 0 { @neighbor_is_above(slot, span) }
   }
 
   if b is :under(slot, _) and @layout.span(slot) is some(span) {
-    prove @fits(slot)
     if span.start > 0 { @neighbor_is_above(slot, span) }
   }
 }
@@ -246,9 +237,6 @@ proof fn Row.insert_is_ordered(self, was: Row<Child, Summary>, slot: Slot, child
   require every other: Slot { @is_placed(other) == (other == slot or was.is_placed(other)) }
   claim @is_ordered()
     and identical(@lineup(), was.lineup()[..at] + [some(child)] + was.lineup()[at..])
-
-  unfold was.is_ordered()
-  unfold @is_ordered()
 }
 
 proof fn Row.removal_is_ordered(self, was: Row<Child, Summary>, slot: Slot) {
@@ -262,7 +250,4 @@ proof fn Row.removal_is_ordered(self, was: Row<Child, Summary>, slot: Slot) {
   }
 
   claim @is_ordered() and identical(@lineup(), was.lineup().without(at))
-
-  unfold was.is_ordered()
-  unfold @is_ordered()
 }

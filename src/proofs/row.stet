@@ -164,10 +164,6 @@ proof fn Row.run_is_summed(
     left = total_at(@entries, entry.left)
     @run_is_summed(combiner, entry.left, amount)
     @run_is_summed(combiner, entry.right, amount)
-    prove identical(
-      @shares_at(link),
-      @shares_at(entry.left) + [entry.share] + @shares_at(entry.right),
-    )
     combiner.join_adds(left, entry.share, amount)
     combiner.join_adds(combiner.joined(left, entry.share), total_at(@entries, entry.right), amount)
   }

@@ -14,7 +14,6 @@ pub proof fn Hierarchy.summary_is_fresh_sum(
   decreases outline.branch_size(id)
   claim @summary_of(id) is some(summary) and amount(summary) == outline.fresh_sum(id, amount)
 
-  @node_matches(outline, id)
   prove every child in outline.children(id) {
     if outline.counts_toward(child, id) {
       amount_in(@summary_of(child), amount) == outline.fresh_sum(child, amount)
@@ -27,7 +26,6 @@ pub proof fn Hierarchy.summary_is_fresh_sum(
     shares = @shares_under(outline, id)
     @row_has_shares(outline, id, node)
     node.row.total_is_sum(@combiner, shares, amount)
-    @combiner.join_adds(node.value, node.row.kept_total(), amount)
     outline.sums_its_shares(id, shares, amount)
   }
 }
