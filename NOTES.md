@@ -11,6 +11,8 @@
 4. A batch that would put a node beneath itself changes nothing, and nor does any other batch that's refused.
 5. A branch that opts out adds nothing to the totals above it, and its own summaries stay right.
 6. An edit recomputes only along the paths that it affects, and never refolds all the children of a wide node.
+7. Every node leads up to the root.
+8. A batch is refused only if one of its edits can't be made. Otherwise each edit does what it says, and nothing else.
 
 ## Other rules
 - An id that's removed and inserted again in one batch gets at most one report, which compares its summaries at the two ends of the batch. The new node has no children, and hasn't opted out.

@@ -36,6 +36,7 @@ A node's summary is its own value, combined with its children's summaries from f
 
 - `combine(left, right)` is a named function, and **has to be associative**, since any run of neighbors may be combined first. It needs no identity and no inverse, and its order may matter. So a maximum or joining text will do. For an average, keep a sum and a count.
 - `==` decides whether a summary has changed. If the new one is equal, the old one is kept, and recomputing stops there.
+- Adding Ints gives the exact sum, or panics if a partial total overflows. With sizes that are never negative, that takes a branch whose own total doesn't fit. With mixed signs, any run of siblings has to fit too.
 - Adding floats isn't quite associative, so such a total can change in its last digits when siblings are regrouped. Add integers or Decimals instead. A NaN equals nothing, and so is reported each time it's recomputed.
 
 ## Calls
@@ -66,17 +67,22 @@ A node keeps its children in a balanced tree of partial totals. So an edit calls
 With a million nodes that add up Ints, all under one parent or ten under each, building took 0.4 s and a one-edit batch took 1.5 to 3.5 µs. In a chain a million deep, changing the deepest value took 80 ms, and each move down there took 20 ms. Memory peaked at 320 MB. To measure that yourself, run `stet build test/scale.stet -o tmp/scale && tmp/scale 1000000`.
 
 ## What's proved and what's tested
-These are proved, for calls that don't panic:
-- After any batch, every summary is the node's value combined in order with the summaries of those of its `children` that haven't opted out. That supposes that `combine` is associative on all values and that `==` tells all summaries apart. So it leaves out floats, Sets and Maps, and sums that can overflow in one grouping and not in another, like `add` above.
-- A batch reports exactly the nodes whose summaries changed, each once, with their summaries from before and after it.
-- A batch that's refused leaves the tree exactly as it was.
+These are proved, for calls that return:
+- **It stays one tree.** Every node leads up to the root, none is beneath itself, and each is listed once, by its parent alone.
+- **A batch is refused just when one of its edits can't be made,** as when it would put a node beneath itself. The refusal names the first such edit, the node and the reason, and the tree is left exactly as it was.
+- **Each edit of an accepted batch does what it says, and nothing else,** as seen by `has`, `value`, `parent`, `children` and `is_opted_out`. That includes sibling order. src/outline.stet says what each edit should do and when it can't be made, so read that to judge these two claims.
+- **Every summary is a fresh fold of its whole branch,** in sibling order, without the branches that have opted out. That supposes that `combine` is associative on all values, which a sum that can overflow isn't.
+- **If `combine` adds Ints, every summary is the exact sum of its branch,** again without those that have opted out. That covers `add` above, with values of either sign. It also covers a field of a record that's added up, though not that record's other fields.
+- **A batch reports exactly the nodes whose summaries changed,** each once, with their summaries from before and after it.
 
-The proofs are checked for the types and functions in proved.stet, the demo and the scale script. One of those functions depends on order and has no inverse, and is proved to meet both conditions.
+The fold and the sum also suppose that `==` tells all summaries apart, so they leave out floats, Sets and Maps.
+
+The proofs are checked for particular types and functions, most of which are in proved.stet. Three of those functions are proved to meet the conditions: `add`, one that adds a field of a record, and one that depends on order and has no inverse. If your program has claims of its own, its release may prove some of the package's again for your types. That took over a minute for a program with three kinds of tree.
 
 These are only tested, mostly against a model that folds every branch afresh:
-- Which batches are refused, including every one that would put a node beneath itself.
-- That each edit does what it says, such as putting a node in the right place, and that a nested `Branch` becomes the right tree.
-- The order of the reports.
-- How little is recomputed, and that calls end without a panic, even in very wide or deep trees.
+- That calls end, and end without a panic, even in very wide or deep trees, or with sizes that add up to the largest Int.
+- That a nested `Branch` becomes the right edits, and so the right tree. The tests draw its shape, and also try a very wide one and a very deep one.
+- The order of the reports, and `size()`.
+- How little is recomputed, and that a wide node's partial totals stay balanced.
 
 The proofs rely on a few checks that run on every call, such as that a link is free before it's used. Only a bug in the package could fail one. Nothing checks that your `combine` is associative, and if it panics, so does `apply`.
