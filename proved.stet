@@ -3,8 +3,11 @@
 
 import ./subtotals { Branch, Change, Edit, Tree }
 
+// Two of these can be `==` and still differ, by the sign of a zero or the order of the Set.
+pub data Reading { celsius: F64, alarms: Set<Text> }
+
 // A summary that depends on the order of its parts, and has no inverse and no identity.
-pub data Readings { first: Int, last: Int, highest: Int }
+pub data Readings { first: Reading, last: Reading, highest: Int }
 
 fn in_sequence(left: Readings, right: Readings) -> Readings {
   Readings { first: left.first, last: right.last, highest: max(left.highest, right.highest) }
@@ -26,7 +29,7 @@ pub fn send(
 
 pub proof fn readings_are_folded(tree: Tree<Int, Readings>, id: Int) {
   require tree.is_lawful()
-  claim tree.summary(id) == tree.fresh_fold(id)
+  claim identical(tree.summary(id), tree.fresh_fold(id))
 
   tree.summary_is_fresh_fold(id)
 }
@@ -57,10 +60,14 @@ pub fn send_sizes(edit tree: Tree<Text, Int>, edits: [Edit<Text, Int>]) -> List<
 }
 
 // One field of a record can be a sum, whatever is done with the others.
-pub data Folder { bytes: Int, newest: Int }
+pub data Folder { bytes: Int, newest: Int, owners: Set<Text> = Set() }
 
 fn merge(left: Folder, right: Folder) -> Folder {
-  Folder { bytes: left.bytes + right.bytes, newest: max(left.newest, right.newest) }
+  Folder {
+    bytes: left.bytes + right.bytes,
+    newest: max(left.newest, right.newest),
+    owners: left.owners,
+  }
 }
 
 fn bytes_of(folder: Folder) -> Int { folder.bytes }

@@ -234,14 +234,14 @@ pub proof fn Tree.summary_is_fold(self, id: Id) {
   }
 }
 
-// Whether the combining function is associative, and `==` tells any two summaries apart.
+// Whether the combining function is associative.
 pub spec fn Tree.is_lawful(self) -> Bool {
-  @hierarchy.combiner.is_associative() and @hierarchy.combiner.has_exact_equality()
+  @hierarchy.combiner.is_associative()
 }
 
-// Whether the combining function adds up this amount unless it panics, and `==` is exact.
+// Whether the combining function adds up this amount unless it panics.
 pub spec fn Tree.adds_up(self, amount: fn(Summary) -> Int) -> Bool {
-  @hierarchy.combiner.adds(amount) and @hierarchy.combiner.has_exact_equality()
+  @hierarchy.combiner.adds(amount)
 }
 
 pub spec fn Tree.fresh_fold(self, id: Id) -> Summary? {

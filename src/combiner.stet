@@ -56,16 +56,6 @@ pub spec fn amount_in<Summary: Copy + Owned>(share: Summary?, amount: fn(Summary
   if share is some(summary) { amount(summary) } else { 0 }
 }
 
-// Whether summaries that are `==` are the same in every way. That isn't so of 0.0 and -0.0, or of
-// two Sets in different orders.
-pub spec fn Combiner.has_exact_equality(self) -> Bool {
-  every a: Summary {
-    every b: Summary {
-      if a == b { identical(a, b) }
-    }
-  }
-}
-
 proof fn Combiner.regroup(self, a: Summary?, b: Summary?, c: Summary?) {
   require @is_associative()
   claim identical(@joined(@joined(a, b), c), @joined(a, @joined(b, c)))

@@ -69,9 +69,7 @@ pub type Hierarchy<Id: Key + Copy + Owned, Summary: Equal + Copy + Owned> {
     if @nodes.get(handle) is some(node) and not node.is_stale {
       node.row.is_refreshed()
         and @combiner.can_join(node.value, node.row.kept_total())
-        and if @combiner.has_exact_equality() {
-          identical(node.summary, @combiner.joined(node.value, node.row.kept_total()))
-        }
+        and identical(node.summary, @combiner.joined(node.value, node.row.kept_total()))
     }
   }
   // An edit leaves nothing stale that `settle` wouldn't find.

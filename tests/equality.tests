@@ -1,6 +1,7 @@
 // Summaries that `==` can't tell apart, though `combine` can. It ignores the order of a Set.
 
-import subtotals { Change, Tree }
+import random
+import subtotals { Change, Edit, Place, Tree }
 
 type Senders = Set<Text>
 
@@ -20,4 +21,53 @@ test "a new order inside a Set reaches the summaries above it" {
   expect tree.apply([:move("memo", :before("bill"))])
     == [Change { id: "all", before: Set.of(["cy", "al"]), after: Set.of(["cy", "bo"]) }]
   expect tree.summary("inbox")?.keys() == ["bo", "al"]
+}
+
+type Step = Edit<Int, Senders>
+
+const id_count = 6
+
+// This reads only values and the tree's shape, and never a summary.
+fn fresh_fold(tree: Tree<Int, Senders>, id: Int) -> Senders? {
+  var summary = copy try tree.value(id)
+  for child in try tree.children(id) {
+    if tree.is_opted_out(child) == false {
+      summary = first_two(summary, try fresh_fold(tree, child))
+    }
+  }
+
+  summary
+}
+
+// There are few senders, so that the same ones often come in another order.
+fn random_step(edit rng: random.Rng) -> Step {
+  (id, other) = (rng.below(id_count), rng.below(id_count))
+  value = Set.of(List<Text>.filled_by(rng.below(3), _ => "{rng.below(3)}"))
+  places: List<Place<Int>> = [:first_in(other), :last_in(other), :before(other), :after(other)]
+  place = places[rng.below(4)]
+  match rng.below(12) {
+    0..=3 => :insert(id, value, place)
+    4 => :remove(id)
+    5 | 6 => :move(id, place)
+    7 => :opt_out(id)
+    8 => :opt_in(id)
+    else => :set(id, value)
+  }
+}
+
+test "Sets are fresh folds even in their order, and == decides which are reported" (seed: u64) {
+  var tree = Tree<Int, Senders>.new(0, Set(), first_two), rng = random.new(seed)
+  for _ in 0..100 {
+    steps = List<Step>.filled_by(1 + rng.below(3), _ => random_step(edit rng))
+    before = List<Senders?>.filled_by(id_count, id => fresh_fold(tree, id))
+    changes = tree.apply(steps) catch _ { continue }
+    var expected = List<Change<Int, Senders>>()
+    for id in 0..id_count {
+      after = fresh_fold(tree, id)
+      expect tree.summary(id)?.keys() == after?.keys()
+      if after != before[id] { expected.push(Change { id, before: before[id], after }) }
+    }
+
+    expect changes.sorted_by(change => change.id) == expected
+  }
 }

@@ -35,7 +35,7 @@ pub spec fn Hierarchy.share_of(self, handle: Handle<Summary>) -> Summary? {
 }
 
 pub proof fn Hierarchy.summary_is_fold(self, handle: Handle<Summary>, children: [Handle<Summary>]) {
-  require @is_settled(), @combiner.is_associative(), @combiner.has_exact_equality()
+  require @is_settled(), @combiner.is_associative()
   require @nodes.has(handle), @nodes.at(handle).row.lists(children)
 
   spec node = @nodes.at(handle)
@@ -48,7 +48,7 @@ pub proof fn Hierarchy.summary_is_fold(self, handle: Handle<Summary>, children: 
 }
 
 pub proof fn Hierarchy.summary_is_fresh_fold(self, outline: Outline<Id, Summary>, id: Id) {
-  require @is_settled(), @combiner.is_associative(), @combiner.has_exact_equality()
+  require @is_settled(), @combiner.is_associative()
   require @matches(outline), outline.is_rooted()
   decreases outline.branch_size(id)
   claim identical(@summary_of(id), outline.fresh_fold(id, @combiner))

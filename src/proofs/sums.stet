@@ -9,7 +9,7 @@ pub proof fn Hierarchy.summary_is_fresh_sum(
   id: Id,
   amount: fn(Summary) -> Int,
 ) {
-  require @is_settled(), @combiner.adds(amount), @combiner.has_exact_equality()
+  require @is_settled(), @combiner.adds(amount)
   require @matches(outline), outline.is_rooted(), outline.has(id)
   decreases outline.branch_size(id)
   claim @summary_of(id) is some(summary) and amount(summary) == outline.fresh_sum(id, amount)
