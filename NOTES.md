@@ -5,7 +5,7 @@
 - **Has an inserted or a removed node "changed"?** Yes, for now. It's reported with no old summary, or with no new one, so that a caller can keep a display right from the reports alone.
 
 ## Rules that must always hold
-1. Every summary equals a fresh fold of its branch in sibling order, even when the combining function has no inverse.
+1. Every summary equals a fresh fold of its branch in sibling order, even when the combining function has no inverse, or tells apart summaries that `==` doesn't.
 2. A node is reported only if its summary changed.
 3. No change goes unreported. Each is reported once, with the summaries from before and after the batch.
 4. A batch that would put a node beneath itself changes nothing, and nor does any other batch that's refused.

@@ -35,9 +35,9 @@ demo/main.stet is a longer example, which starts from a nested tree and handles 
 A node's summary is its own value, combined with its children's summaries from first to last, apart from children that have opted out. Values and summaries have one type, so use a record to keep several things, such as tasks done and tasks in all.
 
 - `combine(left, right)` is a named function, and **has to be associative**, since any run of neighbors may be combined first. It needs no identity and no inverse, and its order may matter. So a maximum or joining text will do. For an average, keep a sum and a count.
-- `==` decides whether a summary has changed. If the new one is equal, the old one is kept, and recomputing stops there.
+- `==` decides whether a summary is reported. So a Set or a Map that only changes its order isn't, though `summary(id)` and the summaries above it follow the new order.
 - Adding Ints gives the exact sum, or panics if a partial total overflows. With sizes that are never negative, that takes a branch whose own total doesn't fit. With mixed signs, any run of siblings has to fit too.
-- Adding floats isn't quite associative, so such a total can change in its last digits when siblings are regrouped. Add integers or Decimals instead. A NaN equals nothing, and so is reported each time it's recomputed.
+- Adding floats isn't quite associative, so such a total can change in its last digits when siblings are regrouped. Add integers or Decimals instead. A NaN equals nothing, so a summary that holds one is reported after any edit that counts toward it.
 
 ## Calls
 | Call | What it does |
@@ -62,7 +62,7 @@ Each `Change { id, before, after }` compares the tree before the batch with the 
 If an edit can't be made, the batch changes nothing, and fails with `Refusal { index, id, reason }`. The reason is `:unknown_id`, `:id_in_use`, `:beneath_itself`, `:removes_root` or `:beside_root`.
 
 ## Cost
-A node keeps its children in a balanced tree of partial totals. So an edit calls `combine` O(log width) times at each ancestor, until a summary stays the same or has opted out, and a batch recomputes each total at most once. Reading a summary is a lookup. A batch also walks once through the ancestors of what it touched, each move to a new parent walks up to the root to rule out a cycle, and a removal visits its branch.
+A node keeps its children in a balanced tree of partial totals. So an edit calls `combine` O(log width) times at each ancestor, up to the root or a branch that has opted out, even if no summary changes. A batch recomputes each total at most once. Reading a summary is a lookup. A batch also walks once through the ancestors of what it touched, each move to a new parent walks up to the root to rule out a cycle, and a removal visits its branch.
 
 With a million nodes that add up Ints, all under one parent or ten under each, building took 0.4 s and a one-edit batch took 1.5 to 3.5 µs. In a chain a million deep, changing the deepest value took 80 ms, and each move down there took 20 ms. Memory peaked at 320 MB. To measure that yourself, run `stet build test/scale.stet -o tmp/scale && tmp/scale 1000000`.
 
@@ -73,11 +73,9 @@ These are proved, for calls that return:
 - **Each edit of an accepted batch does what it says, and nothing else,** as seen by `has`, `value`, `parent`, `children` and `is_opted_out`. That includes sibling order. src/outline.stet says what each edit should do and when it can't be made, so read that to judge these two claims.
 - **Every summary is a fresh fold of its whole branch,** in sibling order, without the branches that have opted out. That supposes that `combine` is associative on all values, which a sum that can overflow isn't.
 - **If `combine` adds Ints, every summary is the exact sum of its branch,** again without those that have opted out. That covers `add` above, with values of either sign. It also covers a field of a record that's added up, though not that record's other fields.
-- **A batch reports exactly the nodes whose summaries changed,** each once, with their summaries from before and after it.
+- **A batch reports exactly the nodes whose summaries changed,** each once, with their summaries from before and after it. That's as `==` judges them, so a NaN may be reported again.
 
-The fold and the sum also suppose that `==` tells all summaries apart, so they leave out floats, Sets and Maps.
-
-The proofs are checked for particular types and functions, most of which are in proved.stet. Three of those functions are proved to meet the conditions: `add`, one that adds a field of a record, and one that depends on order and has no inverse. If your program has claims of its own, its release may prove some of the package's again for your types. That took over a minute for a program with three kinds of tree.
+The proofs are checked for particular types and functions, most of which are in proved.stet. Three of those functions are proved to meet the conditions: `add`, one that adds a field of a record, and one that depends on order, has no inverse, and carries floats and Sets. If your program has claims of its own, its release may prove some of the package's again for your types. That took over a minute for a program with three kinds of tree.
 
 These are only tested, mostly against a model that folds every branch afresh:
 - That calls end, and end without a panic, even in very wide or deep trees, or with sizes that add up to the largest Int.

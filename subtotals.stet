@@ -93,7 +93,8 @@ pub fn Tree.apply(edit self, edits: [Edit<Id, Summary>]) -> List<Change<Id, Summ
   // No change goes unreported, and no node is reported twice.
   claim if succeeds {
     every id: Id {
-      identical(@summary(id), (old self).summary(id)) or any change in result { change.id == id }
+      batch.is_unchanged((old self).summary(id), @summary(id))
+        or any change in result { change.id == id }
     }
   }
 
@@ -235,9 +236,7 @@ pub proof fn Tree.summary_is_fold(self, id: Id) {
 }
 
 // Whether the combining function is associative.
-pub spec fn Tree.is_lawful(self) -> Bool {
-  @hierarchy.combiner.is_associative()
-}
+pub spec fn Tree.is_lawful(self) -> Bool { @hierarchy.combiner.is_associative() }
 
 // Whether the combining function adds up this amount unless it panics.
 pub spec fn Tree.adds_up(self, amount: fn(Summary) -> Int) -> Bool {

@@ -22,6 +22,11 @@ pub type Edit<Id, Summary> =
 // A node's summary on each side of a batch, or none on a side where it wasn't in the tree.
 pub data Change<Id, Summary> { id: Id, before: Summary?, after: Summary? }
 
+// Whether there's nothing to report. A NaN that's left alone is unchanged, though it isn't equal.
+pub spec fn is_unchanged<Summary: Equal>(before: Summary?, after: Summary?) -> Bool {
+  before == after or identical(before, after)
+}
+
 // The first edit that couldn't be made, by its index in the batch, and the node that's at fault.
 pub data Refusal<Id> { index: Size, id: Id, reason: Reason }
 

@@ -6,7 +6,7 @@
 part proofs/hierarchy, proofs/matching, proofs/sums
 
 import idmap { NamedIdMap }
-import ./batch { Change, Edit, Place }
+import ./batch { Change, Edit, Place, is_unchanged }
 import ./combiner { Combiner, amount_in }
 import ./outline as plain { Item, Outline, position_among }
 import ./row { Gap, Row, Slot }
@@ -18,7 +18,7 @@ type Seat<Summary: Copy + Owned> { parent: Handle<Summary>, slot: Slot }
 
 pub type Node<Summary: Copy + Owned> {
   pub readonly value: Summary,
-  // The summary that was last reported, so a new node has none until it's settled.
+  // The summary as of the last batch, so a new node has none until it's settled.
   pub readonly summary: Summary? = none,
   pub readonly row: Row<Handle<Summary>, Summary> = Row.new(),
   pub readonly is_opted_out: Bool = false,
@@ -38,7 +38,7 @@ pub type Hierarchy<Id: Key + Copy + Owned, Summary: Equal + Copy + Owned> {
   pub readonly combiner: Combiner<Summary>,
   // The nodes that edits have made stale. Some may have been removed since.
   touched: List<Handle<Summary>> = [],
-  // The last reported summaries of the nodes that edits have removed.
+  // The summaries that the nodes which edits have removed had before the batch.
   removed: Map<Id, Summary> = Map(),
 }
   // A partial total that isn't marked as stale is right.
@@ -325,7 +325,7 @@ pub fn Hierarchy.settle(edit self) -> List<Change<Id, Summary>> {
   }
 
   claim every id: Id {
-    identical(@summary_of(id), (old self).last_reported(id))
+    is_unchanged((old self).last_reported(id), @summary_of(id))
       or any change in result { change.id == id }
   }
 
@@ -342,8 +342,14 @@ pub fn Hierarchy.settle(edit self) -> List<Change<Id, Summary>> {
     }
 
     invariant every id: Id {
-      identical(@summary_of(id), (old self).last_reported(id))
+      is_unchanged((old self).last_reported(id), @summary_of(id))
         or any change in changes { change.id == id }
+    }
+
+    invariant every id: Id {
+      if @nodes.find(id) is some(waiting) and affected[..at].has(waiting) {
+        identical(@summary_of(id), (old self).last_reported(id))
+      }
     }
 
     invariant if (old self).is_tracked() {
@@ -405,12 +411,18 @@ fn Hierarchy.affected(self) -> List<Handle<Summary>> {
   affected.keys()
 }
 
-// Recomputes a node if it's stale. Its parent only becomes stale if the summary really changed.
+// Recomputes a node if it's stale, and returns a Change unless the summary is equal to the last. An
+// equal one is still kept and passed up, since `combine` may tell apart what `==` can't, such as
+// two Sets in different orders.
 fn Hierarchy.refresh(edit self, handle: Handle<Summary>) -> Change<Id, Summary>? {
   claim identical(@removed, old @removed)
   claim @has_same_shape(old self)
   claim every id: Id {
-    result?.id == id or identical(@summary_of(id), (old self).summary_of(id))
+    @nodes.find(id) == handle or identical(@summary_of(id), (old self).summary_of(id))
+  }
+
+  claim every id: Id {
+    result?.id == id or is_unchanged((old self).summary_of(id), @summary_of(id))
   }
 
   claim if result is some(change) {
@@ -432,10 +444,10 @@ fn Hierarchy.refresh(edit self, handle: Handle<Summary>) -> Change<Id, Summary>?
   node.row.refresh(@combiner)
   node.is_stale = false
   after = @combiner.join(node.value, node.row.total())
-  if after == node.summary { return none }
-
   before = replace(edit node.summary, after)
   if not node.is_opted_out { pass_share_up(edit @nodes, handle) }
+  if before == after { return none }
+
   Change { id: @nodes.name_of(handle), before, after }
 }
 

@@ -61,9 +61,9 @@ test "a batch that touches every child recomputes each partial total once" {
   expect changes[1023] == Change { id: 1, before: 0, after: 1023 }
 }
 
-test "recomputing stops at a summary that stays the same" {
+test "an edit that's hidden from its ancestors is reported alone, and spares other branches" {
   var tree = two_wide_branches()
-  _ = tree.apply([:set(0, sentinel)])
+  _ = tree.apply([:set(2, sentinel)])
   tree.combiner.combine = larger_unless_sentinel
   expect tree.apply([:set(10_000, -1)]).map(change => change.id) == [10_000]
 }
