@@ -226,8 +226,6 @@ proof fn Hierarchy.position_matches(
     node.row.lineup_is_exact()
     siblings = outline.children(parent)
     prove identical(node.row.lineup(), @handles_of(siblings))
-    prove 0 <= @position_of(handle) < siblings.size
-      and node.row.lineup()[@position_of(handle)] == handle
     prove siblings[@position_of(handle)] == id
     prove every at, sibling in siblings {
       if sibling == id { at == @position_of(handle) }
@@ -278,11 +276,8 @@ proof fn Hierarchy.added_matches(
 
   prove every other: Id { @matches_at(next, other) } by {
     was.children_match(outline, other)
-    was.node_matches(outline, id)
     prove identical(@handles_of(outline.children(other)), was.handles_of(outline.children(other)))
   }
-
-  unfold @matches(next)
 }
 
 proof fn Hierarchy.children_match(self, outline: Outline<Id, Summary>, id: Id) {
@@ -385,7 +380,6 @@ proof fn Hierarchy.relinked_matches(
   claim @matches(next)
 
   was.has_one_id_each()
-  was.node_matches(outline, above)
   prove every other: Id { @matches_at(next, other) } by {
     prove identical(@handles_of(next.children(other)), was.handles_of(next.children(other)))
   }

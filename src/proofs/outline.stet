@@ -84,8 +84,6 @@ proof fn Outline.removal_stays_rooted(self, top: Id) {
 
   claim next.is_rooted() and next.root == @root
 
-  @parents_exist()
-  @detached_is_reparented(top)
   @within_by_parent(top, top)
   prove every id: Id {
     if next.has(id) { next.is_within(id, @root) }

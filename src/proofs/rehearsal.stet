@@ -122,7 +122,6 @@ proof fn Rehearsal.removal_mirrors(
   }
 
   was.outline.branch_is_unique(top, id => @ref_of(id) is none)
-  prove every id: Id { @mirrors_at(next, id) } by { prove was.mirrors_at(was.outline, id) }
 }
 
 // Whether the only change is that `id` names this node, which is under this parent.
@@ -190,7 +189,5 @@ proof fn Rehearsal.move_mirrors(
     if place != :before(id) and place != :after(id) {
       was.outline.detached(id).attached_is_reparented(id, place, above)
     }
-
-    prove next.is_reparented(was.outline, id, above)
   }
 }

@@ -164,6 +164,8 @@ proof fn Row.run_is_summed(
     left = total_at(@entries, entry.left)
     @run_is_summed(combiner, entry.left, amount)
     @run_is_summed(combiner, entry.right, amount)
+
+    // An entry's total is two joins, and each adds up its two sides.
     combiner.join_adds(left, entry.share, amount)
     combiner.join_adds(combiner.joined(left, entry.share), total_at(@entries, entry.right), amount)
   }
