@@ -3,6 +3,10 @@
 ## Open questions
 - **Is a batch judged edit by edit, or only by where it ends?** Edit by edit, for now. A batch is refused if any of its moves would put a node beneath itself, even if a later edit would undo that. To swap a parent and its child, move the child out first.
 - **Has an inserted or a removed node "changed"?** Yes, for now. It's reported with no old summary, or with no new one, so that a caller can keep a display right from the reports alone.
+- **Is a Set or a Map that only changes its order a change?** No, for now, since `==` says that it isn't. So a display that lists one in order, and is kept from the reports alone, can show the old order. Reporting it would take a comparison that the caller supplies, and so would not reporting a NaN that's still a NaN.
+- **May an edit recompute its ancestors when its own summary stays the same?** Yes, for now, since rule 1 needs it when `==` ignores something that `combine` looks at. With a caller's exact comparison it could stop early, which would make such edits much cheaper for large summaries.
+- **Must a sum that fits from first to last never overflow?** No, for now. A node worth -10, whose children are worth the largest Int and 5, panics, because the children are added first. Ruling that out means refolding a wide node's children, or having callers add in a wider type.
+- **Do chains that are tens of thousands deep matter?** Not much, for now. Each move to a new parent walks up to the root, so one batch that chains 20,000 nodes by moves takes 4 s, and twice as many would take four times as long. Avoiding that needs a second index of the tree.
 
 ## Rules that must always hold
 1. Every summary equals a fresh fold of its branch in sibling order, even when the combining function has no inverse, or tells apart summaries that `==` doesn't.

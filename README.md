@@ -37,7 +37,7 @@ A node's summary is its own value, combined with its children's summaries from f
 - `combine(left, right)` is a named function, and **has to be associative**, since any run of neighbors may be combined first. It needs no identity and no inverse, and its order may matter. So a maximum or joining text will do. For an average, keep a sum and a count.
 - `==` decides whether a summary is reported. So a Set or a Map that only changes its order isn't, though `summary(id)` and the summaries above it follow the new order.
 - Adding Ints gives the exact sum, or panics if a partial total overflows. With sizes that are never negative, that takes a branch whose own total doesn't fit. With mixed signs, any run of siblings has to fit too.
-- Adding floats isn't quite associative, so such a total can change in its last digits when siblings are regrouped. Add integers or Decimals instead. A NaN equals nothing, so a summary that holds one is reported after any edit that counts toward it.
+- Adding floats isn't quite associative, so such a total can differ from a fresh fold, and change when siblings are regrouped. That's in its last digits, unless large values cancel out: 1e17, -1e17 and 1 can come to 0. Add integers or Decimals instead. A NaN equals nothing, so a summary that holds one is reported after any edit that counts toward it.
 
 ## Calls
 | Call | What it does |
@@ -66,6 +66,8 @@ A node keeps its children in a balanced tree of partial totals. So an edit calls
 
 With a million nodes that add up Ints, all under one parent or ten under each, building took 0.4 s and a one-edit batch took 1.5 to 3.5 µs. In a chain a million deep, changing the deepest value took 80 ms, and each move down there took 20 ms. Memory peaked at 320 MB. To measure that yourself, run `stet build test/scale.stet -o tmp/scale && tmp/scale 1000000`.
 
+Try large trees with `stet build`. In an unoptimized build, as under `stet run`, std's IdMap makes each insert and removal take time in proportion to the tree's size, so building 80,000 nodes took 4.6 s.
+
 ## What's proved and what's tested
 These are proved, for calls that return:
 - **It stays one tree.** Every node leads up to the root, none is beneath itself, and each is listed once, by its parent alone.
@@ -75,7 +77,7 @@ These are proved, for calls that return:
 - **If `combine` adds Ints, every summary is the exact sum of its branch,** again without those that have opted out. That covers `add` above, with values of either sign. It also covers a field of a record that's added up, though not that record's other fields.
 - **A batch reports exactly the nodes whose summaries changed,** each once, with their summaries from before and after it. That's as `==` judges them, so a NaN may be reported again.
 
-The proofs are checked for particular types and functions, most of which are in proved.stet. Three of those functions are proved to meet the conditions: `add`, one that adds a field of a record, and one that depends on order, has no inverse, and carries floats and Sets. If your program has claims of its own, its release may prove some of the package's again for your types. That took over a minute for a program with three kinds of tree.
+The proofs are checked for particular types and functions, most of which are in proved.stet. Three of those functions are proved to meet the fold's or the sum's condition: `add`, one that adds a field of a record, and one that depends on order, has no inverse, and carries floats and Sets. Nothing checks that your own `combine` does. If your program has claims of its own, its release may prove some of the package's again for your types. That took over a minute for a program with three kinds of tree.
 
 These are only tested, mostly against a model that folds every branch afresh:
 - That calls end, and end without a panic, even in very wide or deep trees, or with sizes that add up to the largest Int.
@@ -83,4 +85,4 @@ These are only tested, mostly against a model that folds every branch afresh:
 - The order of the reports, and `size()`.
 - How little is recomputed, and that a wide node's partial totals stay balanced.
 
-The proofs rely on a few checks that run on every call, such as that a link is free before it's used. Only a bug in the package could fail one. Nothing checks that your `combine` is associative, and if it panics, so does `apply`.
+The proofs rely on a few checks that run on every call, such as that a link is free before it's used. Only a bug in the package could fail one. If your `combine` panics, so does `apply`.
