@@ -39,6 +39,17 @@ A node's summary is its own value, combined with its children's summaries from f
 - Adding Ints gives the exact sum, or panics if a partial total overflows. With sizes that are never negative, that takes a branch whose own total doesn't fit. With mixed signs, any run of siblings has to fit too.
 - Adding floats isn't quite associative, so such a total can differ from a fresh fold, and change when siblings are regrouped. That's in its last digits, unless large values cancel out: 1e17, -1e17 and 1 can come to 0. Add integers or Decimals instead. A NaN equals nothing, so a summary that holds one is reported after any edit that counts toward it.
 
+A summary type can define its own equality, to report a new order or to quiet a NaN. For the first, compare the Sets' `keys()`. This does the second:
+```stet
+type Weight { grams: F64 }
+
+Weight is Equal {
+  fn equals(self, other: Self) -> Bool {
+    @grams == other.grams or (@grams.is_nan() and other.grams.is_nan())
+  }
+}
+```
+
 ## Calls
 | Call | What it does |
 |-|-|

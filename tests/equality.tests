@@ -71,3 +71,40 @@ test "Sets are fresh folds even in their order, and == decides which are reporte
     expect changes.sorted_by(change => change.id) == expected
   }
 }
+
+type Preview { senders: Senders }
+
+Preview is Equal {
+  fn equals(self, other: Self) -> Bool { @senders.keys() == other.senders.keys() }
+}
+
+fn in_order(left: Preview, right: Preview) -> Preview {
+  Preview { senders: left.senders.union(right.senders) }
+}
+
+test "a summary with its own equality can report a new order" {
+  var tree = Tree<Int, Preview>.new(0, Preview { senders: Set() }, in_order)
+  _ = tree.apply([
+    :insert(1, Preview { senders: Set.of(["al"]) }, :last_in(0)),
+    :insert(2, Preview { senders: Set.of(["bo"]) }, :last_in(0)),
+  ])
+
+  expect tree.apply([:move(2, :before(1))]).map(change => change.id) == [0]
+}
+
+// README.md shows this type.
+type Weight { grams: F64 }
+
+Weight is Equal {
+  fn equals(self, other: Self) -> Bool {
+    @grams == other.grams or (@grams.is_nan() and other.grams.is_nan())
+  }
+}
+
+fn together(left: Weight, right: Weight) -> Weight { Weight { grams: left.grams + right.grams } }
+
+test "a summary with its own equality can quiet a NaN" {
+  var tree = Tree<Int, Weight>.new(0, Weight { grams: 0.0 / 0.0 }, together)
+  expect tree.apply([:insert(1, Weight { grams: 5.0 }, :last_in(0))]).map(change => change.id)
+    == [1]
+}
