@@ -150,6 +150,25 @@ pub fn Tree.children(self, id: read Id) -> List<Id>? {
   (try @node(id)).row.children().map(child => copy @hierarchy.nodes.name_of(child))
 }
 
+// The number of a node's children, including those that have opted out.
+pub fn Tree.child_count(self, id: read Id) -> Size? { (try @node(id)).row.size() }
+
+// A node's position in its parent's `children`, from 0. The root has none.
+pub fn Tree.position(self, id: read Id) -> Size? {
+  @hierarchy.position(try @hierarchy.nodes.find(id))
+}
+
+// At most `limit` of a node's children, from the position `start` on. A page that reaches past the
+// last child is short or empty.
+pub fn Tree.page(self, id: read Id, start: Int, limit: Int) -> List<Id>? {
+  require start >= 0, limit >= 0
+
+  row = (try @node(id)).row
+  first = min(start, row.size())
+  end = first + min(limit, row.size() - first)
+  row.children_in(first, end).map(child => copy @hierarchy.nodes.name_of(child))
+}
+
 fn Tree.node(self, id: read Id) -> read Node<Summary>? {
   from self
 

@@ -95,6 +95,12 @@ pub fn Hierarchy.new(
   Hierarchy { nodes, combiner }
 }
 
+// A node's position among its siblings, or none for the root.
+pub fn Hierarchy.position(self, handle: Handle<Summary>) -> Size? {
+  seat = try @nodes.at(handle).seat
+  @nodes.at(seat.parent).row.count_before(seat.slot)
+}
+
 pub fn Hierarchy.perform(edit self, step: Edit<Id, Summary>) {
   claim every outline: Outline<Id, Summary> {
     if (old self).matches(outline) and outline.is_rooted() { @matches(outline.after(step)) }

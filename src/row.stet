@@ -3,9 +3,9 @@
 // A row is an AVL tree whose entries link up as well as down. A child keeps its slot for as long as
 // it's in the row, so an edit starts there with no search, and takes O(log width) steps at worst.
 //
-// Each entry keeps the total of the run of siblings that hangs from it. An edit only marks the
-// totals above it as stale, and `refresh` recomputes those. So a batch pays once for each total,
-// and never combines shares that were neighbors only partway through it.
+// Each entry keeps the total and the size of the run of siblings that hangs from it. An edit only
+// marks the entries above it as stale, and `refresh` recomputes those. So a batch pays once for
+// each total, and never combines shares that were neighbors only partway through it.
 
 part proofs/row, proofs/layout, proofs/relinking
 
@@ -19,6 +19,9 @@ pub type Side = left | right
 // Where a new child goes.
 pub type Gap = end(Side) | beside(Slot, Side)
 
+// Neighbors whose total is kept: one entry's child, or that and all that hang from the entry.
+pub type Run = one(Slot) | all(Slot)
+
 // A link that an entry can hang from.
 type Hook = top | under(Slot, Side)
 
@@ -29,6 +32,7 @@ type Entry<Child: Plain + Equal, Summary: Copy + Owned> {
   total: Summary? = none,
   // The slots that the total covers, in order.
   run: ProofOnly<List<Slot>> = proof_only([]),
+  size: u32 = 1,
   is_stale: Bool = true,
   up: Slot? = none,
   left: Slot? = none,
@@ -109,8 +113,63 @@ fn Row.collect(self, from: Slot?, edit children: List<Child>) {
 
   slot = from else return
   @collect(@entries[slot].left, edit children)
-  children.push(@entries[slot].child else panic("a linked entry has a child"))
+  children.push(@child(slot))
   @collect(@entries[slot].right, edit children)
+}
+
+// The number of children. Like all that goes by position, it needs a row that's been refreshed.
+pub fn Row.size(self) -> Size { @size_from(@top) }
+
+fn Row.size_from(self, from: Slot?) -> Size {
+  if from is some(slot) { @entries[slot].size } else { 0 }
+}
+
+// How many children come before the one in this slot.
+pub fn Row.count_before(self, slot: Slot) -> Size {
+  var count = @size_from(@entries[slot].left), below = slot
+  while @entries[below].up is some(above) {
+    if @entries[above].right == below { count += @size_from(@entries[above].left) + 1 }
+    below = above
+  }
+
+  count
+}
+
+// The children at the positions `start..end`.
+pub fn Row.children_in(self, start: Int, end: Int) -> List<Child> {
+  var children = List<Child>()
+  for run in @runs_in(start, end) {
+    match run {
+      :one(slot) => children.push(@child(slot))
+      :all(slot) => @collect(slot, edit children)
+    }
+  }
+
+  children
+}
+
+fn Row.child(self, slot: Slot) -> Child {
+  @entries[slot].child else panic("a linked entry has a child")
+}
+
+// The O(log width) runs that make up the positions `start..end`, in order.
+pub fn Row.runs_in(self, start: Int, end: Int) -> List<Run> {
+  var runs = List<Run>()
+  @collect_runs(@top, 0, start, end, edit runs)
+  runs
+}
+
+// What hangs from `from` begins at the position `first`.
+// allow(may-not-terminate): each call is a level lower, and a balanced row has under 50 levels.
+fn Row.collect_runs(self, from: Slot?, first: Int, start: Int, end: Int, edit runs: List<Run>) {
+  slot = from else return
+  if start >= end { return }
+  if start == first and end == first + @entries[slot].size { return runs.push(:all(slot)) }
+
+  at = first + @size_from(@entries[slot].left)
+  @collect_runs(@entries[slot].left, first, start, min(end, at), edit runs)
+  if start <= at < end { runs.push(:one(slot)) }
+  @collect_runs(@entries[slot].right, at + 1, max(start, at + 1), end, edit runs)
 }
 
 // The fold of the shares as of the last refresh, or none if no child had one.
@@ -146,6 +205,7 @@ fn Row.refresh_from(edit self, from: Slot?, combiner: Combiner<Summary>) {
   start = combiner.join(@total_from(left), @entries[slot].share)
   @entries[slot].total = combiner.join(start, @total_from(right))
   @entries[slot].run = proof_only(run_at(@entries, left) + [slot] + run_at(@entries, right))
+  @entries[slot].size = u32(@size_from(left) + 1 + @size_from(right))
   @entries[slot].is_stale = false
 }
 

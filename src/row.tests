@@ -44,6 +44,8 @@ fn Pair.check(edit self) {
   }
 
   expect @row.children() == @list.map(sibling => sibling.child)
+  expect @row.size() == @list.size
+  for at, sibling in @list { expect @row.count_before(sibling.slot) == at }
   _ = balanced_height(@row, @row.top)
 }
 
@@ -75,6 +77,27 @@ test "a row agrees with a plain list as it grows wide and empties again" {
   while not pair.list.is_empty() {
     pair.step(:remove(u16(rng.below(1000))))
     pair.check()
+  }
+}
+
+test "any range of positions has its own children" (steps: List<Step>) {
+  var pair = Pair {}
+  for step in steps.first_items(40) { pair.step(step) }
+  pair.check()
+  children = pair.row.children()
+  for end in 0..=children.size {
+    for start in 0..=end {
+      expect pair.row.children_in(start, end) == children[start..end]
+    }
+  }
+}
+
+test "a range of a wide row is at most four runs for each level" {
+  var pair = Pair {}
+  for _ in 0..1023 { pair.step(:insert_at_end(:right)) }
+  pair.check()
+  for start in 0..1023 {
+    for end in [start + 1, 512, 1022, 1023] { expect pair.row.runs_in(start, end).size <= 40 }
   }
 }
 

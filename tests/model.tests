@@ -157,6 +157,11 @@ fn Pair.check_nodes(self) {
     expect @tree.is_opted_out(id) == node.is_opted_out
     expect @tree.children(id) == node.children
     expect @tree.parent(id) == @model.parent(id)
+    expect @tree.child_count(id) == node.children.size
+    for position, child in node.children {
+      expect @tree.position(child) == position
+      expect @tree.page(id, position, 3) == node.children[position..].first_items(3)
+    }
   }
 }
 
