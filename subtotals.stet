@@ -8,6 +8,7 @@ import ./src/branch
 import ./src/hierarchy { Hierarchy, Node }
 import ./src/outline as plain { Outline }
 import ./src/rehearsal { rehearse }
+import ./src/stretch { Reader }
 
 pub type Branch<Id, Summary> = branch.Branch<Id, Summary>
 pub type Place<Id> = batch.Place<Id>
@@ -15,6 +16,8 @@ pub type Edit<Id, Summary> = batch.Edit<Id, Summary>
 pub type Change<Id, Summary> = batch.Change<Id, Summary>
 pub type Refusal<Id> = batch.Refusal<Id>
 pub type Reason = batch.Reason
+pub type ReadRefusal<Id> = batch.ReadRefusal<Id>
+pub type ReadReason = batch.ReadReason
 
 // A tree whose nodes each have an id that the caller chose, a value and a summary. The summary is
 // the node's value, combined with the summaries of its children from first to last, apart from
@@ -167,6 +170,14 @@ pub fn Tree.page(self, id: read Id, start: Int, limit: Int) -> List<Id>? {
   first = min(start, row.size())
   end = first + min(limit, row.size() - first)
   row.children_in(first, end).map(child => copy @hierarchy.nodes.name_of(child))
+}
+
+// Combines the own values of the counted nodes between two places in `top`'s branch, or returns
+// none if there aren't any. They're combined in outline order, whichever place is given first. A
+// node counts unless it's in an opted-out branch beneath the top.
+pub fn Tree.total(self, top: read Id, from: Place<Id>, to: Place<Id>) -> Summary?
+    fails ReadRefusal<Id> {
+  Reader { tree: @hierarchy }.total(top, from, to)
 }
 
 fn Tree.node(self, id: read Id) -> read Node<Summary>? {

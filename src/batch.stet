@@ -1,11 +1,19 @@
 // What a caller sends to a tree, and what it gets back.
 
-// A position among siblings: at one end of a parent's children, or next to a sibling.
+// A position among siblings: at one end of a parent's children, or next to a sibling. To a total or
+// a search, it's a point in outline order.
 pub type Place<Id> =
   | first_in(parent: Id)
   | last_in(parent: Id)
   | before(sibling: Id)
   | after(sibling: Id)
+
+// The node that a place names.
+pub fn Place.id(self) -> read Id {
+  match self {
+    :first_in(id) | :last_in(id) | :before(id) | :after(id) => id
+  }
+}
 
 pub type Edit<Id, Summary> =
   | insert(id: Id, value: Summary, place: Place<Id>)
@@ -40,4 +48,16 @@ pub table Reason | description: Str {
 
 Refusal<Id: Shown> is Shown {
   fn text(self) -> Text { "edit {@index} was refused: {@id} {@reason.description}" }
+}
+
+// Why a total or a search can't be made, and the first id that's at fault.
+pub data ReadRefusal<Id> { id: Id, reason: ReadReason }
+
+pub table ReadReason | description: Str {
+  unknown_id         | "isn't in the tree"
+  outside_branch     | "is outside the branch"
+}
+
+ReadRefusal<Id: Shown> is Shown {
+  fn text(self) -> Text { "a read was refused: {@id} {@reason.description}" }
 }

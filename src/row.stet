@@ -175,6 +175,13 @@ fn Row.collect_runs(self, from: Slot?, first: Int, start: Int, end: Int, edit ru
 // The fold of the shares as of the last refresh, or none if no child had one.
 pub fn Row.total(self) -> read Summary? { @total_from(@top) }
 
+pub fn Row.total_of(self, run: Run) -> read Summary? {
+  match run {
+    :one(slot) => try @entries[slot].share
+    :all(slot) => @total_from(slot)
+  }
+}
+
 fn Row.total_from(self, from: Slot?) -> read Summary? { try @entries[try from].total }
 
 pub fn Row.refresh(edit self, combiner: Combiner<Summary>) {

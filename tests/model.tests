@@ -1,7 +1,7 @@
 // Compares the package with a slow model that keeps no summaries, and folds each branch afresh.
 
 import random
-import subtotals { Edit, Place, Reason, Refusal, Tree }
+import subtotals { Edit, Place, ReadRefusal, Reason, Refusal, Tree }
 
 type Step = Edit<Int, Text>
 
@@ -93,6 +93,46 @@ fn Model.locate(self, place: Place<Int>) -> (Int, Int) {
   }
 }
 
+// What a walk through a branch meets, in outline order.
+type Mark = point(Place<Int>) | counted(Int)
+
+fn Model.walk(self, id: Int, counts: Bool) -> List<Mark> {
+  var marks: List<Mark> = [:point(:before(id))]
+  if counts { marks.push(:counted(id)) }
+  marks.push(:point(:first_in(id)))
+  for child in @nodes[id].children {
+    marks.append(@walk(child, counts and not @nodes[child].is_opted_out))
+  }
+
+  marks + [:point(:last_in(id)), :point(:after(id))]
+}
+
+fn named_by(place: Place<Int>) -> Int {
+  match place {
+    :first_in(id) | :last_in(id) | :before(id) | :after(id) => id
+  }
+}
+
+// The counted nodes between two places.
+fn Model.stretch(self, top: Int, from: Place<Int>, to: Place<Int>) -> List<Int> {
+  for id in [top, named_by(from), named_by(to)] {
+    if not @nodes.has(id) { fail ReadRefusal<Int> { id, reason: :unknown_id } }
+  }
+
+  marks = @walk(top, counts: true)
+  a = marks.find(:point(from))
+    else fail ReadRefusal<Int> { id: named_by(from), reason: :outside_branch }
+  b = marks.find(:point(to))
+    else fail ReadRefusal<Int> { id: named_by(to), reason: :outside_branch }
+  marks[min(a, b)..max(a, b)].filter_map(mark => if mark is :counted(id) { some(id) } else { none })
+}
+
+fn Model.total(self, ids: [Int]) -> Text? {
+  var total = copy @nodes[try ids.first()].value
+  for id in ids[1..] { total = @combine(total, @nodes[id].value) }
+  total
+}
+
 // Joining shows any value that's lost, repeated or out of order.
 fn joined(left: Text, right: Text) -> Text { left + right }
 
@@ -165,12 +205,42 @@ fn Pair.check_nodes(self) {
   }
 }
 
+fn Pair.check_total(self, top: Int, from: Place<Int>, to: Place<Int>) {
+  ids = @model.stretch(top, from, to) catch expected {
+    expect @tree.total(top, from, to) fails refusal and refusal == expected
+    return
+  }
+
+  expect @tree.total(top, from, to) == @model.total(ids)
+}
+
+// Most of these reads stay within a branch, and the rest may name any id.
+fn Pair.check_reads(self, edit rng: random.Rng, id_count: Int) {
+  known = @model.nodes.keys()
+  for _ in 0..4 {
+    top = [0, known[rng.below(known.size)], rng.below(id_count)][rng.below(3)]
+    ids = if @model.nodes.has(top) and rng.below(4) > 0 {
+      @model.branch(top)
+    } else {
+      List.filled_by(id_count, id => id)
+    }
+
+    from = random_place(edit rng, ids[rng.below(ids.size)])
+    to = random_place(edit rng, ids[rng.below(ids.size)])
+    @check_total(top, from, to)
+  }
+}
+
+fn random_place(edit rng: random.Rng, id: Int) -> Place<Int> {
+  places: List<Place<Int>> = [:first_in(id), :last_in(id), :before(id), :after(id)]
+  places[rng.below(4)]
+}
+
 // Ids come from a small range, so that edits often meet the same node.
 fn random_step(edit rng: random.Rng, id_count: Int) -> Step {
   (id, other) = (rng.below(id_count), rng.below(id_count))
   value = "{rng.below(10)}".repeat(rng.below(4))
-  places: List<Place<Int>> = [:first_in(other), :last_in(other), :before(other), :after(other)]
-  place = places[rng.below(4)]
+  place = random_place(edit rng, other)
   match rng.below(16) {
     0..=5 => :insert(id, value, place)
     6 => :remove(id)
@@ -198,7 +268,10 @@ fn random_batch(edit rng: random.Rng, model: Model, id_count: Int) -> List<Step>
 
 fn compare_with_model(seed: u64, id_count: Int, batch_count: Int) {
   var pair = Pair.new(is_joined: seed % 2 == 0), rng = random.new(seed)
-  for _ in 0..batch_count { pair.apply(random_batch(edit rng, pair.model, id_count)) }
+  for _ in 0..batch_count {
+    pair.apply(random_batch(edit rng, pair.model, id_count))
+    pair.check_reads(edit rng, id_count)
+  }
 }
 
 test "a small, busy tree agrees with the model" (seed: u64) {

@@ -1,6 +1,6 @@
 // Reading part of a branch: children by position, totals of stretches, and searches.
 
-import subtotals { Tree }
+import subtotals { ReadRefusal, Refusal, Tree }
 
 fn joined(left: Text, right: Text) -> Text { left + right }
 
@@ -39,4 +39,75 @@ test "an unknown id has no count, position or page" {
   tree = letters()
   expect tree.child_count("Z") is none and tree.position("Z") is none
   expect tree.page("Z", 0, each(0, 1)) is none
+}
+
+test "a total combines what's between two places, given in either order" {
+  tree = letters()
+  expect tree.total("R", :before("C"), :after("F")) == "cfg"
+  expect tree.total("R", :after("F"), :before("C")) == "cfg"
+  expect tree.total("R", :first_in("A"), :last_in("A")) == "bc"
+  expect tree.total("R", :before("R"), :before("G")) == "rabcf"
+  expect tree.total("R", :before("R"), :after("R")) == "rabcfgh"
+  expect tree.total("A", :before("B"), :after("A")) == "bc"
+}
+
+test "an opted-out branch only counts if the top is at or beneath it" {
+  tree = letters()
+  expect tree.total("R", :before("E"), :after("R")) == "fgh"
+  expect tree.total("D", :before("D"), :after("D")) == "de"
+  expect tree.total("E", :before("E"), :after("E")) == "e"
+}
+
+test "a stretch with no counted node has no total" {
+  tree = letters()
+  expect tree.total("R", :after("A"), :before("F")) is none
+  expect tree.total("R", :first_in("B"), :last_in("B")) is none
+  expect tree.total("R", :before("E"), :after("E")) is none
+}
+
+test "a total fails for the first unknown id, or else the first that's outside the branch" {
+  tree = letters()
+  expect tree.total("A", :before("B"), :before("D")) fails ReadRefusal {
+    id: "D",
+    reason: :outside_branch,
+  }
+
+  expect tree.total("A", :before("D"), :after("Z")) fails ReadRefusal {
+    id: "Z",
+    reason: :unknown_id,
+  }
+
+  expect tree.total("A", :last_in("R"), :before("D")) fails ReadRefusal {
+    id: "R",
+    reason: :outside_branch,
+  }
+
+  expect tree.total("A", :after("X"), :before("Z")) fails ReadRefusal {
+    id: "X",
+    reason: :unknown_id,
+  }
+
+  expect tree.total("Y", :after("X"), :before("Z")) fails ReadRefusal {
+    id: "Y",
+    reason: :unknown_id,
+  }
+}
+
+test "a refused read says why" {
+  refusal = ReadRefusal<Text> { id: "D", reason: :outside_branch }
+  expect "{refusal}" == "a read was refused: D is outside the branch"
+}
+
+test "reads follow a batch that's accepted, and not one that's refused" {
+  var tree = letters()
+  _ = tree.apply([:move("H", :before("B")), :opt_out("C"), :opt_in("D")])
+  if each(false, true) {
+    expect tree.apply([:remove("H"), :move("A", :last_in("B"))]) fails Refusal {
+      reason: :beneath_itself,
+      ..,
+    }
+  }
+
+  expect tree.child_count("R") == 3 and tree.position("B") == 1
+  expect tree.total("R", :first_in("A"), :before("G")) == "hbdef"
 }

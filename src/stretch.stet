@@ -1,0 +1,126 @@
+// Totals any stretch of a branch in outline order, from the totals that its rows already keep.
+//
+// A node's *parts* are its own value, and then each of its children's branches. A place cuts
+// through the parts of each node from there up to the top. So what lies between two places is a
+// range of parts at each level, and a row makes up any range from a few runs.
+//
+// A branch may be deeper than the stack, so nothing here recurses.
+
+import ./batch { Place, ReadRefusal }
+import ./hierarchy { Handle, Hierarchy }
+import ./row { Run }
+
+// A node's parts before `start` are ahead of some point, and those from `end` on are past it. If
+// there's a part in between, it's the child's branch that the point is inside.
+type Cut<Summary: Copy + Owned> { node: Handle<Summary>, start: Int, end: Int }
+
+// Neighbors in outline order whose total is kept.
+type Piece<Summary: Copy + Owned> = value(Handle<Summary>) | children(Handle<Summary>, Run)
+
+pub data Reader<Id: Key + Copy + Owned, Summary: Equal + Copy + Owned> {
+  tree: read Hierarchy<Id, Summary>,
+}
+
+pub fn Reader.total(self, top: Id, from: Place<Id>, to: Place<Id>) -> Summary?
+    fails ReadRefusal<Id> {
+  var total: Summary? = none
+  for piece in @pieces(top, from, to) { total = @tree.combiner.join(total, @total_of(piece)) }
+  total
+}
+
+fn Reader.total_of(self, piece: Piece<Summary>) -> read Summary? {
+  from self
+
+  match piece {
+    :value(node) => @tree.nodes.at(node).value
+    :children(node, run) => @tree.nodes.at(node).row.total_of(run)
+  }
+}
+
+// All that counts between two places, in outline order whichever place comes first.
+fn Reader.pieces(self, top: Id, from: Place<Id>, to: Place<Id>) -> List<Piece<Summary>>
+    fails ReadRefusal<Id> {
+  (top_node, from_node, to_node) = (@node(top), @node(from.id()), @node(to.id()))
+  a = @cuts(top_node, from_node, from)
+  b = @cuts(top_node, to_node, to)
+
+  // There's nothing between them at a level where both are inside the same child.
+  var i = a.size - 1, j = b.size - 1
+  while a[i].start < b[j].end and b[j].start < a[i].end {
+    i -= 1
+    j -= 1
+  }
+
+  if a[i].end <= b[j].start {
+    @between(a[..i + 1], b[..j + 1])
+  } else {
+    @between(b[..j + 1], a[..i + 1])
+  }
+}
+
+fn Reader.node(self, id: Id) -> Handle<Summary> fails ReadRefusal<Id> {
+  @tree.nodes.find(id) else fail ReadRefusal { id, reason: :unknown_id }
+}
+
+// How a place cuts each node from `named`, which it names, up to the top.
+fn Reader.cuts(
+  self,
+  top: Handle<Summary>,
+  named: Handle<Summary>,
+  place: Place<Id>,
+) -> List<Cut<Summary>> fails ReadRefusal<Id> {
+  at = match place {
+    :before(_) => 0
+    :first_in(_) => 1
+    :last_in(_) | :after(_) => @part_count(named)
+  }
+
+  var cuts: List<Cut<Summary>> = [Cut { node: named, start: at, end: at }], node = named
+  while node != top {
+    parent = @tree.nodes.at(node).parent()
+      else fail ReadRefusal { id: place.id(), reason: :outside_branch }
+    start = 1 + (@tree.position(node) else panic("a child has a position"))
+    if @tree.nodes.at(node).is_opted_out {
+      // Nothing in this branch counts, so any point in it is as good as the one just before it.
+      cuts.clear()
+      cuts.push(Cut { node: parent, start, end: start })
+    } else {
+      cuts.push(Cut { node: parent, start, end: start + 1 })
+    }
+
+    node = parent
+  }
+
+  cuts
+}
+
+// The pieces from one point to a later one, whose cuts go up to the node where they part ways.
+fn Reader.between(self, earlier: [Cut<Summary>], later: [Cut<Summary>]) -> List<Piece<Summary>> {
+  var pieces = List<Piece<Summary>>()
+  for cut in earlier[..earlier.size - 1] {
+    @add_parts(cut.node, cut.end, @part_count(cut.node), edit pieces)
+  }
+
+  fork = earlier[earlier.size - 1]
+  @add_parts(fork.node, fork.end, later[later.size - 1].start, edit pieces)
+  for cut in reverse later[..later.size - 1] { @add_parts(cut.node, 0, cut.start, edit pieces) }
+
+  pieces
+}
+
+fn Reader.part_count(self, node: Handle<Summary>) -> Int { 1 + @tree.nodes.at(node).row.size() }
+
+// Adds the pieces that make up a node's parts `start..end`.
+fn Reader.add_parts(
+  self,
+  node: Handle<Summary>,
+  start: Int,
+  end: Int,
+  edit pieces: List<Piece<Summary>>,
+) {
+  if start == end { return }
+  if start == 0 { pieces.push(:value(node)) }
+  for run in @tree.nodes.at(node).row.runs_in(max(start, 1) - 1, end - 1) {
+    pieces.push(:children(node, run))
+  }
+}
