@@ -16,6 +16,8 @@ pub type Edit<Id, Summary> = batch.Edit<Id, Summary>
 pub type Change<Id, Summary> = batch.Change<Id, Summary>
 pub type Refusal<Id> = batch.Refusal<Id>
 pub type Reason = batch.Reason
+pub type Direction = batch.Direction
+pub type Found<Id, Summary> = batch.Found<Id, Summary>
 pub type ReadRefusal<Id> = batch.ReadRefusal<Id>
 pub type ReadReason = batch.ReadReason
 
@@ -178,6 +180,21 @@ pub fn Tree.page(self, id: read Id, start: Int, limit: Int) -> List<Id>? {
 pub fn Tree.total(self, top: read Id, from: Place<Id>, to: Place<Id>) -> Summary?
     fails ReadRefusal<Id> {
   Reader { tree: @hierarchy }.total(top, from, to)
+}
+
+// Goes from a place through the counted nodes of `top`'s branch, and finds the first at which the
+// running total, with that node's own value, passes the test. It returns none if the branch ends
+// first. Totals are combined in outline order in both directions.
+//
+// Once the test passes, it has to pass for every longer run. Otherwise the search may miss a node.
+pub fn Tree.search(
+  self,
+  top: read Id,
+  from: Place<Id>,
+  direction: Direction,
+  passes: fn(Summary) -> Bool,
+) -> Found<Id, Summary>? fails ReadRefusal<Id> {
+  Reader { tree: @hierarchy }.search(top, from, direction, passes)
 }
 
 fn Tree.node(self, id: read Id) -> read Node<Summary>? {

@@ -50,6 +50,11 @@ Refusal<Id: Shown> is Shown {
   fn text(self) -> Text { "edit {@index} was refused: {@id} {@reason.description}" }
 }
 
+pub type Direction = forward | backward
+
+// The node that a search stopped at, and the total of those that it passed over, if there were any.
+pub data Found<Id, Summary> { id: Id, passed_over: Summary? }
+
 // Why a total or a search can't be made, and the first id that's at fault.
 pub data ReadRefusal<Id> { id: Id, reason: ReadReason }
 

@@ -148,7 +148,7 @@ pub fn Row.children_in(self, start: Int, end: Int) -> List<Child> {
   children
 }
 
-fn Row.child(self, slot: Slot) -> Child {
+pub fn Row.child(self, slot: Slot) -> Child {
   @entries[slot].child else panic("a linked entry has a child")
 }
 
@@ -170,6 +170,15 @@ fn Row.collect_runs(self, from: Slot?, first: Int, start: Int, end: Int, edit ru
   @collect_runs(@entries[slot].left, first, start, min(end, at), edit runs)
   if start <= at < end { runs.push(:one(slot)) }
   @collect_runs(@entries[slot].right, at + 1, max(start, at + 1), end, edit runs)
+}
+
+// The smaller runs that make up `:all(slot)`, in order.
+pub fn Row.split(self, slot: Slot) -> List<Run> {
+  var runs = List<Run>()
+  if @entries[slot].left is some(left) { runs.push(:all(left)) }
+  runs.push(:one(slot))
+  if @entries[slot].right is some(right) { runs.push(:all(right)) }
+  runs
 }
 
 // The fold of the shares as of the last refresh, or none if no child had one.

@@ -1,4 +1,4 @@
-// Totals any stretch of a branch in outline order, from the totals that its rows already keep.
+// Totals and searches any stretch of a branch, from the totals that its rows already keep.
 //
 // A node's *parts* are its own value, and then each of its children's branches. A place cuts
 // through the parts of each node from there up to the top. So what lies between two places is a
@@ -6,7 +6,7 @@
 //
 // A branch may be deeper than the stack, so nothing here recurses.
 
-import ./batch { Place, ReadRefusal }
+import ./batch { Direction, Found, Place, ReadRefusal }
 import ./hierarchy { Handle, Hierarchy }
 import ./row { Run }
 
@@ -26,6 +26,64 @@ pub fn Reader.total(self, top: Id, from: Place<Id>, to: Place<Id>) -> Summary?
   var total: Summary? = none
   for piece in @pieces(top, from, to) { total = @tree.combiner.join(total, @total_of(piece)) }
   total
+}
+
+// Passes over a whole piece unless the test passes by its end, and otherwise splits it. If
+// rounding or a fickle test means that no smaller piece passes, it goes on to the next piece.
+pub fn Reader.search(
+  self,
+  top: Id,
+  from: Place<Id>,
+  direction: Direction,
+  passes: fn(Summary) -> Bool,
+) -> Found<Id, Summary>? fails ReadRefusal<Id> {
+  end: Place<Id> = if direction == :forward { :after(top) } else { :before(top) }
+  var pending = nearest_last(@pieces(top, from, end), direction)
+  var passed_over: Summary? = none
+  while pending.pop() is some(piece) {
+    next = @total_of(piece) else continue
+    running = @extended(passed_over, next, direction)
+    if not passes(running) {
+      passed_over = running
+      continue
+    }
+
+    match piece {
+      :value(node) => return Found { id: @tree.nodes.name_of(node), passed_over }
+      :children(node, run) => pending.append(nearest_last(@split(node, run), direction))
+    }
+  }
+
+  none
+}
+
+fn nearest_last<T: Owned>(take pieces: List<T>, direction: Direction) -> List<T> {
+  if direction == :forward { pieces.reverse() }
+  pieces
+}
+
+// A running total with the next one added, on the side that keeps them in outline order.
+fn Reader.extended(self, running: Summary?, next: Summary, direction: Direction) -> Summary {
+  both = match direction {
+    :forward => @tree.combiner.join(running, next)
+    :backward => @tree.combiner.join(next, running)
+  }
+
+  both else panic("a join with a summary gives one")
+}
+
+// The smaller pieces that make up a run of a node's children, in outline order.
+fn Reader.split(self, node: Handle<Summary>, run: Run) -> List<Piece<Summary>> {
+  row = @tree.nodes.at(node).row
+  match run {
+    :all(slot) => row.split(slot).map(smaller => Piece<Summary>.children(node, smaller))
+    :one(slot) => {
+      child = row.child(slot)
+      var pieces = List<Piece<Summary>>()
+      @add_parts(child, 0, @part_count(child), edit pieces)
+      pieces
+    }
+  }
 }
 
 fn Reader.total_of(self, piece: Piece<Summary>) -> read Summary? {

@@ -1,7 +1,7 @@
 // Compares the package with a slow model that keeps no summaries, and folds each branch afresh.
 
 import random
-import subtotals { Edit, Place, ReadRefusal, Reason, Refusal, Tree }
+import subtotals { Direction, Edit, Found, Place, ReadRefusal, Reason, Refusal, Tree }
 
 type Step = Edit<Int, Text>
 
@@ -133,6 +133,31 @@ fn Model.total(self, ids: [Int]) -> Text? {
   total
 }
 
+// What a search would give if it stopped at each node in turn, and the running total there.
+data Stop { found: Found<Int, Text>, running: Text }
+
+fn Model.stops(self, top: Int, from: Place<Int>, direction: Direction) -> List<Stop> {
+  ids = match direction {
+    :forward => @stretch(top, from, :after(top))
+    :backward => @stretch(top, from, :before(top)).reversed()
+  }
+
+  var stops = List<Stop>(), passed_over: Text? = none
+  for id in ids {
+    value = @nodes[id].value
+    running = match passed_over {
+      none => value
+      some(earlier) if direction == :forward => @combine(earlier, value)
+      some(later) => @combine(value, later)
+    }
+
+    stops.push(Stop { found: Found { id, passed_over }, running })
+    passed_over = running
+  }
+
+  stops
+}
+
 // Joining shows any value that's lost, repeated or out of order.
 fn joined(left: Text, right: Text) -> Text { left + right }
 
@@ -214,6 +239,29 @@ fn Pair.check_total(self, top: Int, from: Place<Int>, to: Place<Int>) {
   expect @tree.total(top, from, to) == @model.total(ids)
 }
 
+fn Pair.check_search(self, edit rng: random.Rng, top: Int, from: Place<Int>, direction: Direction) {
+  stops = @model.stops(top, from, direction) catch expected {
+    expect @tree.search(top, from, direction, _ => true) fails refusal and refusal == expected
+    return
+  }
+
+  // With either function, a longer run's total is never a shorter text.
+  size = rng.below(2 + (stops.last()?.running.size else 0))
+  expect @tree.search(top, from, direction, total => total.size >= size)
+    == stops.first_where(stop => stop.running.size >= size)?.found
+
+  // This test keeps no promise, and doesn't even give the same answer twice.
+  var passed = Set<Text>()
+  found = @tree.search(top, from, direction, total => {
+    expect stops.any(stop => stop.running == total)
+    passes = rng.below(3) > 0
+    if passes { passed.add(total) }
+    passes
+  })
+
+  expect found is none or stops.any(stop => stop.found == found and passed.has(stop.running))
+}
+
 // Most of these reads stay within a branch, and the rest may name any id.
 fn Pair.check_reads(self, edit rng: random.Rng, id_count: Int) {
   known = @model.nodes.keys()
@@ -228,6 +276,7 @@ fn Pair.check_reads(self, edit rng: random.Rng, id_count: Int) {
     from = random_place(edit rng, ids[rng.below(ids.size)])
     to = random_place(edit rng, ids[rng.below(ids.size)])
     @check_total(top, from, to)
+    @check_search(edit rng, top, from, Direction.all[rng.below(2)])
   }
 }
 

@@ -1,8 +1,10 @@
 // Reading part of a branch: children by position, totals of stretches, and searches.
 
-import subtotals { ReadRefusal, Refusal, Tree }
+import subtotals { Direction, Found, ReadRefusal, Refusal, Tree }
 
 fn joined(left: Text, right: Text) -> Text { left + right }
+fn add(left: Int, right: Int) -> Int { left + right }
+fn larger(left: Int, right: Int) -> Int { max(left, right) }
 
 // R has the children A, D, F and H. A has B and C, D has E, and F has G. D has opted out.
 fn sample<Summary: Equal + Copy + Owned>(
@@ -110,4 +112,74 @@ test "reads follow a batch that's accepted, and not one that's refused" {
 
   expect tree.child_count("R") == 3 and tree.position("B") == 1
   expect tree.total("R", :first_in("A"), :before("G")) == "hbdef"
+}
+
+test "a search finds the row at an offset" {
+  var tree = sample<Int>(add, _ => 1)
+  expect tree.search("R", :before("R"), :forward, rows => rows > 4)
+    == Found<Text, Int> { id: "F", passed_over: 4 }
+  expect tree.search("R", :before("R"), :forward, rows => rows > 0)
+    == Found<Text, Int> { id: "R", passed_over: none }
+  expect tree.search("R", :before("R"), :forward, rows => rows > 7) is none
+
+  _ = tree.apply([:opt_in("D")])
+  expect tree.search("R", :before("R"), :forward, rows => rows > 4)
+    == Found<Text, Int> { id: "D", passed_over: 4 }
+  expect tree.search("R", :before("R"), :forward, rows => rows > 7)
+    == Found<Text, Int> { id: "G", passed_over: 7 }
+}
+
+fn is_unread(count: Int) -> Bool { count > 0 }
+
+test "a search finds the next unread in either direction" {
+  unread = Map<Text, Int>.of_pairs([("B", 2), ("E", 40), ("G", 1)])
+  tree = sample<Int>(larger, id => unread.get(id) else 0)
+  expect tree.search("R", each(:first_in("B"), :before("E")), :forward, is_unread)
+    == Found<Text, Int> { id: "G", passed_over: 0 }
+  expect tree.search("R", :before("G"), :backward, is_unread)
+    == Found<Text, Int> { id: "B", passed_over: 0 }
+  expect tree.search("R", :after("G"), :forward, is_unread) is none
+  expect tree.search("R", :before("R"), :backward, is_unread) is none
+}
+
+test "a backward search still combines in outline order" {
+  tree = letters()
+  expect tree.search("R", :after("R"), :backward, text => text.contains("cf"))
+    == Found<Text, Text> { id: "C", passed_over: "fgh" }
+  expect tree.search("R", :first_in("F"), :backward, _ => true)
+    == Found<Text, Text> { id: "F", passed_over: none }
+  expect tree.search("R", :last_in("A"), :backward, text => text.size >= 4)
+    == Found<Text, Text> { id: "R", passed_over: "abc" }
+}
+
+test "a search fails for an unknown id, or else for a place outside the branch" {
+  tree = letters()
+  direction = each(Direction.all)
+  expect tree.search("Y", :before("Z"), direction, _ => true) fails ReadRefusal {
+    id: "Y",
+    reason: :unknown_id,
+  }
+
+  expect tree.search("A", :before("Z"), direction, _ => true) fails ReadRefusal {
+    id: "Z",
+    reason: :unknown_id,
+  }
+
+  expect tree.search("A", :before("D"), direction, _ => true) fails ReadRefusal {
+    id: "D",
+    reason: :outside_branch,
+  }
+}
+
+fn add_heights(left: F64, right: F64) -> F64 { left + right }
+
+test "rounding never hides the row at an offset" {
+  var tree = Tree<Int, F64>.new(0, 0.1, add_heights)
+  for id in 1..100 { _ = tree.apply([:insert(id, 0.1, :last_in(id / 10))]) }
+  for tenths in 0..99 {
+    offset = F64(tenths) * 0.1
+    found = try tree.search(0, :before(0), :forward, height => height > offset)
+    above = found.passed_over else 0.0
+    expect above <= offset < above + 0.1
+  }
 }
