@@ -1,9 +1,9 @@
-// Runs very wide, very deep and bushy trees through every kind of edit, and builds them from nested
-// branches. It checks their totals and prints the times. An argument sets the number of nodes, from
-// 1,000 up.
+// Runs very wide, very deep and bushy trees through every kind of edit and read, and builds them
+// from nested branches. It checks their totals and prints the times. An argument sets the number of
+// nodes, from 1,000 up.
 
 import random
-import subtotals { Branch, Edit, Tree }
+import subtotals { Branch, Edit, ReadRefusal, Tree }
 
 type Step = Edit<Int, Int>
 type Nested = Branch<Int, Int>
@@ -32,6 +32,54 @@ fn time_each(label: Str, edit tree: Tree<Int, Int>, edits: Int, step: fn(Int) ->
   Console.print("  {label}: {micros.to_fixed(1)} us each")
 }
 
+// `is_right` makes one read, about the node that it's given, and checks the answer.
+fn time_reads(label: Str, ids: [Int], is_right: fn(Int) -> Bool fails ReadRefusal<Int>) {
+  start = Clock.monotonic()
+  for id in ids {
+    if not is_right(id) { fail WrongNode { id } }
+  }
+
+  micros = F64((Clock.monotonic() - start).micros()) / F64(ids.size)
+  Console.print("  {label}: {micros.to_fixed(1)} us each")
+}
+
+// Reads a tree from `build`, in which each parent's children are the next `width` numbers.
+fn try_reads(tree: Tree<Int, Int>, ids: [Int], width: Int) {
+  count = tree.size() - 1
+  order = outline_order(tree)
+  var ranks = List.filled(order.size, 0)
+  for rank, id in order { ranks[id] = rank }
+
+  time_reads("position", ids, id => tree.position(id) == (id - 1) % width)
+  time_reads("page of up to 50", ids, id => {
+    page = tree.page((id - 1) / width, (id - 1) % width, 50)
+    page is some([first, ..]) and first == id
+  })
+
+  time_reads("total", ids, id => {
+    other = count + 1 - id
+    (tree.total(0, :first_in(id), :first_in(other)) else 0) == (ranks[id] - ranks[other]).abs()
+  })
+
+  time_reads("search forward", ids, id => {
+    tree.search(0, :before(0), :forward, total => total >= ranks[id])?.id == id
+  })
+
+  time_reads("search backward", ids, id => {
+    tree.search(0, :first_in(id), :backward, total => total >= ranks[id])?.id == 1
+  })
+}
+
+fn outline_order(tree: Tree<Int, Int>) -> List<Int> {
+  var order = List<Int>(), pending: List<Int> = [0]
+  while pending.pop() is some(id) {
+    order.push(id)
+    pending.append((tree.children(id) else panic("a child is in the tree")).reversed())
+  }
+
+  order
+}
+
 // The root is 0 and is worth nothing. The nodes from 1 to `count` are each worth 1.
 fn build(shape: Str, count: Int, parent_of: fn(Int) -> Int) -> Tree<Int, Int> {
   Console.print("{shape}, {count} nodes")
@@ -45,6 +93,7 @@ fn try_shallow(shape: Str, count: Int, width: Int) {
   var tree = build(shape, count, id => (id - 1) / width), rng = random.new(1)
   edits = count / 50
   leaves = List.filled_by(edits + 1, _ => count - rng.below(count / 2))
+  try_reads(tree, List.filled_by(edits, _ => 1 + rng.below(count)), width)
   time_each("move", edit tree, edits, n => :move(leaves[n], :after(leaves[n + 1])))
   time_each("insert", edit tree, edits, n => :insert(count + 1 + n, 1, :before(leaves[n])))
   check_total(tree, count + edits)
@@ -64,6 +113,7 @@ fn try_shallow(shape: Str, count: Int, width: Int) {
 
 fn try_deep(count: Int) {
   var tree = build("one chain", count, id => id - 1)
+  try_reads(tree, [count], width: 1)
   time_batch("set the deepest", edit tree, [:set(count, 2)], total: count + 1)
   time_batch(
     "set all",
