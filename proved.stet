@@ -59,6 +59,14 @@ pub fn send_sizes(edit tree: Tree<Text, Int>, edits: [Edit<Text, Int>]) -> List<
   tree.apply(edits)
 }
 
+// The page that starts at a node's position starts with that node.
+pub fn page_from(tree: Tree<Text, Int>, id: Text) -> List<Text>? {
+  claim if result is some(page) { page.first() == id } by { tree.reads_as_outline(id) }
+
+  parent = copy try tree.parent(id)
+  tree.page(parent, try tree.position(id), 50)
+}
+
 // One field of a record can be a sum, whatever is done with the others.
 pub data Folder { bytes: Int, newest: Int, owners: Set<Text> = Set() }
 

@@ -156,10 +156,26 @@ pub fn Tree.children(self, id: read Id) -> List<Id>? {
 }
 
 // The number of a node's children, including those that have opted out.
-pub fn Tree.child_count(self, id: read Id) -> Size? { (try @node(id)).row.size() }
+pub fn Tree.child_count(self, id: read Id) -> Size? {
+  claim if result is some(count) {
+    @outline.has(id) and count == @outline.children(id).size
+  } else {
+    not @outline.has(id)
+  }
+
+  proof @hierarchy.node_matches(@outline, id)
+  (try @node(id)).row.size()
+}
 
 // A node's position in its parent's `children`, from 0. The root has none.
 pub fn Tree.position(self, id: read Id) -> Size? {
+  claim result == @outline.position(id) by {
+    @hierarchy.node_matches(@outline, id)
+    if @hierarchy.nodes.find(id) is some(handle) and @hierarchy.parent_of(handle) is not none {
+      @hierarchy.position_matches(@outline, id, handle)
+    }
+  }
+
   @hierarchy.position(try @hierarchy.nodes.find(id))
 }
 
@@ -167,6 +183,18 @@ pub fn Tree.position(self, id: read Id) -> Size? {
 // last child is short or empty.
 pub fn Tree.page(self, id: read Id, start: Int, limit: Int) -> List<Id>? {
   require start >= 0, limit >= 0
+
+  spec all = @outline.children(id)
+  claim if result is some(ids) {
+    @outline.has(id) and ids == all[min(start, all.size)..min(start + limit, all.size)]
+  } else {
+    not @outline.has(id)
+  }
+
+  proof {
+    @hierarchy.node_matches(@outline, id)
+    @hierarchy.has_one_id_each()
+  }
 
   row = (try @node(id)).row
   first = min(start, row.size())

@@ -97,6 +97,9 @@ pub fn Hierarchy.new(
 
 // A node's position among its siblings, or none for the root.
 pub fn Hierarchy.position(self, handle: Handle<Summary>) -> Size? {
+  claim (result is none) == (@parent_of(handle) is none)
+  claim if @is_settled() and result is some(position) { position == @position_of(handle) }
+
   seat = try @nodes.at(handle).seat
   @nodes.at(seat.parent).row.count_before(seat.slot)
 }

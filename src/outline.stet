@@ -33,6 +33,8 @@ pub spec fn Outline.get(self, id: Id) -> Item<Id, Summary>? { @items.get(id) }
 pub spec fn Outline.has(self, id: Id) -> Bool { @get(id) is not none }
 pub spec fn Outline.parent(self, id: Id) -> Id? { (try @get(id)).parent }
 
+pub spec fn Outline.position(self, id: Id) -> Int? { @children(try @parent(id)).find(id) }
+
 spec fn Outline.ancestor(self, id: Id, steps: Int) -> Id? {
   if steps <= 0 { return id }
   parent = try @parent(id)

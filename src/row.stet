@@ -7,7 +7,7 @@
 // marks the entries above it as stale, and `refresh` recomputes those. So a batch pays once for
 // each total, and never combines shares that were neighbors only partway through it.
 
-part proofs/row, proofs/layout, proofs/relinking
+part proofs/row, proofs/layout, proofs/relinking, proofs/positions
 
 import ./combiner { Combiner, amount_in }
 
@@ -55,6 +55,7 @@ pub type Row<Child: Plain + Equal, Summary: Copy + Owned> {
   claim every entry in @entries {
     entry.is_stale or (is_fresh(@entries, entry.left) and is_fresh(@entries, entry.right))
   }
+  claim every entry in @entries { entry.is_stale or entry.size == entry.run.size }
   // An edit marks each total that it would make wrong.
   claim every method except [refresh, refresh_from] { @stays_summed(old self) }
   // A slot is only reused when nothing is in it.
@@ -118,7 +119,11 @@ fn Row.collect(self, from: Slot?, edit children: List<Child>) {
 }
 
 // The number of children. Like all that goes by position, it needs a row that's been refreshed.
-pub fn Row.size(self) -> Size { @size_from(@top) }
+pub fn Row.size(self) -> Size {
+  claim if @is_readable() { result == @lineup().size } by { @sizes_are_spans() }
+
+  @size_from(@top)
+}
 
 fn Row.size_from(self, from: Slot?) -> Size {
   if from is some(slot) { @entries[slot].size } else { 0 }
@@ -126,8 +131,17 @@ fn Row.size_from(self, from: Slot?) -> Size {
 
 // How many children come before the one in this slot.
 pub fn Row.count_before(self, slot: Slot) -> Size {
+  spec is_sound = @is_readable() and @child_in(slot) is not none
+  claim if is_sound { result == @position(slot) }
+
+  proof if is_sound { @sizes_are_spans() }
   var count = @size_from(@entries[slot].left), below = slot
   while @entries[below].up is some(above) {
+    invariant if is_sound {
+      @layout.span(below) is some(span) and span.start + count == @position(slot)
+    }
+
+    prove if is_sound { @fits(below) and @fits(above) }
     if @entries[above].right == below { count += @size_from(@entries[above].left) + 1 }
     below = above
   }
@@ -137,8 +151,23 @@ pub fn Row.count_before(self, slot: Slot) -> Size {
 
 // The children at the positions `start..end`.
 pub fn Row.children_in(self, start: Int, end: Int) -> List<Child> {
+  spec is_sound = @is_readable() and 0 <= start <= end <= @lineup().size
+  claim if is_sound {
+    identical(result.map(child => some(child)), @lineup()[start..end])
+  }
+
+  proof if is_sound { @sizes_are_spans() }
   var children = List<Child>()
-  for run in @runs_in(start, end) {
+  runs = @runs_in(start, end)
+  for at, run in runs {
+    invariant if is_sound {
+      start <= @reach(runs[..at], start) <= end
+        and identical(
+          children.map(child => some(child)),
+          @lineup()[start..@reach(runs[..at], start)],
+        )
+    }
+
     match run {
       :one(slot) => children.push(@child(slot))
       :all(slot) => @collect(slot, edit children)
@@ -154,6 +183,9 @@ pub fn Row.child(self, slot: Slot) -> Child {
 
 // The O(log width) runs that make up the positions `start..end`, in order.
 pub fn Row.runs_in(self, start: Int, end: Int) -> List<Run> {
+  claim if @is_readable() and 0 <= start <= end <= @lineup().size { @tiles(result, start, end) }
+
+  proof if @is_readable() { @sizes_are_spans() }
   var runs = List<Run>()
   @collect_runs(@top, 0, start, end, edit runs)
   runs
@@ -162,7 +194,22 @@ pub fn Row.runs_in(self, start: Int, end: Int) -> List<Run> {
 // What hangs from `from` begins at the position `first`.
 // allow(may-not-terminate): each call is a level lower, and a balanced row has under 50 levels.
 fn Row.collect_runs(self, from: Slot?, first: Int, start: Int, end: Int, edit runs: List<Run>) {
+  spec is_sound = @is_readable()
+    and start < end
+    and from is some(top)
+    and @layout.span(top) is some(span)
+    and span.start == first <= start
+    and end <= span.end
+  claim if start >= end { runs == old runs }
+  claim every origin: Int {
+    if is_sound and origin <= start and @tiles(old runs, origin, start) {
+      @tiles(runs, origin, end)
+    }
+  }
+
+  proof if is_sound { @sizes_are_spans() }
   slot = from else return
+  prove if is_sound { @fits(slot) and @is_sized(slot) }
   if start >= end { return }
   if start == first and end == first + @entries[slot].size { return runs.push(:all(slot)) }
 
@@ -174,6 +221,15 @@ fn Row.collect_runs(self, from: Slot?, first: Int, start: Int, end: Int, edit ru
 
 // The smaller runs that make up `:all(slot)`, in order.
 pub fn Row.split(self, slot: Slot) -> List<Run> {
+  claim if @is_readable() and @has_run(:all(slot)) {
+    @tiles(result, @start_of(:all(slot)), @end_of(:all(slot)))
+  }
+
+  proof if @is_readable() {
+    @sizes_are_spans()
+    prove @fits(slot)
+  }
+
   var runs = List<Run>()
   if @entries[slot].left is some(left) { runs.push(:all(left)) }
   runs.push(:one(slot))

@@ -38,7 +38,7 @@ spec fn Hierarchy.lineup_of(self, handle: Handle<Summary>) -> [Handle<Summary>?]
 }
 
 // A node's position among its siblings.
-spec fn Hierarchy.position_of(self, handle: Handle<Summary>) -> Int {
+pub spec fn Hierarchy.position_of(self, handle: Handle<Summary>) -> Int {
   node = @nodes.get(handle) else return 0
   seat = node.seat else return 0
   parent = @nodes.get(seat.parent) else return 0
@@ -207,7 +207,7 @@ pub proof fn Hierarchy.has_one_id_each(self) {
   }
 }
 
-proof fn Hierarchy.position_matches(
+pub proof fn Hierarchy.position_matches(
   self,
   outline: Outline<Id, Summary>,
   id: Id,
