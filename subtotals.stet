@@ -3,12 +3,14 @@
 
 pub module
 
+part src/stretch
+
 import ./src/batch
 import ./src/branch
-import ./src/hierarchy { Hierarchy, Node }
+import ./src/hierarchy { Handle, Hierarchy, Node }
 import ./src/outline as plain { Outline }
 import ./src/rehearsal { rehearse }
-import ./src/stretch { Reader }
+import ./src/row { Run }
 
 pub type Branch<Id, Summary> = branch.Branch<Id, Summary>
 pub type Place<Id> = batch.Place<Id>
@@ -207,7 +209,7 @@ pub fn Tree.page(self, id: read Id, start: Int, limit: Int) -> List<Id>? {
 // node counts unless it's in an opted-out branch beneath the top.
 pub fn Tree.total(self, top: read Id, from: Place<Id>, to: Place<Id>) -> Summary?
     fails ReadRefusal<Id> {
-  Reader { tree: @hierarchy }.total(top, from, to)
+  @total_of_all(@pieces(top, from, to))
 }
 
 // Goes from a place through the counted nodes of `top`'s branch, and finds the first at which the
@@ -222,7 +224,8 @@ pub fn Tree.search(
   direction: Direction,
   passes: fn(Summary) -> Bool,
 ) -> Found<Id, Summary>? fails ReadRefusal<Id> {
-  Reader { tree: @hierarchy }.search(top, from, direction, passes)
+  end: Place<Id> = if direction == :forward { :after(top) } else { :before(top) }
+  @first_to_pass(@pieces(top, from, end), direction, passes)
 }
 
 fn Tree.node(self, id: read Id) -> read Node<Summary>? {

@@ -6,9 +6,7 @@
 //
 // A branch may be deeper than the stack, so nothing here recurses.
 
-import ./batch { Direction, Found, Place, ReadRefusal }
-import ./hierarchy { Handle, Hierarchy }
-import ./row { Run }
+part of subtotals
 
 // A node's parts before `start` are ahead of some point, and those from `end` on are past it. If
 // there's a part in between, it's the child's branch that the point is inside.
@@ -17,28 +15,21 @@ type Cut<Summary: Copy + Owned> { node: Handle<Summary>, start: Int, end: Int }
 // Neighbors in outline order whose total is kept.
 type Piece<Summary: Copy + Owned> = value(Handle<Summary>) | children(Handle<Summary>, Run)
 
-pub data Reader<Id: Key + Copy + Owned, Summary: Equal + Copy + Owned> {
-  tree: read Hierarchy<Id, Summary>,
-}
-
-pub fn Reader.total(self, top: Id, from: Place<Id>, to: Place<Id>) -> Summary?
-    fails ReadRefusal<Id> {
+fn Tree.total_of_all(self, pieces: [Piece<Summary>]) -> Summary? {
   var total: Summary? = none
-  for piece in @pieces(top, from, to) { total = @tree.combiner.join(total, @total_of(piece)) }
+  for piece in pieces { total = @hierarchy.combiner.join(total, @total_of(piece)) }
   total
 }
 
 // Passes over a whole piece unless the test passes by its end, and otherwise splits it. If
 // rounding or a fickle test means that no smaller piece passes, it goes on to the next piece.
-pub fn Reader.search(
+fn Tree.first_to_pass(
   self,
-  top: Id,
-  from: Place<Id>,
+  take pieces: List<Piece<Summary>>,
   direction: Direction,
   passes: fn(Summary) -> Bool,
-) -> Found<Id, Summary>? fails ReadRefusal<Id> {
-  end: Place<Id> = if direction == :forward { :after(top) } else { :before(top) }
-  var pending = nearest_last(@pieces(top, from, end), direction)
+) -> Found<Id, Summary>? {
+  var pending = nearest_last(pieces, direction)
   var passed_over: Summary? = none
   while pending.pop() is some(piece) {
     next = @total_of(piece) else continue
@@ -49,7 +40,7 @@ pub fn Reader.search(
     }
 
     match piece {
-      :value(node) => return Found { id: @tree.nodes.name_of(node), passed_over }
+      :value(node) => return Found { id: @hierarchy.nodes.name_of(node), passed_over }
       :children(node, run) => pending.append(nearest_last(@split(node, run), direction))
     }
   }
@@ -63,18 +54,18 @@ fn nearest_last<T: Owned>(take pieces: List<T>, direction: Direction) -> List<T>
 }
 
 // A running total with the next one added, on the side that keeps them in outline order.
-fn Reader.extended(self, running: Summary?, next: Summary, direction: Direction) -> Summary {
+fn Tree.extended(self, running: Summary?, next: Summary, direction: Direction) -> Summary {
   both = match direction {
-    :forward => @tree.combiner.join(running, next)
-    :backward => @tree.combiner.join(next, running)
+    :forward => @hierarchy.combiner.join(running, next)
+    :backward => @hierarchy.combiner.join(next, running)
   }
 
   both else panic("a join with a summary gives one")
 }
 
 // The smaller pieces that make up a run of a node's children, in outline order.
-fn Reader.split(self, node: Handle<Summary>, run: Run) -> List<Piece<Summary>> {
-  row = @tree.nodes.at(node).row
+fn Tree.split(self, node: Handle<Summary>, run: Run) -> List<Piece<Summary>> {
+  row = @hierarchy.nodes.at(node).row
   match run {
     :all(slot) => row.split(slot).map(smaller => Piece<Summary>.children(node, smaller))
     :one(slot) => {
@@ -86,19 +77,19 @@ fn Reader.split(self, node: Handle<Summary>, run: Run) -> List<Piece<Summary>> {
   }
 }
 
-fn Reader.total_of(self, piece: Piece<Summary>) -> read Summary? {
+fn Tree.total_of(self, piece: Piece<Summary>) -> read Summary? {
   from self
 
   match piece {
-    :value(node) => @tree.nodes.at(node).value
-    :children(node, run) => @tree.nodes.at(node).row.total_of(run)
+    :value(node) => @hierarchy.nodes.at(node).value
+    :children(node, run) => @hierarchy.nodes.at(node).row.total_of(run)
   }
 }
 
 // All that counts between two places, in outline order whichever place comes first.
-fn Reader.pieces(self, top: Id, from: Place<Id>, to: Place<Id>) -> List<Piece<Summary>>
+fn Tree.pieces(self, top: Id, from: Place<Id>, to: Place<Id>) -> List<Piece<Summary>>
     fails ReadRefusal<Id> {
-  (top_node, from_node, to_node) = (@node(top), @node(from.id()), @node(to.id()))
+  (top_node, from_node, to_node) = (@known(top), @known(from.id()), @known(to.id()))
   a = @cuts(top_node, from_node, from)
   b = @cuts(top_node, to_node, to)
 
@@ -116,12 +107,12 @@ fn Reader.pieces(self, top: Id, from: Place<Id>, to: Place<Id>) -> List<Piece<Su
   }
 }
 
-fn Reader.node(self, id: Id) -> Handle<Summary> fails ReadRefusal<Id> {
-  @tree.nodes.find(id) else fail ReadRefusal { id, reason: :unknown_id }
+fn Tree.known(self, id: Id) -> Handle<Summary> fails ReadRefusal<Id> {
+  @hierarchy.nodes.find(id) else fail ReadRefusal { id, reason: :unknown_id }
 }
 
 // How a place cuts each node from `named`, which it names, up to the top.
-fn Reader.cuts(
+fn Tree.cuts(
   self,
   top: Handle<Summary>,
   named: Handle<Summary>,
@@ -135,10 +126,10 @@ fn Reader.cuts(
 
   var cuts: List<Cut<Summary>> = [Cut { node: named, start: at, end: at }], node = named
   while node != top {
-    parent = @tree.nodes.at(node).parent()
+    parent = @hierarchy.nodes.at(node).parent()
       else fail ReadRefusal { id: place.id(), reason: :outside_branch }
-    start = 1 + (@tree.position(node) else panic("a child has a position"))
-    if @tree.nodes.at(node).is_opted_out {
+    start = 1 + (@hierarchy.position(node) else panic("a child has a position"))
+    if @hierarchy.nodes.at(node).is_opted_out {
       // Nothing in this branch counts, so any point in it is as good as the one just before it.
       cuts.clear()
       cuts.push(Cut { node: parent, start, end: start })
@@ -153,7 +144,7 @@ fn Reader.cuts(
 }
 
 // The pieces from one point to a later one, whose cuts go up to the node where they part ways.
-fn Reader.between(self, earlier: [Cut<Summary>], later: [Cut<Summary>]) -> List<Piece<Summary>> {
+fn Tree.between(self, earlier: [Cut<Summary>], later: [Cut<Summary>]) -> List<Piece<Summary>> {
   var pieces = List<Piece<Summary>>()
   for cut in earlier[..earlier.size - 1] {
     @add_parts(cut.node, cut.end, @part_count(cut.node), edit pieces)
@@ -166,10 +157,10 @@ fn Reader.between(self, earlier: [Cut<Summary>], later: [Cut<Summary>]) -> List<
   pieces
 }
 
-fn Reader.part_count(self, node: Handle<Summary>) -> Int { 1 + @tree.nodes.at(node).row.size() }
+fn Tree.part_count(self, node: Handle<Summary>) -> Int { 1 + @hierarchy.nodes.at(node).row.size() }
 
 // Adds the pieces that make up a node's parts `start..end`.
-fn Reader.add_parts(
+fn Tree.add_parts(
   self,
   node: Handle<Summary>,
   start: Int,
@@ -178,7 +169,7 @@ fn Reader.add_parts(
 ) {
   if start == end { return }
   if start == 0 { pieces.push(:value(node)) }
-  for run in @tree.nodes.at(node).row.runs_in(max(start, 1) - 1, end - 1) {
+  for run in @hierarchy.nodes.at(node).row.runs_in(max(start, 1) - 1, end - 1) {
     pieces.push(:children(node, run))
   }
 }
