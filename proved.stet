@@ -1,7 +1,7 @@
 // Generic code is proved for the types and functions that it's given, so this file gives it some.
 // The package's users can't import it.
 
-import ./subtotals { Branch, Change, Edit, Tree }
+import ./subtotals { Branch, Change, Edit, Place, Tree }
 
 // Two of these can be `==` and still differ, by the sign of a zero or the order of the Set.
 pub data Reading { celsius: F64, alarms: Set<Text> }
@@ -32,6 +32,15 @@ pub proof fn readings_are_folded(tree: Tree<Int, Readings>, id: Int) {
   claim identical(tree.summary(id), tree.fresh_fold(id))
 
   tree.summary_is_fresh_fold(id)
+}
+
+pub fn total_readings(
+  tree: Tree<Int, Readings>,
+  top: Int,
+  from: Place<Int>,
+  to: Place<Int>,
+) -> Readings? {
+  tree.total(top, from, to)
 }
 
 // This is the function in README.md's example and in the demo. It can overflow.

@@ -3,12 +3,12 @@
 
 pub module
 
-part src/stretch
+part src/stretch, src/proofs/stretch
 
 import ./src/batch
 import ./src/branch
 import ./src/hierarchy { Handle, Hierarchy, Node }
-import ./src/outline as plain { Outline }
+import ./src/outline as plain { Counted, Outline, named_by }
 import ./src/rehearsal { rehearse }
 import ./src/row { Run }
 

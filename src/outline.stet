@@ -3,9 +3,9 @@
 //
 // It's the measure of the real code, so it mustn't call any of that.
 
-part proofs/outline
+part order, proofs/outline, proofs/order
 
-import ./batch { Edit, Place, Reason, Refusal }
+import ./batch { Edit, Place, ReadRefusal, Reason, Refusal }
 import ./combiner { Combiner, amount_in }
 
 pub spec data Item<Id: Key + Copy + Owned, Summary: Copy + Owned> {

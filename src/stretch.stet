@@ -89,13 +89,26 @@ fn Tree.total_of(self, piece: Piece<Summary>) -> read Summary? {
 // All that counts between two places, in outline order whichever place comes first.
 fn Tree.pieces(self, top: Id, from: Place<Id>, to: Place<Id>) -> List<Piece<Summary>>
     fails ReadRefusal<Id> {
+  claim if fails refusal { @outline.read_refusal(top, from, to) == refusal }
+  claim if succeeds {
+    @outline.read_refusal(top, from, to) is none
+      and @has_pieces(result)
+      and identical(@nodes_in_all(result), @outline.stretch(top, from, to))
+  }
+
   (top_node, from_node, to_node) = (@known(top), @known(from.id()), @known(to.id()))
   a = @cuts(top_node, from_node, from)
   b = @cuts(top_node, to_node, to)
 
   // There's nothing between them at a level where both are inside the same child.
   var i = a.size - 1, j = b.size - 1
+  spec var above: [Counted<Id, Summary>] = []
   while a[i].start < b[j].end and b[j].start < a[i].end {
+    invariant 0 <= i < a.size and 0 <= j < b.size and a[i].node == b[j].node
+    invariant identical(@ahead(a), above + @ahead(a[..i + 1]))
+    invariant identical(@ahead(b), above + @ahead(b[..j + 1]))
+
+    spec above = above + @parts(a[i].node, 0, a[i].start)
     i -= 1
     j -= 1
   }
@@ -108,6 +121,19 @@ fn Tree.pieces(self, top: Id, from: Place<Id>, to: Place<Id>) -> List<Piece<Summ
 }
 
 fn Tree.known(self, id: Id) -> Handle<Summary> fails ReadRefusal<Id> {
+  claim if succeeds {
+    @outline.has(id) and @hierarchy.nodes.has(result) and @id_of(result) == id
+  }
+
+  claim if fails refusal {
+    not @outline.has(id) and refusal == ReadRefusal { id, reason: :unknown_id }
+  }
+
+  proof {
+    @hierarchy.node_matches(@outline, id)
+    @hierarchy.has_one_id_each()
+  }
+
   @hierarchy.nodes.find(id) else fail ReadRefusal { id, reason: :unknown_id }
 }
 
@@ -118,6 +144,20 @@ fn Tree.cuts(
   named: Handle<Summary>,
   place: Place<Id>,
 ) -> List<Cut<Summary>> fails ReadRefusal<Id> {
+  spec top_id = @id_of(top)
+  spec is_sound =
+    @hierarchy.nodes.has(top) and @hierarchy.nodes.has(named) and @id_of(named) == named_by(place)
+  claim if is_sound { succeeds == @outline.is_within(named_by(place), top_id) }
+  claim if fails refusal {
+    refusal == ReadRefusal { id: named_by(place), reason: :outside_branch }
+  }
+
+  claim if is_sound and succeeds {
+    @is_trail(result)
+      and result.last()?.node == top
+      and identical(@ahead(result), @outline.ahead_of(top_id, place))
+  }
+
   at = match place {
     :before(_) => 0
     :first_in(_) => 1
@@ -125,9 +165,29 @@ fn Tree.cuts(
   }
 
   var cuts: List<Cut<Summary>> = [Cut { node: named, start: at, end: at }], node = named
+  proof @outline.no_parts(@id_of(named), 0)
   while node != top {
+    invariant if is_sound { @is_trail(cuts) and cuts.last()?.node == node }
+    invariant if is_sound {
+      @outline.is_within(@id_of(node), top_id) == @outline.is_within(named_by(place), top_id)
+    }
+
+    invariant if is_sound {
+      identical(
+        @outline.ahead_within(top_id, @id_of(node), @ahead(cuts)),
+        @outline.ahead_of(top_id, place),
+      )
+    }
+
+    proof if is_sound {
+      @node_is_readable(node)
+      @outline.within_by_parent(@id_of(node), top_id)
+      @outline.ahead_by_parent(top_id, @id_of(node), @ahead(cuts))
+    }
+
     parent = @hierarchy.nodes.at(node).parent()
       else fail ReadRefusal { id: place.id(), reason: :outside_branch }
+    proof @parent_matches(node, parent)
     start = 1 + (@hierarchy.position(node) else panic("a child has a position"))
     if @hierarchy.nodes.at(node).is_opted_out {
       // Nothing in this branch counts, so any point in it is as good as the one just before it.
@@ -140,24 +200,60 @@ fn Tree.cuts(
     node = parent
   }
 
+  proof {
+    @outline.within_by_parent(top_id, top_id)
+    @outline.ahead_by_parent(top_id, top_id, @ahead(cuts))
+  }
+
   cuts
 }
 
 // The pieces from one point to a later one, whose cuts go up to the node where they part ways.
 fn Tree.between(self, earlier: [Cut<Summary>], later: [Cut<Summary>]) -> List<Piece<Summary>> {
+  spec is_sound = @is_trail(earlier)
+    and @is_trail(later)
+    and earlier.last() is some(a)
+    and later.last() is some(b)
+    and a.node == b.node
+    and a.end <= b.start
+  claim if is_sound {
+    @has_pieces(result) and identical(@ahead(earlier) + @nodes_in_all(result), @ahead(later))
+  }
+
   var pieces = List<Piece<Summary>>()
-  for cut in earlier[..earlier.size - 1] {
+  for at, cut in earlier[..earlier.size - 1] {
+    invariant if is_sound {
+      @has_pieces(pieces) and identical(@nodes_in_all(pieces), @past(earlier[..at]))
+    }
+
     @add_parts(cut.node, cut.end, @part_count(cut.node), edit pieces)
   }
 
   fork = earlier[earlier.size - 1]
   @add_parts(fork.node, fork.end, later[later.size - 1].start, edit pieces)
-  for cut in reverse later[..later.size - 1] { @add_parts(cut.node, 0, cut.start, edit pieces) }
+  proof if is_sound {
+    @sides_meet(earlier)
+    @outline.parts_join(@id_of(fork.node), 0, fork.start, fork.end)
+    @outline.parts_join(@id_of(fork.node), 0, fork.end, later[later.size - 1].start)
+  }
+
+  for at, cut in reverse later[..later.size - 1] {
+    invariant if is_sound {
+      @has_pieces(pieces)
+        and identical(@ahead(earlier) + @nodes_in_all(pieces) + @ahead(later[..at]), @ahead(later))
+    }
+
+    @add_parts(cut.node, 0, cut.start, edit pieces)
+  }
 
   pieces
 }
 
-fn Tree.part_count(self, node: Handle<Summary>) -> Int { 1 + @hierarchy.nodes.at(node).row.size() }
+fn Tree.part_count(self, node: Handle<Summary>) -> Int {
+  claim result == @parts_in(node) by { @node_is_readable(node) }
+
+  1 + @hierarchy.nodes.at(node).row.size()
+}
 
 // Adds the pieces that make up a node's parts `start..end`.
 fn Tree.add_parts(
@@ -167,9 +263,32 @@ fn Tree.add_parts(
   end: Int,
   edit pieces: List<Piece<Summary>>,
 ) {
+  spec is_sound = @hierarchy.nodes.has(node) and 0 <= start <= end <= @parts_in(node)
+  claim if is_sound and @has_pieces(old pieces) { @has_pieces(pieces) }
+  claim if is_sound {
+    identical(@nodes_in_all(pieces), @nodes_in_all(old pieces) + @parts(node, start, end))
+  }
+
+  proof @outline.no_parts(@id_of(node), start)
   if start == end { return }
   if start == 0 { pieces.push(:value(node)) }
-  for run in @hierarchy.nodes.at(node).row.runs_in(max(start, 1) - 1, end - 1) {
+  row = @hierarchy.nodes.at(node).row
+  first = max(start, 1) - 1
+  proof @node_is_readable(node)
+  runs = row.runs_in(first, end - 1)
+  for at, run in runs {
+    invariant if is_sound and @has_pieces(old pieces) { @has_pieces(pieces) }
+    invariant if is_sound {
+      identical(
+        @nodes_in_all(pieces),
+        @nodes_in_all(old pieces) + @parts(node, start, 1 + row.reach(runs[..at], first)),
+      )
+    }
+
+    proof if is_sound {
+      @outline.parts_join(@id_of(node), start, 1 + row.start_of(run), 1 + row.end_of(run))
+    }
+
     pieces.push(:children(node, run))
   }
 }
