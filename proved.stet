@@ -40,6 +40,12 @@ pub fn total_readings(
   from: Place<Int>,
   to: Place<Int>,
 ) -> Readings? {
+  claim if succeeds and tree.is_lawful() {
+    identical(result, tree.fold_of(tree.stretch(top, from, to)))
+  } by {
+    tree.total_is_fresh_fold(top, from, to)
+  }
+
   tree.total(top, from, to)
 }
 
@@ -66,6 +72,16 @@ pub fn send_sizes(edit tree: Tree<Text, Int>, edits: [Edit<Text, Int>]) -> List<
   }
 
   tree.apply(edits)
+}
+
+pub fn total_size(tree: Tree<Text, Int>, top: Text, from: Place<Text>, to: Place<Text>) -> Int? {
+  claim if succeeds and tree.adds_up(itself) {
+    (result else 0) == tree.stretch(top, from, to).sum(node => node.value)
+  } by {
+    tree.total_is_fresh_sum(result, tree.stretch(top, from, to), itself)
+  }
+
+  tree.total(top, from, to)
 }
 
 // The page that starts at a node's position starts with that node.

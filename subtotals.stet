@@ -8,9 +8,11 @@ part src/stretch, src/proofs/stretch
 import ./src/batch
 import ./src/branch
 import ./src/hierarchy { Handle, Hierarchy, Node }
-import ./src/outline as plain { Counted, Outline, named_by }
+import ./src/outline as plain { Outline, named_by, totals_join }
 import ./src/rehearsal { rehearse }
-import ./src/row { Run }
+import ./src/row { Run, Slot }
+
+pub type Counted<Id, Summary> = plain.Counted<Id, Summary>
 
 pub type Branch<Id, Summary> = branch.Branch<Id, Summary>
 pub type Place<Id> = batch.Place<Id>
@@ -209,6 +211,13 @@ pub fn Tree.page(self, id: read Id, start: Int, limit: Int) -> List<Id>? {
 // node counts unless it's in an opted-out branch beneath the top.
 pub fn Tree.total(self, top: read Id, from: Place<Id>, to: Place<Id>) -> Summary?
     fails ReadRefusal<Id> {
+  // It's refused just when an id is unknown or outside the branch, and names the first such id.
+  claim if fails refusal { @outline.read_refusal(top, from, to) == refusal }
+  claim if succeeds { @outline.read_refusal(top, from, to) is none }
+
+  // Each counted value in the stretch is combined once, in order, and no other is.
+  claim if succeeds { @is_total(result, @stretch(top, from, to)) }
+
   @total_of_all(@pieces(top, from, to))
 }
 
@@ -313,6 +322,32 @@ pub proof fn Tree.summary_is_fold(self, id: Id) {
   }
 }
 
+// A stretch's total is a fresh fold of its counted values, in outline order.
+pub proof fn Tree.total_is_fresh_fold(self, top: Id, from: Place<Id>, to: Place<Id>) {
+  require @is_lawful()
+  claim if @total(top, from, to) returns total {
+    identical(total, @fold_of(@stretch(top, from, to)))
+  }
+
+  if @total(top, from, to) returns total {
+    plain.total_is_fold(total, @stretch(top, from, to), @hierarchy.combiner)
+  }
+}
+
+// If `combine` adds up an amount, a total has its exact sum.
+pub proof fn Tree.total_is_fresh_sum(
+  self,
+  total: Summary?,
+  nodes: [Counted<Id, Summary>],
+  amount: fn(Summary) -> Int,
+) {
+  require @adds_up(amount), @is_total(total, nodes)
+  claim (if total is some(summary) { amount(summary) } else { 0 })
+    == nodes.sum(node => amount(node.value))
+
+  plain.total_is_sum(total, nodes, @hierarchy.combiner, amount)
+}
+
 // Whether the combining function is associative.
 pub spec fn Tree.is_lawful(self) -> Bool { @hierarchy.combiner.is_associative() }
 
@@ -327,6 +362,19 @@ pub spec fn Tree.fresh_fold(self, id: Id) -> Summary? {
 
 pub spec fn Tree.fresh_sum(self, id: Id, amount: fn(Summary) -> Int) -> Int {
   @outline.fresh_sum(id, amount)
+}
+
+// The counted nodes between two places, in outline order.
+pub spec fn Tree.stretch(self, top: Id, from: Place<Id>, to: Place<Id>) -> [Counted<Id, Summary>] {
+  @outline.stretch(top, from, to)
+}
+
+pub spec fn Tree.is_total(self, total: Summary?, nodes: [Counted<Id, Summary>]) -> Bool {
+  plain.is_total(total, nodes, @hierarchy.combiner)
+}
+
+pub spec fn Tree.fold_of(self, nodes: [Counted<Id, Summary>]) -> Summary? {
+  plain.fold_of(nodes, @hierarchy.combiner)
 }
 
 spec fn Tree.share(self, id: Id) -> Summary? {

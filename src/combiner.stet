@@ -82,6 +82,13 @@ pub proof fn Combiner.fold_around(self, left: [Summary?], middle: Summary?, righ
   @fold_apart(@fold(none, left + [middle]), right)
 }
 
+pub proof fn Combiner.fold_in_two(self, left: [Summary?], right: [Summary?]) {
+  require @is_associative()
+  claim identical(@fold(none, left + right), @joined(@fold(none, left), @fold(none, right)))
+
+  @fold_apart(@fold(none, left), right)
+}
+
 pub proof fn Combiner.join_adds(self, left: Summary?, right: Summary?, amount: fn(Summary) -> Int) {
   require @adds(amount), @can_join(left, right)
   claim amount_in(@joined(left, right), amount)

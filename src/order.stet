@@ -93,3 +93,36 @@ pub spec fn named_by<Id: Key + Copy + Owned>(place: Place<Id>) -> Id {
     :first_in(id) | :last_in(id) | :before(id) | :after(id) => id
   }
 }
+
+// Whether combining these nodes' values in order, in some grouping, returns this total. That holds
+// whatever `combine` is. If it's associative or adds, there's only one such total.
+pub spec fn is_total<Id: Key + Copy + Owned, Summary: Copy + Owned>(
+  total: Summary?,
+  nodes: [Counted<Id, Summary>],
+  combiner: Combiner<Summary>,
+) -> Bool {
+  opaque
+
+  decreases nodes.size
+  claim if result { (total is none) == nodes.is_empty() }
+
+  if nodes.size < 2 { return identical(total, nodes.first()?.value) }
+  any at in 1..nodes.size {
+    any left: Summary? {
+      any right: Summary? {
+        is_total(left, nodes[..at], combiner)
+          and is_total(right, nodes[at..], combiner)
+          and combiner.can_join(left, right)
+          and identical(combiner.joined(left, right), total)
+      }
+    }
+  }
+}
+
+// The nodes' values, combined one by one from first to last.
+pub spec fn fold_of<Id: Key + Copy + Owned, Summary: Copy + Owned>(
+  nodes: [Counted<Id, Summary>],
+  combiner: Combiner<Summary>,
+) -> Summary? {
+  combiner.fold(none, nodes.map(node => some(node.value)))
+}

@@ -16,8 +16,25 @@ type Cut<Summary: Copy + Owned> { node: Handle<Summary>, start: Int, end: Int }
 type Piece<Summary: Copy + Owned> = value(Handle<Summary>) | children(Handle<Summary>, Run)
 
 fn Tree.total_of_all(self, pieces: [Piece<Summary>]) -> Summary? {
+  claim if @has_pieces(pieces) { @is_total(result, @nodes_in_all(pieces)) }
+
   var total: Summary? = none
-  for piece in pieces { total = @hierarchy.combiner.join(total, @total_of(piece)) }
+  for at, piece in pieces {
+    invariant if @has_pieces(pieces) { @is_total(total, @nodes_in_all(pieces[..at])) }
+
+    spec earlier = total
+    total = @hierarchy.combiner.join(total, @total_of(piece))
+    proof if @has_pieces(pieces) {
+      totals_join(
+        earlier,
+        @nodes_in_all(pieces[..at]),
+        @kept_total(piece),
+        @nodes_in(piece),
+        @hierarchy.combiner,
+      )
+    }
+  }
+
   total
 }
 
@@ -79,6 +96,8 @@ fn Tree.split(self, node: Handle<Summary>, run: Run) -> List<Piece<Summary>> {
 
 fn Tree.total_of(self, piece: Piece<Summary>) -> read Summary? {
   from self
+  claim identical(result, @kept_total(piece))
+  claim if @has_piece(piece) { @is_total(result, @nodes_in(piece)) } by { @piece_is_total(piece) }
 
   match piece {
     :value(node) => @hierarchy.nodes.at(node).value

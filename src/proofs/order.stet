@@ -60,3 +60,87 @@ pub proof fn Outline.ahead_by_parent(self, top: Id, id: Id, inside: [Counted<Id,
     )
   }
 }
+
+pub proof fn totals_join<Id: Key + Copy + Owned, Summary: Copy + Owned>(
+  left: Summary?,
+  earlier: [Counted<Id, Summary>],
+  right: Summary?,
+  later: [Counted<Id, Summary>],
+  combiner: Combiner<Summary>,
+) {
+  require is_total(left, earlier, combiner),
+    is_total(right, later, combiner),
+    combiner.can_join(left, right)
+  claim is_total(combiner.joined(left, right), earlier + later, combiner)
+
+  prove identical((earlier + later)[..earlier.size], earlier)
+  prove identical((earlier + later)[earlier.size..], later)
+}
+
+pub proof fn total_is_fold<Id: Key + Copy + Owned, Summary: Copy + Owned>(
+  total: Summary?,
+  nodes: [Counted<Id, Summary>],
+  combiner: Combiner<Summary>,
+) {
+  require is_total(total, nodes, combiner), combiner.is_associative()
+  decreases nodes.size
+  claim identical(total, fold_of(nodes, combiner))
+
+  prove every at in 1..nodes.size {
+    every left: Summary? {
+      every right: Summary? {
+        if is_total(left, nodes[..at], combiner) and is_total(right, nodes[at..], combiner) {
+          identical(combiner.joined(left, right), fold_of(nodes, combiner))
+        }
+      }
+    }
+  } by {
+    total_is_fold(left, nodes[..at], combiner)
+    total_is_fold(right, nodes[at..], combiner)
+    folds_join(nodes, at, combiner)
+  }
+}
+
+proof fn folds_join<Id: Key + Copy + Owned, Summary: Copy + Owned>(
+  nodes: [Counted<Id, Summary>],
+  at: Int,
+  combiner: Combiner<Summary>,
+) {
+  require combiner.is_associative(), 0 <= at <= nodes.size
+  claim identical(
+    fold_of(nodes, combiner),
+    combiner.joined(fold_of(nodes[..at], combiner), fold_of(nodes[at..], combiner)),
+  )
+
+  (earlier, later) =
+    (nodes[..at].map(node => some(node.value)), nodes[at..].map(node => some(node.value)))
+  prove identical(nodes.map(node => some(node.value)), earlier + later)
+  combiner.fold_in_two(earlier, later)
+}
+
+pub proof fn total_is_sum<Id: Key + Copy + Owned, Summary: Copy + Owned>(
+  total: Summary?,
+  nodes: [Counted<Id, Summary>],
+  combiner: Combiner<Summary>,
+  amount: fn(Summary) -> Int,
+) {
+  require is_total(total, nodes, combiner), combiner.adds(amount)
+  decreases nodes.size
+  claim amount_in(total, amount) == nodes.sum(node => amount(node.value))
+
+  prove every at in 1..nodes.size {
+    every left: Summary? {
+      every right: Summary? {
+        if is_total(left, nodes[..at], combiner)
+            and is_total(right, nodes[at..], combiner)
+            and combiner.can_join(left, right) {
+          amount_in(combiner.joined(left, right), amount) == nodes.sum(node => amount(node.value))
+        }
+      }
+    }
+  } by {
+    total_is_sum(left, nodes[..at], combiner, amount)
+    total_is_sum(right, nodes[at..], combiner, amount)
+    combiner.join_adds(left, right, amount)
+  }
+}

@@ -66,3 +66,67 @@ proof fn Row.size_is_span(self, slot: Slot) {
     @run_is_span(slot, span.start, span.end)
   }
 }
+
+pub spec fn Row.total_in(self, run: Run) -> Summary? {
+  match run {
+    :one(slot) => @share_in(slot)
+    :all(slot) => total_at(@entries, slot)
+  }
+}
+
+// What hangs from one side of an entry.
+pub spec fn Row.run_under(self, slot: Slot, side: Side) -> Run? {
+  :all(try @link_at(:under(slot, side)))
+}
+
+pub spec fn Row.whole_run(self) -> Run? { :all(try @top) }
+
+// Whether a run has just the positions `start..end`, or is missing because there are none.
+pub spec fn Row.fills(self, run: Run?, start: Int, end: Int) -> Bool {
+  if run is some(there) {
+    @has_run(there) and @start_of(there) == start and @end_of(there) == end
+  } else {
+    start == end
+  }
+}
+
+pub spec fn Row.total_in_any(self, run: Run?) -> Summary? { @total_in(try run) }
+
+pub proof fn Row.whole_run_fills_it(self) {
+  require @is_readable()
+  claim @fills(@whole_run(), 0, @lineup().size)
+  claim identical(@total_in_any(@whole_run()), @kept_total())
+}
+
+pub proof fn Row.run_is_inside(self, run: Run) {
+  require @is_readable(), @has_run(run)
+  claim 0 <= @start_of(run) < @end_of(run) <= @lineup().size
+  claim if run is :one(slot) {
+    @end_of(run) == @start_of(run) + 1
+      and @child_in(slot) is not none
+      and @position(slot) == @start_of(run)
+  }
+
+  match run {
+    :one(slot) | :all(slot) => prove @fits(slot)
+  }
+}
+
+// All that hangs from an entry is its left side, its own child and its right side, and so is its
+// total.
+pub proof fn Row.run_is_joined(self, slot: Slot, combiner: Combiner<Summary>) {
+  require @is_readable(), @is_summed_by(combiner), @has_run(:all(slot))
+
+  spec (left, right, at) = (@run_under(slot, :left), @run_under(slot, :right), @position(slot))
+  spec start = combiner.joined(@total_in_any(left), @share_in(slot))
+  claim @start_of(:all(slot)) <= at < @end_of(:all(slot))
+  claim @fills(left, @start_of(:all(slot)), at)
+    and @fills(:one(slot), at, at + 1)
+    and @fills(right, at + 1, @end_of(:all(slot)))
+  claim combiner.can_join(@total_in_any(left), @share_in(slot))
+    and combiner.can_join(start, @total_in_any(right))
+  claim identical(@total_in(:all(slot)), combiner.joined(start, @total_in_any(right)))
+
+  @sizes_are_spans()
+  prove @fits(slot) and @is_sized(slot)
+}

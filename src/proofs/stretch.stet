@@ -116,3 +116,133 @@ spec fn Tree.nodes_in_all(self, pieces: [Piece<Summary>]) -> [Counted<Id, Summar
 spec fn Tree.has_pieces(self, pieces: [Piece<Summary>]) -> Bool {
   every piece in pieces { @has_piece(piece) }
 }
+
+spec fn Tree.kept_total(self, piece: Piece<Summary>) -> Summary? {
+  match piece {
+    :value(node) => (try @hierarchy.nodes.get(node)).value
+    :children(node, run) => (try @hierarchy.nodes.get(node)).row.total_in(run)
+  }
+}
+
+// The child in a run of one is the outline's child at that position, and the run has its share.
+proof fn Tree.child_matches(self, node: Handle<Summary>, slot: Slot) {
+  require @has_piece(:children(node, :one(slot)))
+
+  spec row = @hierarchy.nodes.at(node).row
+  claim row.child_in(slot) is some(child)
+    and @hierarchy.nodes.get(child) is some(kept)
+    and if @outline.counts_toward(@id_of(child), @id_of(node)) {
+      identical(row.share_in(slot), kept.summary)
+        and identical(@nodes_in(:children(node, :one(slot))), @outline.counted(@id_of(child)))
+    } else {
+      row.share_in(slot) is none and @nodes_in(:children(node, :one(slot))).is_empty()
+    }
+
+  @node_is_readable(node)
+  row.run_is_inside(:one(slot))
+  @outline.child_part(@id_of(node), row.position(slot))
+  if row.child_in(slot) is some(child) {
+    @node_is_readable(child)
+    @parent_matches(child, node)
+  }
+}
+
+// What a run keeps is a total of its counted nodes, and so of those in its children's branches.
+proof fn Tree.run_is_total(self, node: Handle<Summary>, run: Run?, start: Int, end: Int) {
+  require @hierarchy.nodes.has(node)
+
+  spec (row, id) = (@hierarchy.nodes.at(node).row, @id_of(node))
+
+  require row.fills(run, start, end)
+  decreases (@outline.branch_size(id), max(end - start, 0), Int(run is some(:all(_))))
+
+  claim @is_total(row.total_in_any(run), @parts(node, 1 + start, 1 + end))
+
+  combiner = @hierarchy.combiner
+  @node_is_readable(node)
+  match run {
+    none => @outline.no_parts(id, 1 + start)
+    some(:one(slot)) => {
+      row.run_is_inside(:one(slot))
+      @child_matches(node, slot)
+      if row.child_in(slot) is some(child) and @outline.counts_toward(@id_of(child), id) {
+        @node_is_readable(child)
+        below = @hierarchy.nodes.at(child).row
+        below.whole_run_fills_it()
+        @run_is_total(child, below.whole_run(), 0, below.lineup().size)
+        @summary_is_joined(child)
+      }
+    }
+    some(:all(slot)) => {
+      row.run_is_inside(:all(slot))
+      row.run_is_joined(slot, combiner)
+      (left, right, at) =
+        (row.run_under(slot, :left), row.run_under(slot, :right), row.position(slot))
+      @run_is_total(node, left, start, at)
+      @run_is_total(node, :one(slot), at, at + 1)
+      @run_is_total(node, right, at + 1, end)
+      @parts_total_join(node, 1 + start, row.total_in_any(left), 1 + at, row.share_in(slot), 2 + at)
+      @parts_total_join(
+        node,
+        1 + start,
+        combiner.joined(row.total_in_any(left), row.share_in(slot)),
+        2 + at,
+        row.total_in_any(right),
+        1 + end,
+      )
+    }
+  }
+}
+
+proof fn Tree.parts_total_join(
+  self,
+  node: Handle<Summary>,
+  start: Int,
+  left: Summary?,
+  middle: Int,
+  right: Summary?,
+  end: Int,
+) {
+  require 0 <= start <= middle <= end <= @parts_in(node), @hierarchy.combiner.can_join(left, right)
+  require @is_total(left, @parts(node, start, middle)), @is_total(right, @parts(node, middle, end))
+  claim @is_total(@hierarchy.combiner.joined(left, right), @parts(node, start, end))
+
+  @outline.parts_join(@id_of(node), start, middle, end)
+  totals_join(
+    left,
+    @parts(node, start, middle),
+    right,
+    @parts(node, middle, end),
+    @hierarchy.combiner,
+  )
+}
+
+proof fn Tree.summary_is_joined(self, node: Handle<Summary>) {
+  require @hierarchy.nodes.has(node)
+
+  spec kept = @hierarchy.nodes.at(node)
+
+  require @is_total(kept.row.kept_total(), @parts(node, 1, @parts_in(node)))
+
+  claim @is_total(kept.summary, @outline.counted(@id_of(node)))
+
+  @node_is_readable(node)
+  @outline.own_part(@id_of(node))
+  @parts_total_join(node, 0, kept.value, 1, kept.row.kept_total(), @parts_in(node))
+}
+
+proof fn Tree.piece_is_total(self, piece: Piece<Summary>) {
+  require @has_piece(piece)
+  claim @is_total(@kept_total(piece), @nodes_in(piece))
+
+  match piece {
+    :value(node) => {
+      @node_is_readable(node)
+      @outline.own_part(@id_of(node))
+    }
+    :children(node, run) => {
+      row = @hierarchy.nodes.at(node).row
+      @run_is_total(node, run, row.start_of(run), row.end_of(run))
+    }
+  }
+}
