@@ -1,7 +1,7 @@
 // Generic code is proved for the types and functions that it's given, so this file gives it some.
 // The package's users can't import it.
 
-import ./subtotals { Branch, Change, Edit, Place, Tree }
+import ./subtotals { Branch, Change, Direction, Edit, Found, Place, Tree }
 
 // Two of these can be `==` and still differ, by the sign of a zero or the order of the Set.
 pub data Reading { celsius: F64, alarms: Set<Text> }
@@ -49,6 +49,34 @@ pub fn total_readings(
   tree.total(top, from, to)
 }
 
+fn is_high(readings: Readings) -> Bool { readings.highest > 100 }
+
+pub fn find_high(
+  tree: Tree<Int, Readings>,
+  top: Int,
+  from: Place<Int>,
+  direction: Direction,
+) -> Found<Int, Readings>? {
+  tree.search(top, from, direction, is_high)
+}
+
+pub proof fn high_is_found_as_by_a_walk(
+  tree: Tree<Int, Readings>,
+  top: Int,
+  from: Place<Int>,
+  direction: Direction,
+) {
+  spec nodes = tree.beyond(top, from, direction)
+
+  require tree.is_lawful(), tree.keeps_promise(nodes, direction, is_high)
+
+  claim if tree.search(top, from, direction, is_high) returns found {
+    identical(found, tree.walk(nodes, direction, is_high))
+  }
+
+  tree.search_is_walk(top, from, direction, is_high)
+}
+
 // This is the function in README.md's example and in the demo. It can overflow.
 fn add(left: Int, right: Int) -> Int { left + right }
 
@@ -82,6 +110,35 @@ pub fn total_size(tree: Tree<Text, Int>, top: Text, from: Place<Text>, to: Place
   }
 
   tree.total(top, from, to)
+}
+
+// The node at an offset is the one whose own size takes the exact sum past it.
+pub fn node_at(tree: Tree<Text, Int>, top: Text, offset: Size) -> Found<Text, Int>? {
+  spec nodes = tree.beyond(top, :before(top), :forward)
+  claim if succeeds and tree.adds_up(itself) {
+    if result is some(found) {
+      any at, node in nodes {
+        above = nodes[..at].sum(earlier => earlier.value)
+        node.id == found.id
+          and (found.passed_over else 0) == above
+          and above <= offset < above + node.value
+      }
+    } else {
+      nodes.sum(node => node.value) <= offset
+    }
+  } by {
+    prove every count in 0..=nodes.size {
+      every total: Int? {
+        if tree.is_total(total, nodes[..count]) {
+          (total else 0) == nodes[..count].sum(node => node.value)
+        }
+      }
+    } by {
+      tree.total_is_fresh_sum(total, nodes[..count], itself)
+    }
+  }
+
+  tree.search(top, :before(top), :forward, size => size > offset)
 }
 
 // The page that starts at a node's position starts with that node.

@@ -8,7 +8,7 @@ part src/stretch, src/proofs/stretch
 import ./src/batch
 import ./src/branch
 import ./src/hierarchy { Handle, Hierarchy, Node }
-import ./src/outline as plain { Outline, named_by, totals_join }
+import ./src/outline as plain { Outline, is_passing, named_by, totals_join }
 import ./src/rehearsal { rehearse }
 import ./src/row { Run, Slot }
 
@@ -233,6 +233,15 @@ pub fn Tree.search(
   direction: Direction,
   passes: fn(Summary) -> Bool,
 ) -> Found<Id, Summary>? fails ReadRefusal<Id> {
+  claim if fails refusal { @outline.read_refusal(top, from, from) == refusal }
+  claim if succeeds { @outline.read_refusal(top, from, from) is none }
+
+  // The test passes with the node that's found, and not with just those that were passed over.
+  claim if succeeds {
+    @is_crossing(result, @beyond(top, from, direction), direction, passes)
+  }
+
+  proof @outline.within_by_parent(top, top)
   end: Place<Id> = if direction == :forward { :after(top) } else { :before(top) }
   @first_to_pass(@pieces(top, from, end), direction, passes)
 }
@@ -348,6 +357,27 @@ pub proof fn Tree.total_is_fresh_sum(
   plain.total_is_sum(total, nodes, @hierarchy.combiner, amount)
 }
 
+// A search gives what a node-by-node walk would, if the test keeps its promise.
+pub proof fn Tree.search_is_walk(
+  self,
+  top: Id,
+  from: Place<Id>,
+  direction: Direction,
+  passes: fn(Summary) -> Bool,
+) {
+  spec nodes = @beyond(top, from, direction)
+
+  require @is_lawful(), @keeps_promise(nodes, direction, passes)
+
+  claim if @search(top, from, direction, passes) returns found {
+    identical(found, @walk(nodes, direction, passes))
+  }
+
+  if @search(top, from, direction, passes) returns found {
+    plain.crossing_is_walk(found, nodes, direction, passes, @hierarchy.combiner)
+  }
+}
+
 // Whether the combining function is associative.
 pub spec fn Tree.is_lawful(self) -> Bool { @hierarchy.combiner.is_associative() }
 
@@ -369,12 +399,54 @@ pub spec fn Tree.stretch(self, top: Id, from: Place<Id>, to: Place<Id>) -> [Coun
   @outline.stretch(top, from, to)
 }
 
+// The counted nodes from a place to one end of the branch, in outline order.
+pub spec fn Tree.beyond(
+  self,
+  top: Id,
+  from: Place<Id>,
+  direction: Direction,
+) -> [Counted<Id, Summary>] {
+  if direction == :forward {
+    @stretch(top, from, :after(top))
+  } else {
+    @stretch(top, from, :before(top))
+  }
+}
+
 pub spec fn Tree.is_total(self, total: Summary?, nodes: [Counted<Id, Summary>]) -> Bool {
   plain.is_total(total, nodes, @hierarchy.combiner)
 }
 
 pub spec fn Tree.fold_of(self, nodes: [Counted<Id, Summary>]) -> Summary? {
   plain.fold_of(nodes, @hierarchy.combiner)
+}
+
+pub spec fn Tree.is_crossing(
+  self,
+  found: Found<Id, Summary>?,
+  nodes: [Counted<Id, Summary>],
+  direction: Direction,
+  passes: fn(Summary) -> Bool,
+) -> Bool {
+  plain.is_crossing(found, nodes, direction, passes, @hierarchy.combiner)
+}
+
+pub spec fn Tree.keeps_promise(
+  self,
+  nodes: [Counted<Id, Summary>],
+  direction: Direction,
+  passes: fn(Summary) -> Bool,
+) -> Bool {
+  plain.keeps_promise(nodes, direction, passes, @hierarchy.combiner)
+}
+
+pub spec fn Tree.walk(
+  self,
+  nodes: [Counted<Id, Summary>],
+  direction: Direction,
+  passes: fn(Summary) -> Bool,
+) -> Found<Id, Summary>? {
+  plain.walk(nodes, 0, direction, passes, @hierarchy.combiner)
 }
 
 spec fn Tree.share(self, id: Id) -> Summary? {

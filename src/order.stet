@@ -126,3 +126,86 @@ pub spec fn fold_of<Id: Key + Copy + Owned, Summary: Copy + Owned>(
 ) -> Summary? {
   combiner.fold(none, nodes.map(node => some(node.value)))
 }
+
+// The first `count` nodes that a search meets, still in outline order.
+pub spec fn nearest<Id: Key + Copy + Owned, Summary: Copy + Owned>(
+  nodes: [Counted<Id, Summary>],
+  count: Int,
+  direction: Direction,
+) -> [Counted<Id, Summary>] {
+  if not 0 <= count <= nodes.size { return [] }
+  if direction == :forward { nodes[..count] } else { nodes[nodes.size - count..] }
+}
+
+// The node that a search meets once it has passed over `count` others.
+pub spec fn met_after<Id: Key + Copy + Owned, Summary: Copy + Owned>(
+  nodes: [Counted<Id, Summary>],
+  count: Int,
+  direction: Direction,
+) -> Id? {
+  nodes.get(if direction == :forward { count } else { nodes.size - 1 - count })?.id
+}
+
+pub spec fn is_passing<Summary: Copy + Owned>(
+  total: Summary?,
+  passes: fn(Summary) -> Bool,
+) -> Bool {
+  total is some(summary) and passes(summary)
+}
+
+// Whether the test passes with the node that was found, and doesn't without it. If none was found,
+// it doesn't pass with all of them. That holds whatever `combine` and the test are.
+pub spec fn is_crossing<Id: Key + Copy + Owned, Summary: Copy + Owned>(
+  outcome: Found<Id, Summary>?,
+  nodes: [Counted<Id, Summary>],
+  direction: Direction,
+  passes: fn(Summary) -> Bool,
+  combiner: Combiner<Summary>,
+) -> Bool {
+  found = outcome else return any total: Summary? {
+    is_total(total, nodes, combiner) and not is_passing(total, passes)
+  }
+
+  not is_passing(found.passed_over, passes) and any count in 0..nodes.size {
+    met_after(nodes, count, direction) == found.id
+      and is_total(found.passed_over, nearest(nodes, count, direction), combiner)
+      and any running: Summary? {
+        is_total(running, nearest(nodes, count + 1, direction), combiner)
+          and is_passing(running, passes)
+      }
+  }
+}
+
+// What a node-by-node walk finds, once it has passed over `count` nodes.
+pub spec fn walk<Id: Key + Copy + Owned, Summary: Copy + Owned>(
+  nodes: [Counted<Id, Summary>],
+  count: Int,
+  direction: Direction,
+  passes: fn(Summary) -> Bool,
+  combiner: Combiner<Summary>,
+) -> Found<Id, Summary>? {
+  decreases nodes.size - count
+
+  id = try met_after(nodes, count, direction)
+  if is_passing(fold_of(nearest(nodes, count + 1, direction), combiner), passes) {
+    return Found { id, passed_over: fold_of(nearest(nodes, count, direction), combiner) }
+  }
+
+  walk(nodes, count + 1, direction, passes, combiner)
+}
+
+// Whether the test, once it passes, passes for every longer run.
+pub spec fn keeps_promise<Id: Key + Copy + Owned, Summary: Copy + Owned>(
+  nodes: [Counted<Id, Summary>],
+  direction: Direction,
+  passes: fn(Summary) -> Bool,
+  combiner: Combiner<Summary>,
+) -> Bool {
+  every longer in 0..=nodes.size {
+    every count in 0..longer {
+      if is_passing(fold_of(nearest(nodes, count, direction), combiner), passes) {
+        is_passing(fold_of(nearest(nodes, longer, direction), combiner), passes)
+      }
+    }
+  }
+}

@@ -5,7 +5,7 @@
 
 part order, proofs/outline, proofs/order
 
-import ./batch { Edit, Place, ReadRefusal, Reason, Refusal }
+import ./batch { Direction, Edit, Found, Place, ReadRefusal, Reason, Refusal }
 import ./combiner { Combiner, amount_in }
 
 pub spec data Item<Id: Key + Copy + Owned, Summary: Copy + Owned> {

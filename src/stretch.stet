@@ -46,19 +46,56 @@ fn Tree.first_to_pass(
   direction: Direction,
   passes: fn(Summary) -> Bool,
 ) -> Found<Id, Summary>? {
+  spec is_sound = @has_pieces(old pieces)
+  spec nodes = @nodes_in_all(old pieces)
+  claim if is_sound { @is_crossing(result, nodes, direction, passes) }
+
+  proof @pending_grows([], pieces, direction)
   var pending = nearest_last(pieces, direction)
   var passed_over: Summary? = none
+  spec var passed: [Counted<Id, Summary>] = []
   while pending.pop() is some(piece) {
+    invariant if is_sound { @has_pieces(pending) and @is_total(passed_over, passed) }
+    invariant if is_sound {
+      identical(nodes, in_order(passed, @nodes_pending(pending, direction), direction))
+    }
+
+    invariant not is_passing(passed_over, passes)
+
     next = @total_of(piece) else continue
     running = @extended(passed_over, next, direction)
+    spec reached = in_order(passed, @nodes_in(piece), direction)
+    prove if is_sound { @is_total(running, reached) } by {
+      if direction == :forward {
+        totals_join(passed_over, passed, next, @nodes_in(piece), @hierarchy.combiner)
+      } else {
+        totals_join(next, @nodes_in(piece), passed_over, passed, @hierarchy.combiner)
+      }
+    }
+
     if not passes(running) {
       passed_over = running
+      spec passed = reached
       continue
     }
 
     match piece {
-      :value(node) => return Found { id: @hierarchy.nodes.name_of(node), passed_over }
-      :children(node, run) => pending.append(nearest_last(@split(node, run), direction))
+      :value(node) => {
+        proof @outline.own_part(@id_of(node))
+        prove if is_sound {
+          plain.met_after(nodes, passed.size, direction) == @id_of(node)
+            and identical(plain.nearest(nodes, passed.size, direction), passed)
+            and identical(plain.nearest(nodes, passed.size + 1, direction), reached)
+        }
+
+        proof @node_is_readable(node)
+        return Found { id: @hierarchy.nodes.name_of(node), passed_over }
+      }
+      :children(node, run) => {
+        smaller = @split(node, run)
+        proof @pending_grows(pending, smaller, direction)
+        pending.append(nearest_last(smaller, direction))
+      }
     }
   }
 
@@ -82,16 +119,28 @@ fn Tree.extended(self, running: Summary?, next: Summary, direction: Direction) -
 
 // The smaller pieces that make up a run of a node's children, in outline order.
 fn Tree.split(self, node: Handle<Summary>, run: Run) -> List<Piece<Summary>> {
+  spec whole = Piece<Summary>.children(node, run)
+  spec is_sound = @has_piece(whole) and @kept_total(whole) is not none
+  claim if is_sound {
+    @has_pieces(result) and identical(@nodes_in_all(result), @nodes_in(whole))
+  }
+
   row = @hierarchy.nodes.at(node).row
+  proof @node_is_readable(node)
+  var pieces = List<Piece<Summary>>()
   match run {
-    :all(slot) => row.split(slot).map(smaller => Piece<Summary>.children(node, smaller))
+    :all(slot) => {
+      proof if is_sound { row.run_is_inside(run) }
+      @add_runs(node, row.split(slot), edit pieces)
+    }
     :one(slot) => {
+      proof if is_sound { @child_matches(node, slot) }
       child = row.child(slot)
-      var pieces = List<Piece<Summary>>()
       @add_parts(child, 0, @part_count(child), edit pieces)
-      pieces
     }
   }
+
+  pieces
 }
 
 fn Tree.total_of(self, piece: Piece<Summary>) -> read Summary? {
@@ -291,21 +340,38 @@ fn Tree.add_parts(
   proof @outline.no_parts(@id_of(node), start)
   if start == end { return }
   if start == 0 { pieces.push(:value(node)) }
-  row = @hierarchy.nodes.at(node).row
-  first = max(start, 1) - 1
-  proof @node_is_readable(node)
-  runs = row.runs_in(first, end - 1)
+  proof if is_sound {
+    @node_is_readable(node)
+    @outline.parts_join(@id_of(node), start, max(start, 1), end)
+  }
+
+  @add_runs(node, @hierarchy.nodes.at(node).row.runs_in(max(start, 1) - 1, end - 1), edit pieces)
+}
+
+fn Tree.add_runs(self, node: Handle<Summary>, runs: [Run], edit pieces: List<Piece<Summary>>) {
+  require @hierarchy.nodes.has(node)
+
+  spec row = @hierarchy.nodes.at(node).row
+  spec first = if runs.first() is some(run) { row.start_of(run) } else { 0 }
+  spec end = row.reach(runs, first)
+  spec is_sound = row.tiles(runs, first, end) and 0 <= first and end < @parts_in(node)
+  claim if is_sound and @has_pieces(old pieces) { @has_pieces(pieces) }
+  claim if is_sound {
+    identical(@nodes_in_all(pieces), @nodes_in_all(old pieces) + @parts(node, 1 + first, 1 + end))
+  }
+
+  proof @outline.no_parts(@id_of(node), 1 + first)
   for at, run in runs {
     invariant if is_sound and @has_pieces(old pieces) { @has_pieces(pieces) }
     invariant if is_sound {
       identical(
         @nodes_in_all(pieces),
-        @nodes_in_all(old pieces) + @parts(node, start, 1 + row.reach(runs[..at], first)),
+        @nodes_in_all(old pieces) + @parts(node, 1 + first, 1 + row.reach(runs[..at], first)),
       )
     }
 
     proof if is_sound {
-      @outline.parts_join(@id_of(node), start, 1 + row.start_of(run), 1 + row.end_of(run))
+      @outline.parts_join(@id_of(node), 1 + first, 1 + row.start_of(run), 1 + row.end_of(run))
     }
 
     pieces.push(:children(node, run))

@@ -144,3 +144,58 @@ pub proof fn total_is_sum<Id: Key + Copy + Owned, Summary: Copy + Owned>(
     combiner.join_adds(left, right, amount)
   }
 }
+
+pub proof fn crossing_is_walk<Id: Key + Copy + Owned, Summary: Copy + Owned>(
+  outcome: Found<Id, Summary>?,
+  nodes: [Counted<Id, Summary>],
+  direction: Direction,
+  passes: fn(Summary) -> Bool,
+  combiner: Combiner<Summary>,
+) {
+  require is_crossing(outcome, nodes, direction, passes, combiner)
+  require combiner.is_associative(), keeps_promise(nodes, direction, passes, combiner)
+  claim identical(outcome, walk(nodes, 0, direction, passes, combiner))
+
+  prove every count in 0..=nodes.size {
+    every total: Summary? {
+      if is_total(total, nearest(nodes, count, direction), combiner) {
+        identical(total, fold_of(nearest(nodes, count, direction), combiner))
+      }
+    }
+  } by {
+    total_is_fold(total, nearest(nodes, count, direction), combiner)
+  }
+
+  prove every count in 0..=nodes.size {
+    if not is_passing(fold_of(nearest(nodes, count, direction), combiner), passes) {
+      identical(
+        walk(nodes, 0, direction, passes, combiner),
+        walk(nodes, count, direction, passes, combiner),
+      )
+    }
+  } by {
+    walk_passes_over(nodes, count, direction, passes, combiner)
+  }
+
+  prove identical(nearest(nodes, nodes.size, direction), nodes)
+}
+
+proof fn walk_passes_over<Id: Key + Copy + Owned, Summary: Copy + Owned>(
+  nodes: [Counted<Id, Summary>],
+  count: Int,
+  direction: Direction,
+  passes: fn(Summary) -> Bool,
+  combiner: Combiner<Summary>,
+) {
+  require keeps_promise(nodes, direction, passes, combiner), 0 <= count <= nodes.size
+  require not is_passing(fold_of(nearest(nodes, count, direction), combiner), passes)
+  decreases count
+  claim identical(
+    walk(nodes, 0, direction, passes, combiner),
+    walk(nodes, count, direction, passes, combiner),
+  )
+
+  if count > 0 {
+    walk_passes_over(nodes, count - 1, direction, passes, combiner)
+  }
+}

@@ -246,3 +246,47 @@ proof fn Tree.piece_is_total(self, piece: Piece<Summary>) {
     }
   }
 }
+
+// Two runs in outline order, of which a search meets `near` first.
+spec fn in_order<Id: Key + Copy + Owned, Summary: Copy + Owned>(
+  near: [Counted<Id, Summary>],
+  far: [Counted<Id, Summary>],
+  direction: Direction,
+) -> [Counted<Id, Summary>] {
+  if direction == :forward { near + far } else { far + near }
+}
+
+// The nodes in a search's pending pieces, of which the last is the nearest.
+spec fn Tree.nodes_pending(
+  self,
+  pending: [Piece<Summary>],
+  direction: Direction,
+) -> [Counted<Id, Summary>] {
+  last = pending.last() else return []
+  in_order(@nodes_in(last), @nodes_pending(pending[..pending.size - 1], direction), direction)
+}
+
+proof fn Tree.pending_grows(
+  self,
+  pending: [Piece<Summary>],
+  pieces: [Piece<Summary>],
+  direction: Direction,
+) {
+  decreases pieces.size
+
+  spec stacked = if direction == :forward { pieces.reversed() } else { pieces }
+  claim identical(
+    @nodes_pending(pending + stacked, direction),
+    in_order(@nodes_in_all(pieces), @nodes_pending(pending, direction), direction),
+  )
+
+  if pieces.last() is some(last) {
+    earlier = pieces[..pieces.size - 1]
+    if direction == :forward {
+      @pending_grows(pending + [last], earlier, direction)
+      prove identical(pending + stacked, pending + [last] + earlier.reversed())
+    } else {
+      @pending_grows(pending, earlier, direction)
+    }
+  }
+}
