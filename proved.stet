@@ -49,6 +49,15 @@ pub fn total_readings(
   tree.total(top, from, to)
 }
 
+pub proof fn whole_readings_are_summary(tree: Tree<Int, Readings>, top: Int) {
+  require tree.is_lawful()
+  claim if tree.total(top, :before(top), :after(top)) returns total {
+    identical(total, tree.summary(top))
+  }
+
+  tree.whole_total_is_summary(top)
+}
+
 fn is_high(readings: Readings) -> Bool { readings.highest > 100 }
 
 pub fn find_high(

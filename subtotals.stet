@@ -331,6 +331,38 @@ pub proof fn Tree.summary_is_fold(self, id: Id) {
   }
 }
 
+// Wherever its places are, a stretch is one unbroken run of the branch's counted nodes.
+pub proof fn Tree.stretch_is_in_branch(self, top: Id, from: Place<Id>, to: Place<Id>) {
+  require @outline.read_refusal(top, from, to) is none
+
+  spec all = @outline.counted(top)
+  spec a = @outline.ahead_of(top, from).size
+  spec b = @outline.ahead_of(top, to).size
+  claim max(a, b) <= all.size and identical(@stretch(top, from, to), all[min(a, b)..max(a, b)])
+
+  @place_is_in_branch(top, from)
+  @place_is_in_branch(top, to)
+}
+
+// The stretch that's a whole branch comes to that branch's summary.
+pub proof fn Tree.whole_total_is_summary(self, top: Id) {
+  require @is_lawful()
+  claim if @total(top, :before(top), :after(top)) returns total { identical(total, @summary(top)) }
+
+  @total_is_fresh_fold(top, :before(top), :after(top))
+  @outline.ahead_by_parent(top, top, [])
+  @outline.ahead_by_parent(top, top, @outline.counted(top))
+  @hierarchy.node_matches(@outline, top)
+  if @hierarchy.nodes.find(top) is some(node) {
+    @node_is_readable(node)
+    row = @hierarchy.nodes.at(node).row
+    row.whole_run_fills_it()
+    @run_is_total(node, row.whole_run(), 0, row.lineup().size)
+    @summary_is_joined(node)
+    plain.total_is_fold(@summary(top), @outline.counted(top), @hierarchy.combiner)
+  }
+}
+
 // A stretch's total is a fresh fold of its counted values, in outline order.
 pub proof fn Tree.total_is_fresh_fold(self, top: Id, from: Place<Id>, to: Place<Id>) {
   require @is_lawful()

@@ -61,6 +61,32 @@ pub proof fn Outline.ahead_by_parent(self, top: Id, id: Id, inside: [Counted<Id,
   }
 }
 
+// What's ahead of a point in a branch is the start of that branch's counted nodes.
+pub proof fn Outline.ahead_is_prefix(self, top: Id, id: Id, inside: [Counted<Id, Summary>]) {
+  require @is_rooted(), @is_within(id, top), every other: Id { @lists_its_children(other) }
+  require inside.size <= @counted(id).size, identical(inside, @counted(id)[..inside.size])
+  decreases @items.keys().size - @branch_size(id)
+
+  spec ahead = @ahead_within(top, id, inside)
+  claim ahead.size <= @counted(top).size and identical(ahead, @counted(top)[..ahead.size])
+
+  @ahead_by_parent(top, id, inside)
+  @within_by_parent(id, top)
+  if id != top and @step_up(id) is some(parent) {
+    prove @lists_its_children(parent)
+    if @position(id) is some(at) {
+      @child_part(parent, at)
+      @parts_join(parent, 0, 1 + at, 2 + at)
+      @parts_join(parent, 0, 2 + at, @part_count(parent))
+      @ahead_is_prefix(
+        top,
+        parent,
+        @parts(parent, 0, 1 + at) + if @counts_toward(id, parent) { inside } else { [] },
+      )
+    }
+  }
+}
+
 pub proof fn totals_join<Id: Key + Copy + Owned, Summary: Copy + Owned>(
   left: Summary?,
   earlier: [Counted<Id, Summary>],

@@ -48,6 +48,27 @@ proof fn Tree.parent_matches(self, node: Handle<Summary>, parent: Handle<Summary
   @node_is_readable(parent)
 }
 
+proof fn Tree.place_is_in_branch(self, top: Id, place: Place<Id>) {
+  require @outline.is_within(named_by(place), top)
+
+  spec ahead = @outline.ahead_of(top, place)
+  claim ahead.size <= @outline.counted(top).size
+    and identical(ahead, @outline.counted(top)[..ahead.size])
+
+  prove every id: Id { @outline.lists_its_children(id) } by {
+    @hierarchy.children_are_listed(@outline, id)
+  }
+
+  match place {
+    :before(id) => @outline.ahead_is_prefix(top, id, [])
+    :first_in(id) => {
+      @outline.parts_join(id, 0, 1, @outline.part_count(id))
+      @outline.ahead_is_prefix(top, id, @outline.parts(id, 0, 1))
+    }
+    :last_in(id) | :after(id) => @outline.ahead_is_prefix(top, id, @outline.counted(id))
+  }
+}
+
 // Whether the cuts start at a point between two parts, and each of the rest is around the last.
 spec fn Tree.is_trail(self, cuts: [Cut<Summary>]) -> Bool {
   every at, cut in cuts {
