@@ -20,6 +20,17 @@ fn send(title: Str, edit folders: Tree<Text, Int>, edits: [Edit<Text, Int>]) {
   }
 }
 
+// Reads a part of the tree at a time, as a view of a large one would.
+fn browse(folders: Tree<Text, Int>) {
+  page = folders.page("home", 0, 1) else []
+  Console.print("home's first page is {page}, of {folders.child_count("home") else 0} children")
+  selected = folders.total("trash", :after("plan.txt"), :last_in("trash"))
+  Console.print("the trash has {size_text(selected)} after plan.txt")
+  if folders.search("trash", :before("trash"), :forward, size => size > 500) is some(found) {
+    Console.print("it passes 500 KB at {found.id}, after {size_text(found.passed_over)}")
+  }
+}
+
 fn main() {
   home = Branch<Text, Int> {
     id: "home",
@@ -45,4 +56,5 @@ fn main() {
     :move("trash", :last_in("work")),
   ])
   Console.print("home is still {size_text(folders.summary("home"))}")
+  browse(folders)
 }

@@ -20,5 +20,8 @@ test "the demo prints only the sizes that change" {
     "Put the trash inside itself",
     "  edit 1 was refused: trash would be beneath itself",
     "home is still 700 KB",
+    `home's first page is ["photos"], of 2 children`,
+    "the trash has 900 KB after plan.txt",
+    "it passes 500 KB at heron.jpg, after 6 KB",
   ]
 }
