@@ -32,3 +32,18 @@ test "a sum is exact even if adding from first to last would overflow" {
   _ = tree.apply([:insert(1, 5, :last_in(0)), :insert(2, -10, :last_in(0))])
   expect tree.summary(0) == Int.max_value() - 5
 }
+
+test "totals and searches leave out what doesn't count, so it can't overflow them" {
+  most = Int.max_value()
+  var tree = Tree<Int, Int>.new(0, 1, add)
+  _ = tree.apply([
+    :insert(1, 0, :last_in(0)),
+    :insert(2, most, :last_in(1)),
+    :opt_out(1),
+    :insert(3, most - 1, :last_in(0)),
+  ])
+
+  expect tree.total(0, :before(0), :after(3)) == most
+  expect tree.search(0, :before(2), :forward, size => size > 0)?.id == 3
+  expect tree.search(0, :after(0), :backward, size => size == most)?.id == 0
+}
