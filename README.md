@@ -1,5 +1,5 @@
 # subtotals
-A Stet package that keeps a summary of every branch of a changing hierarchy, such as folder sizes, project progress or unread badges. You supply a tree and a way to combine neighboring summaries, and send batches of edits. It recomputes only along the affected paths, and returns the old and new summary of each node that really changed.
+A Stet package that keeps a summary of every branch of a changing hierarchy, such as folder sizes, project progress or unread badges. You supply a tree and a way to combine neighboring summaries, and send batches of edits. It recomputes only along the affected paths, and returns the old and new summary of each node that really changed. A view of a large tree can also read one page of children, total a selection, and find the row at an offset or the next unread.
 
 ## Start
 Add it to your project with `stet add PATH/TO/THIS/FOLDER local/subtotals`.
@@ -29,7 +29,7 @@ That prints these two lines. "all" isn't reported, since it still has 5.
 inbox: 5 -> 2
 spam: 40 -> 41
 ```
-demo/main.stet is a longer example, which starts from a nested tree and handles a refusal.
+demo/main.stet is a longer example, which starts from a nested tree, handles a refusal and reads stretches.
 
 ## Summaries
 A node's summary is its own value, combined with its children's summaries from first to last, apart from children that have opted out. Values and summaries have one type, so use a record to keep several things, such as tasks done and tasks in all.
@@ -58,6 +58,9 @@ Weight is Equal {
 | `tree.apply(edits)` | Makes a batch of edits in order, and returns the changes. |
 | `branch.inserts(place)` | Returns the edits that insert a whole nested branch. |
 | `tree.summary(id)`, `value(id)`, `parent(id)`, `children(id)`, `is_opted_out(id)` | Read a node, or return none if it isn't in the tree. |
+| `tree.child_count(id)`, `position(id)`, `page(id, start, limit)` | Read children by position. |
+| `tree.total(top, from, to)` | Combines the values between two places. |
+| `tree.search(top, from, direction, passes)` | Finds where a running total first passes a test. |
 | `tree.root`, `size()`, `has(id)` | Read the tree. |
 
 | Edit | What it does |
@@ -72,10 +75,58 @@ Each `Change { id, before, after }` compares the tree before the batch with the 
 
 If an edit can't be made, the batch changes nothing, and fails with `Refusal { index, id, reason }`. The reason is `:unknown_id`, `:id_in_use`, `:beneath_itself`, `:removes_root` or `:beside_root`.
 
+## Pages, totals and searches
+These lines go on from the first example, where "all" now has the children "bills" (3), "inbox" (2) and "spam" (41, opted out).
+```stet
+unread.child_count("all")  // 3
+unread.position("spam")    // 2
+unread.page("all", 1, 20)  // ["inbox", "spam"]
+
+unread.total("all", :before("bills"), :after("spam"))  // 5
+
+// The next unread after "bills" is "inbox".
+unread.search("all", :after("bills"), :forward, count => count > 0)
+
+// The fourth unread mail is in "inbox" too, and `passed_over` is 3.
+unread.search("all", :before("all"), :forward, count => count > 3)
+```
+**Positions** start at 0, and include children that have opted out. A page past the end is short or empty. The root has no position, and an unknown id gives none.
+
+**Totals and searches** work within the branch of the `top` that you name, in outline order: a node, and then its children's branches. A node counts unless it's in an opted-out branch beneath the top. A place marks a point in that order, and may name any node of the branch, even the top or one that doesn't count.
+
+| Place | Its point |
+|-|-|
+| `:before(id)` | Just ahead of the node |
+| `:first_in(id)` | Just past its own value |
+| `:last_in(id)`, `:after(id)` | Just past its whole branch |
+
+`total` combines the own values of the counted nodes between two places, which can be given in either order. It returns none if there aren't any.
+
+`search` goes `:forward` or `:backward` through the counted nodes, and stops at the first whose value makes the running total pass your test. It returns `Found { id, passed_over }`, or none if the branch ends first. `passed_over` is the total of the nodes that it passed over, if there were any. Totals are combined in outline order in both directions.
+
+- **Once your test passes, it has to pass for every longer run,** since a search skips whole runs. So `count > 3` will do if no count is negative, but `count == 3` won't. If you break that promise, the search still ends without a panic, and any node that it gives did pass. But that may not be the first, and it may find nothing although some node passes.
+- If a run passes and none of its nodes does, the search carries on from there. That takes floats that round differently, or a test that changes its mind, and only then can it be as slow as a walk.
+- Both group values in their own way. So with mixed signs, any run of counted nodes has to fit in an Int.
+
+Both fail with `ReadRefusal { id, reason }`. The reason is `:unknown_id` if any id is unknown, and otherwise `:outside_branch` if a place's node isn't in the top's branch. The id is the first at fault, looking at the top and then the places.
+
 ## Cost
 A node keeps its children in a balanced tree of partial totals. So an edit calls `combine` O(log width) times at each ancestor, up to the root or a branch that has opted out, even if no summary changes. A batch recomputes each total at most once. Reading a summary is a lookup. A batch also walks once through the ancestors of what it touched, each move to a new parent walks up to the root to rule out a cycle, and a removal visits its branch.
 
-With a million nodes that add up Ints, all under one parent or ten under each, building took 0.4 s and a one-edit batch took 1.5 to 3.5 µs. In a chain a million deep, changing the deepest value took 80 ms, and each move down there took 20 ms. Memory peaked at 320 MB. To measure that yourself, run `stet build test/scale.stet -o tmp/scale && tmp/scale 1000000`.
+A position takes O(log width) steps, and so does a page, plus the children that it returns. A total or a search takes O(log width) at each level between its places and the top, and a search also at each level down to the node that it finds. A place that's outside the branch is followed up to the root. Among a million children, a total of nearly all of them called `combine` 66 times, and a search for the middle one called it and the test 73 times in all.
+
+These times are for a million nodes that add up Ints. In the chain they're for the deepest node, and elsewhere for random ones.
+
+| | All under one parent | Ten under each | One chain |
+|-|-|-|-|
+| Building | 0.6 s | 0.5 s | 0.6 s |
+| A one-edit batch | 2.5 to 4 µs | 2.5 to 4 µs | 100 ms for a new value, and 16 ms more for each move |
+| `position` | 2.3 µs | 0.8 µs | 2 µs |
+| `page` of up to 50 | 4 µs | 1.4 µs | 1 µs |
+| `total` | 6 µs | 6 µs | 50 ms |
+| `search` | 4 µs | 3 µs | 50 to 90 ms |
+
+To measure that yourself, run `stet build test/scale.stet -o tmp/scale && tmp/scale 1000000`. That run's memory peaked at 550 MB.
 
 Try large trees with `stet build`. In an unoptimized build, as under `stet run`, std's IdMap makes each insert and removal take time in proportion to the tree's size, so building 80,000 nodes took 4.6 s.
 
@@ -87,13 +138,18 @@ These are proved, for calls that return:
 - **Every summary is a fresh fold of its whole branch,** in sibling order, without the branches that have opted out. That supposes that `combine` is associative on all values, which a sum that can overflow isn't.
 - **If `combine` adds Ints, every summary is the exact sum of its branch,** again without those that have opted out. That covers `add` above, with values of either sign. It also covers a field of a record that's added up, though not that record's other fields.
 - **A batch reports exactly the nodes whose summaries changed,** each once, with their summaries from before and after it. That's as `==` judges them, so a NaN may be reported again.
+- **Counts, positions and pages agree with `children`,** and are none just for an unknown id, or for the root's position.
+- **A total or a search fails just when it should,** with the first id at fault and the right reason.
+- **A stretch's total combines each of its counted values once, in outline order, and no others.** So it's a fresh fold of them if `combine` is associative, and their exact sum if it adds Ints. src/order.stet says which nodes count and what lies between two places, so read that to judge these claims.
+- **A search gives what a node-by-node walk would,** if `combine` is associative and the test keeps its promise. In any case, the test passes with the node that's found and doesn't with only those passed over, and if nothing is found, it doesn't pass with them all. With `add`, a forward search for a total over some offset finds a node whose value takes the exact sum past it. These suppose that the test gives the same answer for the same total.
 
-The proofs are checked for particular types and functions, most of which are in proved.stet. Three of those functions are proved to meet the fold's or the sum's condition: `add`, one that adds a field of a record, and one that depends on order, has no inverse, and carries floats and Sets. Nothing checks that your own `combine` does. If your program has claims of its own, its release may prove some of the package's again for your types. That took over a minute for a program with three kinds of tree.
+The proofs are checked for particular types, functions and tests, most of which are in proved.stet. Three of those functions are proved to meet the fold's or the sum's condition: `add`, one that adds a field of a record, and one that depends on order, has no inverse, and carries floats and Sets. Nothing checks that your own `combine` does, or that your test keeps its promise. If your program has claims of its own, its release may prove some of the package's again for your types. That took over a minute for a program with three kinds of tree.
 
 These are only tested, mostly against a model that folds every branch afresh:
 - That calls end, and end without a panic, even in very wide or deep trees, or with sizes that add up to the largest Int.
 - That a nested `Branch` becomes the right edits, and so the right tree. The tests draw its shape, and also try a very wide one and a very deep one.
 - The order of the reports, and `size()`.
-- How little is recomputed, and that a wide node's partial totals stay balanced.
+- That a node which a search gives did pass, when the test changes its mind.
+- How little is recomputed, how little a read visits, and that a wide node's partial totals stay balanced.
 
-The proofs rely on a few checks that run on every call, such as that a link is free before it's used. Only a bug in the package could fail one. If your `combine` panics, so does `apply`.
+The proofs rely on a few checks that run on every call, such as that a link is free before it's used. Only a bug in the package could fail one. If your `combine` or your test panics, so does the call that uses it. No read can change the tree, since the compiler only lets `apply` edit it.
