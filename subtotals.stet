@@ -167,7 +167,6 @@ pub fn Tree.child_count(self, id: read Id) -> Size? {
     not @outline.has(id)
   }
 
-  proof @hierarchy.node_matches(@outline, id)
   (try @node(id)).row.size()
 }
 
@@ -241,7 +240,6 @@ pub fn Tree.search(
     @is_crossing(result, @beyond(top, from, direction), direction, passes)
   }
 
-  proof @outline.within_by_parent(top, top)
   end: Place<Id> = if direction == :forward { :after(top) } else { :before(top) }
   @first_to_pass(@pieces(top, from, end), direction, passes)
 }
@@ -340,6 +338,8 @@ pub proof fn Tree.stretch_is_in_branch(self, top: Id, from: Place<Id>, to: Place
   spec b = @outline.ahead_of(top, to).size
   claim max(a, b) <= all.size and identical(@stretch(top, from, to), all[min(a, b)..max(a, b)])
 
+  // What's ahead of each place is a start of the branch, so the stretch is what one adds to the
+  // other.
   @place_is_in_branch(top, from)
   @place_is_in_branch(top, to)
 }
@@ -350,13 +350,9 @@ pub proof fn Tree.whole_total_is_summary(self, top: Id) {
   claim if @total(top, :before(top), :after(top)) returns total { identical(total, @summary(top)) }
 
   @total_is_fresh_fold(top, :before(top), :after(top))
-  @outline.ahead_by_parent(top, top, [])
-  @outline.ahead_by_parent(top, top, @outline.counted(top))
-  @hierarchy.node_matches(@outline, top)
   if @hierarchy.nodes.find(top) is some(node) {
     @node_is_readable(node)
     row = @hierarchy.nodes.at(node).row
-    row.whole_run_fills_it()
     @run_is_total(node, row.whole_run(), 0, row.lineup().size)
     @summary_is_joined(node)
     plain.total_is_fold(@summary(top), @outline.counted(top), @hierarchy.combiner)

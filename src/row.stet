@@ -141,7 +141,6 @@ pub fn Row.count_before(self, slot: Slot) -> Size {
       @layout.span(below) is some(span) and span.start + count == @position(slot)
     }
 
-    prove if is_sound { @fits(below) and @fits(above) }
     if @entries[above].right == below { count += @size_from(@entries[above].left) + 1 }
     below = above
   }
@@ -156,7 +155,6 @@ pub fn Row.children_in(self, start: Int, end: Int) -> List<Child> {
     identical(result.map(child => some(child)), @lineup()[start..end])
   }
 
-  proof if is_sound { @sizes_are_spans() }
   var children = List<Child>()
   runs = @runs_in(start, end)
   for at, run in runs {
@@ -185,7 +183,6 @@ pub fn Row.child(self, slot: Slot) -> Child {
 pub fn Row.runs_in(self, start: Int, end: Int) -> List<Run> {
   claim if @is_readable() and 0 <= start <= end <= @lineup().size { @tiles(result, start, end) }
 
-  proof if @is_readable() { @sizes_are_spans() }
   var runs = List<Run>()
   @collect_runs(@top, 0, start, end, edit runs)
   runs
@@ -209,7 +206,6 @@ fn Row.collect_runs(self, from: Slot?, first: Int, start: Int, end: Int, edit ru
 
   proof if is_sound { @sizes_are_spans() }
   slot = from else return
-  prove if is_sound { @fits(slot) and @is_sized(slot) }
   if start >= end { return }
   if start == first and end == first + @entries[slot].size { return runs.push(:all(slot)) }
 
@@ -225,10 +221,7 @@ pub fn Row.split(self, slot: Slot) -> List<Run> {
     @tiles(result, @start_of(:all(slot)), @end_of(:all(slot)))
   }
 
-  proof if @is_readable() {
-    @sizes_are_spans()
-    prove @fits(slot)
-  }
+  proof if @is_readable() { prove @fits(slot) }
 
   var runs = List<Run>()
   if @entries[slot].left is some(left) { runs.push(:all(left)) }

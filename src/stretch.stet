@@ -20,6 +20,7 @@ fn Tree.total_of_all(self, pieces: [Piece<Summary>]) -> Summary? {
 
   var total: Summary? = none
   for at, piece in pieces {
+    // The total so far is of the pieces so far.
     invariant if @has_pieces(pieces) { @is_total(total, @nodes_in_all(pieces[..at])) }
 
     spec earlier = total
@@ -88,7 +89,6 @@ fn Tree.first_to_pass(
             and identical(plain.nearest(nodes, passed.size + 1, direction), reached)
         }
 
-        proof @node_is_readable(node)
         return Found { id: @hierarchy.nodes.name_of(node), passed_over }
       }
       :children(node, run) => {
@@ -129,10 +129,7 @@ fn Tree.split(self, node: Handle<Summary>, run: Run) -> List<Piece<Summary>> {
   proof @node_is_readable(node)
   var pieces = List<Piece<Summary>>()
   match run {
-    :all(slot) => {
-      proof if is_sound { row.run_is_inside(run) }
-      @add_runs(node, row.split(slot), edit pieces)
-    }
+    :all(slot) => @add_runs(node, row.split(slot), edit pieces)
     :one(slot) => {
       proof if is_sound { @child_matches(node, slot) }
       child = row.child(slot)
@@ -195,11 +192,6 @@ fn Tree.known(self, id: Id) -> Handle<Summary> fails ReadRefusal<Id> {
 
   claim if fails refusal {
     not @outline.has(id) and refusal == ReadRefusal { id, reason: :unknown_id }
-  }
-
-  proof {
-    @hierarchy.node_matches(@outline, id)
-    @hierarchy.has_one_id_each()
   }
 
   @hierarchy.nodes.find(id) else fail ReadRefusal { id, reason: :unknown_id }
@@ -318,7 +310,7 @@ fn Tree.between(self, earlier: [Cut<Summary>], later: [Cut<Summary>]) -> List<Pi
 }
 
 fn Tree.part_count(self, node: Handle<Summary>) -> Int {
-  claim result == @parts_in(node) by { @node_is_readable(node) }
+  claim result == @parts_in(node)
 
   1 + @hierarchy.nodes.at(node).row.size()
 }
@@ -337,7 +329,6 @@ fn Tree.add_parts(
     identical(@nodes_in_all(pieces), @nodes_in_all(old pieces) + @parts(node, start, end))
   }
 
-  proof @outline.no_parts(@id_of(node), start)
   if start == end { return }
   if start == 0 { pieces.push(:value(node)) }
   proof if is_sound {
@@ -362,7 +353,6 @@ fn Tree.add_runs(self, node: Handle<Summary>, runs: [Run], edit pieces: List<Pie
 
   proof @outline.no_parts(@id_of(node), 1 + first)
   for at, run in runs {
-    invariant if is_sound and @has_pieces(old pieces) { @has_pieces(pieces) }
     invariant if is_sound {
       identical(
         @nodes_in_all(pieces),

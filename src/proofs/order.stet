@@ -42,8 +42,6 @@ pub proof fn Outline.child_part(self, id: Id, position: Int) {
     @parts(id, position + 1, position + 2),
     if @counts_toward(child, id) { @counted(child) } else { [] },
   )
-
-  @no_parts(id, position + 1)
 }
 
 pub proof fn Outline.ahead_by_parent(self, top: Id, id: Id, inside: [Counted<Id, Summary>]) {
@@ -70,13 +68,8 @@ pub proof fn Outline.ahead_is_prefix(self, top: Id, id: Id, inside: [Counted<Id,
   spec ahead = @ahead_within(top, id, inside)
   claim ahead.size <= @counted(top).size and identical(ahead, @counted(top)[..ahead.size])
 
-  @ahead_by_parent(top, id, inside)
-  @within_by_parent(id, top)
   if id != top and @step_up(id) is some(parent) {
-    prove @lists_its_children(parent)
     if @position(id) is some(at) {
-      @child_part(parent, at)
-      @parts_join(parent, 0, 1 + at, 2 + at)
       @parts_join(parent, 0, 2 + at, @part_count(parent))
       @ahead_is_prefix(
         top,
@@ -99,7 +92,6 @@ pub proof fn totals_join<Id: Key + Copy + Owned, Summary: Copy + Owned>(
     combiner.can_join(left, right)
   claim is_total(combiner.joined(left, right), earlier + later, combiner)
 
-  prove identical((earlier + later)[..earlier.size], earlier)
   prove identical((earlier + later)[earlier.size..], later)
 }
 
@@ -140,7 +132,6 @@ proof fn folds_join<Id: Key + Copy + Owned, Summary: Copy + Owned>(
 
   (earlier, later) =
     (nodes[..at].map(node => some(node.value)), nodes[at..].map(node => some(node.value)))
-  prove identical(nodes.map(node => some(node.value)), earlier + later)
   combiner.fold_in_two(earlier, later)
 }
 
@@ -167,7 +158,6 @@ pub proof fn total_is_sum<Id: Key + Copy + Owned, Summary: Copy + Owned>(
   } by {
     total_is_sum(left, nodes[..at], combiner, amount)
     total_is_sum(right, nodes[at..], combiner, amount)
-    combiner.join_adds(left, right, amount)
   }
 }
 

@@ -57,11 +57,7 @@ proof fn Row.size_is_span(self, slot: Slot) {
   claim @is_sized(slot)
 
   if @layout.span(slot) is some(span) {
-    prove @fits(slot)
-    if @up_of(slot) is some(up) {
-      prove @fits(up)
-      @size_is_span(up)
-    }
+    if @up_of(slot) is some(up) { @size_is_span(up) }
 
     @run_is_span(slot, span.start, span.end)
   }
@@ -128,5 +124,4 @@ pub proof fn Row.run_is_joined(self, slot: Slot, combiner: Combiner<Summary>) {
   claim identical(@total_in(:all(slot)), combiner.joined(start, @total_in_any(right)))
 
   @sizes_are_spans()
-  prove @fits(slot) and @is_sized(slot)
 }

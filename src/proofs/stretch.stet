@@ -30,9 +30,6 @@ proof fn Tree.node_is_readable(self, node: Handle<Summary>) {
   claim every other: Id {
     if @hierarchy.nodes.find(other) == node { other == id }
   }
-
-  @hierarchy.node_matches(@outline, id)
-  @hierarchy.has_one_id_each()
 }
 
 proof fn Tree.parent_matches(self, node: Handle<Summary>, parent: Handle<Summary>) {
@@ -45,7 +42,6 @@ proof fn Tree.parent_matches(self, node: Handle<Summary>, parent: Handle<Summary
   claim 0 <= at < @outline.children(above).size and @outline.children(above)[at] == id
 
   @hierarchy.position_matches(@outline, id, node)
-  @node_is_readable(parent)
 }
 
 proof fn Tree.place_is_in_branch(self, top: Id, place: Place<Id>) {
@@ -62,6 +58,7 @@ proof fn Tree.place_is_in_branch(self, top: Id, place: Place<Id>) {
   match place {
     :before(id) => @outline.ahead_is_prefix(top, id, [])
     :first_in(id) => {
+      // A node is the first of its own branch's counted nodes.
       @outline.parts_join(id, 0, 1, @outline.part_count(id))
       @outline.ahead_is_prefix(top, id, @outline.parts(id, 0, 1))
     }
@@ -159,13 +156,8 @@ proof fn Tree.child_matches(self, node: Handle<Summary>, slot: Slot) {
       row.share_in(slot) is none and @nodes_in(:children(node, :one(slot))).is_empty()
     }
 
-  @node_is_readable(node)
   row.run_is_inside(:one(slot))
-  @outline.child_part(@id_of(node), row.position(slot))
-  if row.child_in(slot) is some(child) {
-    @node_is_readable(child)
-    @parent_matches(child, node)
-  }
+  if row.child_in(slot) is some(child) { @parent_matches(child, node) }
 }
 
 // What a run keeps is a total of its counted nodes, and so of those in its children's branches.
@@ -202,6 +194,8 @@ proof fn Tree.run_is_total(self, node: Handle<Summary>, run: Run?, start: Int, e
       @run_is_total(node, left, start, at)
       @run_is_total(node, :one(slot), at, at + 1)
       @run_is_total(node, right, at + 1, end)
+
+      // An entry's total is two joins: its left side with its own child, and that with its right.
       @parts_total_join(node, 1 + start, row.total_in_any(left), 1 + at, row.share_in(slot), 2 + at)
       @parts_total_join(
         node,
@@ -247,8 +241,6 @@ proof fn Tree.summary_is_joined(self, node: Handle<Summary>) {
 
   claim @is_total(kept.summary, @outline.counted(@id_of(node)))
 
-  @node_is_readable(node)
-  @outline.own_part(@id_of(node))
   @parts_total_join(node, 0, kept.value, 1, kept.row.kept_total(), @parts_in(node))
 }
 
@@ -257,10 +249,7 @@ proof fn Tree.piece_is_total(self, piece: Piece<Summary>) {
   claim @is_total(@kept_total(piece), @nodes_in(piece))
 
   match piece {
-    :value(node) => {
-      @node_is_readable(node)
-      @outline.own_part(@id_of(node))
-    }
+    :value(node) => {}
     :children(node, run) => {
       row = @hierarchy.nodes.at(node).row
       @run_is_total(node, run, row.start_of(run), row.end_of(run))
@@ -305,7 +294,6 @@ proof fn Tree.pending_grows(
     earlier = pieces[..pieces.size - 1]
     if direction == :forward {
       @pending_grows(pending + [last], earlier, direction)
-      prove identical(pending + stacked, pending + [last] + earlier.reversed())
     } else {
       @pending_grows(pending, earlier, direction)
     }
