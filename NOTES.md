@@ -1,7 +1,7 @@
 # Notes
 
 ## Open questions
-None.
+- **May a search be slow when a run passes its test and none of that run's nodes does?** Yes, for now, though it bends rule 11. It takes a `combine` that isn't associative, or a test that changes its mind. Giving up there would lose the row at an offset whenever float heights round differently, so the search carries on. That's usually a step or two, but it can visit every child if small values vanish into a huge total, as 4 does in 1e17.
 
 ## Rules that must always hold
 1. Every summary equals a fresh fold of its branch in sibling order, even when the combining function has no inverse, or tells apart summaries that `==` doesn't.

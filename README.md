@@ -141,7 +141,7 @@ These are proved, for calls that return:
 - **Counts, positions and pages agree with `children`,** and are none just for an unknown id, or for the root's position.
 - **A total or a search fails just when it should,** with the first id at fault and the right reason.
 - **A stretch's total combines each of its counted values once, in outline order, and no others.** So it's a fresh fold of them if `combine` is associative, and their exact sum if it adds Ints. src/order.stet says which nodes count and what lies between two places, so read that to judge these claims.
-- **A search gives what a node-by-node walk would,** if `combine` is associative and the test keeps its promise. In any case, the test passes with the node that's found and doesn't with only those passed over, and if nothing is found, it doesn't pass with them all. With `add`, a forward search for a total over some offset finds a node whose value takes the exact sum past it. These suppose that the test gives the same answer for the same total.
+- **A search gives what a node-by-node walk would,** if `combine` is associative and the test keeps its promise. In any case, the test passes with the node that's found and doesn't with only those passed over, and if nothing is found, it doesn't pass with them all. With `add`, a search from the start of a branch for a total over some offset finds a node whose value takes the exact sum past it. These suppose that the test gives the same answer for the same total.
 
 The proofs are checked for particular types, functions and tests, most of which are in proved.stet. Three of those functions are proved to meet the fold's or the sum's condition: `add`, one that adds a field of a record, and one that depends on order, has no inverse, and carries floats and Sets. Nothing checks that your own `combine` does, or that your test keeps its promise. If your program has claims of its own, its release may prove some of the package's again for your types. That took over a minute for a program with three kinds of tree.
 
