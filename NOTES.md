@@ -1,7 +1,7 @@
 # Notes
 
 ## Open questions
-- **May a search be slow when a run passes its test and none of that run's nodes does?** Yes, for now, though it bends rule 11. It takes a `combine` that isn't associative, or a test that changes its mind. Giving up there would lose the row at an offset whenever float heights round differently, so the search carries on. That's usually a step or two, but it can visit every child if small values vanish into a huge total, as 4 does in 1e17.
+- **What should swapping a node with one of its ancestors do?** It's refused, for now. The ticket doesn't exclude it, but the ancestor would take its branch along and end up beneath itself, which rules 4 and 7 forbid. The reason is `:beneath_itself`, and the id is the ancestor's, whichever is named first. So the root can only be swapped with itself.
 
 ## Rules that must always hold
 1. Every summary equals a fresh fold of its branch in sibling order, even when the combining function has no inverse, or tells apart summaries that `==` doesn't.
@@ -14,15 +14,17 @@
 8. A batch is refused only if one of its edits can't be made. Otherwise each edit does what it says, and nothing else.
 9. A stretch's total equals a fresh fold of its counted values in outline order, even when combining has no inverse and its order matters.
 10. A search gives what a node-by-node walk would, if the test keeps its promise. If it doesn't, the search still ends without a panic, and any node that it gives did pass.
-11. No read changes the tree, or visits all of a wide node's children unless it returns them.
+11. No read changes the tree, or visits all of a wide node's children unless it returns them. The one exception is a search in which a run passes the test and none of that run's nodes does. It carries on, even if that's slow.
+12. After a swap, each of the two nodes is just where the other was, and no other node's parent or position has changed.
+13. Making the same swap twice leaves the tree as it was.
 
 ## Other rules
-- A batch is judged edit by edit. It's refused if any of its moves would put a node beneath itself, even if a later edit would undo that. To swap a parent and its child, move the child out first.
+- A batch is judged edit by edit. It's refused if any of its moves or swaps would put a node beneath itself, even if a later edit would undo that. To put a parent beneath its child, move the child out first.
 - An id that's removed and inserted again in one batch gets at most one report, which compares its summaries at the two ends of the batch. The new node has no children, and hasn't opted out.
 - A node that's inserted and removed in one batch isn't reported.
 - Moving a node next to itself, or opting it in or out when it already is, is accepted and changes nothing.
 - A branch stays opted out when it moves.
 - The root can opt out, which changes no summary. Moving it is always refused.
 - `Tree.of` refuses a repeated id with `:id_in_use`. That refusal's `index` counts the inserts and opt-outs that it made up, so go by its `id`.
-- A page's position and limit can be as large as any Int. A negative one is the caller's mistake, and panics.
+- A page's position and limit can be as large as any Int.
 - A search only tests totals of one or more counted nodes, so where none is left it finds nothing, whatever the test.

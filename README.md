@@ -90,7 +90,7 @@ unread.search("all", :after("bills"), :forward, count => count > 0)
 // The fourth unread mail is in "inbox" too, and `passed_over` is 3.
 unread.search("all", :before("all"), :forward, count => count > 3)
 ```
-**Positions** start at 0, and include children that have opted out. A page past the end is short or empty. The root has no position, and an unknown id gives none.
+**Positions** start at 0, and include children that have opted out. A page past the end is short or empty. A negative position or limit is the caller's mistake, and panics. The root has no position, and an unknown id gives none.
 
 **Totals and searches** work within the branch of the `top` that you name, in outline order: a node, and then its children's branches. A node counts unless it's in an opted-out branch beneath the top. A place marks a point in that order, and may name any node of the branch, even the top or one that doesn't count.
 
