@@ -21,6 +21,9 @@ pub type Edit<Id, Summary> =
   | remove(id: Id)
   // Moves the node and everything beneath it.
   | move(id: Id, place: Place<Id>)
+  // Puts each node, with everything beneath it, where the other was. Neither can be beneath the
+  // other.
+  | swap(id: Id, other: Id)
   | set(id: Id, value: Summary)
   // Leaves the node's branch out of its parent's summary, wherever it moves, until it opts in
   // again.

@@ -113,6 +113,7 @@ pub fn Hierarchy.perform(edit self, step: Edit<Id, Summary>) {
     :insert(id, value, place) => @insert(id, value, place)
     :remove(id) => @remove(id)
     :move(id, place) => @move(id, place)
+    :swap(id, other) => @swap(id, other)
     :set(id, value) => @set(id, value)
     :opt_out(id) => @set_opted_out(id, true)
     :opt_in(id) => @set_opted_out(id, false)
@@ -199,6 +200,26 @@ fn Hierarchy.move(edit self, id: read Id, place: Place<Id>) {
   handle = @handle(id)
   @detach(handle)
   @attach(handle, place)
+}
+
+fn Hierarchy.swap(edit self, id: read Id, other: read Id) {
+  if id == other { return }
+
+  // The reports come in an order that follows the touches, and mustn't depend on which is named
+  // first.
+  (a, b) = (@handle(id), @handle(other))
+  if a.number() < b.number() { @trade_seats(b, a) } else { @trade_seats(a, b) }
+}
+
+// No row changes its shape, so neighbors are no different from any other pair.
+fn Hierarchy.trade_seats(edit self, a: Handle<Summary>, b: Handle<Summary>) {
+  require a != b
+
+  (seat_a, seat_b) = (@seat(a), @seat(b))
+  @touch(seat_a.parent)
+  @touch(seat_b.parent)
+  take_seat(edit @nodes, a, seat_b)
+  take_seat(edit @nodes, b, seat_a)
 }
 
 fn Hierarchy.set(edit self, id: read Id, take value: Summary) {
@@ -469,4 +490,14 @@ fn pass_share_up<Id: Key + Copy + Owned, Summary: Copy + Owned>(
   edit parent = nodes.at(seat.parent)
   parent.row.set_share(seat.slot, handle, share)
   parent.is_stale = true
+}
+
+fn take_seat<Id: Key + Copy + Owned, Summary: Copy + Owned>(
+  edit nodes: NamedIdMap<Id, Node<Summary>>,
+  handle: Handle<Summary>,
+  seat: Seat<Summary>,
+) {
+  share = nodes.at(handle).share()
+  nodes.at(seat.parent).row.set_child(seat.slot, handle, share)
+  nodes.at(handle).seat = seat
 }

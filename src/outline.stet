@@ -139,6 +139,10 @@ pub spec fn Outline.objection(self, step: Edit<Id, Summary>) -> Objection<Id>? {
     }
     :move(id, place) =>
       @objection_to_id(id) else @objection_to_place(place) else @objection_to_cycle(id, place)
+    :swap(id, other) => @objection_to_id(id)
+      else @objection_to_id(other)
+      else @objection_to_nesting(id, other)
+      else @objection_to_nesting(other, id)
     :set(id, _) | :opt_out(id) | :opt_in(id) => @objection_to_id(id)
   }
 }
@@ -163,6 +167,15 @@ spec fn Outline.objection_to_cycle(self, id: Id, place: Place<Id>) -> Objection<
   if @is_within(parent, id) { Objection { id, reason: :beneath_itself } } else { none }
 }
 
+// A node can't take the place of one that's beneath it.
+spec fn Outline.objection_to_nesting(self, id: Id, other: Id) -> Objection<Id>? {
+  if other != id and @is_within(other, id) {
+    Objection { id, reason: :beneath_itself }
+  } else {
+    none
+  }
+}
+
 pub spec fn Outline.after_all(self, edits: [Edit<Id, Summary>]) -> Outline<Id, Summary> {
   last = edits.last() else return self
   @after_all(edits[..edits.size - 1]).after(last)
@@ -177,6 +190,7 @@ pub spec fn Outline.after(self, step: Edit<Id, Summary>) -> Outline<Id, Summary>
       is_beside_itself = place == :before(id) or place == :after(id)
       if is_beside_itself { self } else { @detached(id).attached(id, place) }
     }
+    :swap(id, other) => if id == other { self } else { @swapped(id, other) }
     :set(id, value) => @with_value(id, value)
     :opt_out(id) => @with_opted_out(id, true)
     :opt_in(id) => @with_opted_out(id, false)
@@ -195,6 +209,21 @@ pub spec fn Outline.detached(self, id: Id) -> Outline<Id, Summary> {
   siblings = @children(parent)
   others = if siblings.find(id) is some(at) { siblings.without(at) } else { siblings }
   @with_children(parent, others).with_parent(id, none)
+}
+
+pub spec fn Outline.swapped(self, a: Id, b: Id) -> Outline<Id, Summary> {
+  above_a = @parent(a) else return self
+  above_b = @parent(b) else return self
+  @with_child_at(above_a, @position(a), b)
+    .with_child_at(above_b, @position(b), a)
+    .with_parent(a, above_b)
+    .with_parent(b, above_a)
+}
+
+pub spec fn Outline.with_child_at(self, id: Id, position: Int?, child: Id) -> Outline<Id, Summary> {
+  at = position else return self
+  children = @children(id)
+  if 0 <= at < children.size { @with_children(id, children.with_item_at(at, child)) } else { self }
 }
 
 // Leaves out the nodes that were within `top` in an earlier outline.

@@ -65,6 +65,7 @@ fn Rehearsal.perform(edit self, step: Edit<Id, Summary>) fails Refusal<Id> {
     :insert(id, _, place) => @insert(id, place)
     :remove(id) => @remove(id)
     :move(id, place) => @move(id, place)
+    :swap(id, other) => @swap(id, other)
     :set(id, _) | :opt_out(id) | :opt_in(id) => _ = @node(id)
   }
 }
@@ -151,6 +152,18 @@ fn Rehearsal.move(edit self, id: Id, place: Place<Id>) fails Refusal<Id> {
     prove was.mirrors_at(was.outline, id)
     if was.outline.parent(id) is some(above) { was.outline.has_no_cycle(id, above) }
     @move_mirrors(was, id, place, node, parent)
+  }
+}
+
+fn Rehearsal.swap(edit self, id: Id, other_id: Id) fails Refusal<Id> {
+  node = @node(id)
+  other = @node(other_id)
+  (parent, other_parent) = (@parent(node), @parent(other))
+  if parent != other_parent {
+    if @is_in_branch(other, node) { fail @refusal(id, :beneath_itself) }
+    if @is_in_branch(node, other) { fail @refusal(other_id, :beneath_itself) }
+    @put_under(node, other_parent else panic("every other node is beneath the root"))
+    @put_under(other, parent else panic("every other node is beneath the root"))
   }
 }
 

@@ -64,7 +64,7 @@ pub type Row<Child: Plain + Equal, Summary: Copy + Owned> {
     every i in 0..j { @vacant[i] != @vacant[j] }
   }
   // Rearranging the links leaves each child in its slot, with its share.
-  claim every method except [insert, store, remove, vacate, set_share] {
+  claim every method except [insert, store, remove, vacate, set_share, set_child] {
     @has_same_members(old self)
   }
 
@@ -283,6 +283,15 @@ pub fn Row.set_share(edit self, slot: Slot, child: Child, take share: Summary?) 
   claim identical(@lineup(), (old self).lineup())
 
   @mark_stale(slot)
+  @entries[slot].share = share
+}
+
+// Gives one child's slot, and so its position, to another.
+pub fn Row.set_child(edit self, slot: Slot, child: Child, take share: Summary?) {
+  require @entries[slot].child is not none
+
+  @mark_stale(slot)
+  @entries[slot].child = child
   @entries[slot].share = share
 }
 

@@ -49,6 +49,7 @@ fn Model.perform(edit self, step: Step) {
       for gone in @branch(id) { @nodes.swap_remove(gone) }
     }
     :move(id, place) => @move(id, place)
+    :swap(a, b) => @swap(a, b)
     :set(id, value) => {
       @check_known(id)
       @nodes[id].value = value
@@ -67,6 +68,18 @@ fn Model.move(edit self, id: Int, place: Place<Int>) {
   others_before = @nodes[parent].children[..position].count(child => child != id)
   for _, edit node in @nodes { node.children.retain(child => child != id) }
   @nodes[parent].children.insert(others_before, id)
+}
+
+fn Model.swap(edit self, a: Int, b: Int) {
+  @check_known(a)
+  @check_known(b)
+  if a == b { return }
+  if @branch(a).has(b) { fail Refused { id: a, reason: :beneath_itself } }
+  if @branch(b).has(a) { fail Refused { id: b, reason: :beneath_itself } }
+  for _, edit node in @nodes {
+    node.children =
+      node.children.map(child => if child == a { b } else if child == b { a } else { child })
+  }
 }
 
 fn Model.check_known(self, id: Int) {
@@ -290,12 +303,13 @@ fn random_step(edit rng: random.Rng, id_count: Int) -> Step {
   (id, other) = (rng.below(id_count), rng.below(id_count))
   value = "{rng.below(10)}".repeat(rng.below(4))
   place = random_place(edit rng, other)
-  match rng.below(16) {
+  match rng.below(19) {
     0..=5 => :insert(id, value, place)
     6 => :remove(id)
     7..=10 => :move(id, place)
     11 => :opt_out(id)
     12 | 13 => :opt_in(id)
+    14..=16 => :swap(id, other)
     else => :set(id, value)
   }
 }
