@@ -290,6 +290,44 @@ pub proof fn Tree.is_one_tree(self, id: Id) {
   if @outline.parent(id) is some(parent) { @outline.has_no_cycle(id, parent) }
 }
 
+// After a swap, each of the two nodes is just where the other was, and no other node has moved.
+pub proof fn Tree.swap_trades_places(self, was: Tree<Id, Summary>, a: Id, b: Id, id: Id) {
+  spec other = if id == a { b } else if id == b { a } else { id }
+
+  require was.outline.objection(:swap(a, b)) is none
+  require identical(@outline, was.outline.after(:swap(a, b)))
+
+  claim @outline.parent(id) == was.outline.parent(other)
+  claim @outline.position(id) == was.outline.position(other)
+  claim identical(@value(id), was.value(id)) and @is_opted_out(id) == was.is_opted_out(id)
+
+  was.lists_all_children()
+  was.outline.swap_trades_places(a, b, id)
+  @reads_as_outline(id)
+  was.reads_as_outline(id)
+}
+
+// A swap that can be made can be made again, and that leaves every node as it was.
+pub proof fn Tree.swap_undoes_itself(self, a: Id, b: Id, id: Id) {
+  spec once = @outline.after(:swap(a, b))
+
+  require @outline.objection(:swap(a, b)) is none
+
+  claim once.objection(:swap(a, b)) is none
+  claim identical(once.after(:swap(a, b)).get(id), @outline.get(id))
+
+  @lists_all_children()
+  @outline.swap_undoes_itself(a, b, id)
+}
+
+proof fn Tree.lists_all_children(self) {
+  claim @outline.lists_all_children()
+
+  prove every id: Id { @outline.lists_its_children(id) } by {
+    @hierarchy.children_are_listed(@outline, id)
+  }
+}
+
 // Every summary is a fresh fold of its whole branch, which reads only values.
 pub proof fn Tree.summary_is_fresh_fold(self, id: Id) {
   require @is_lawful()

@@ -203,17 +203,28 @@ fn Hierarchy.move(edit self, id: read Id, place: Place<Id>) {
 }
 
 fn Hierarchy.swap(edit self, id: read Id, other: read Id) {
+  claim every outline: Outline<Id, Summary> {
+    if (old self).matches(outline) { @matches(outline.after(:swap(id, other))) }
+  }
+
   if id == other { return }
 
   // The reports come in an order that follows the touches, and mustn't depend on which is named
   // first.
   (a, b) = (@handle(id), @handle(other))
   if a.number() < b.number() { @trade_seats(b, a) } else { @trade_seats(a, b) }
+  prove @is_traded(old self, a, b)
+  prove every outline: Outline<Id, Summary> {
+    if (old self).matches(outline) { @matches(outline.swapped(id, other)) }
+  } by {
+    @traded_matches(old self, outline, id, other, a, b)
+  }
 }
 
 // No row changes its shape, so neighbors are no different from any other pair.
 fn Hierarchy.trade_seats(edit self, a: Handle<Summary>, b: Handle<Summary>) {
   require a != b
+  claim @is_traded(old self, a, b)
 
   (seat_a, seat_b) = (@seat(a), @seat(b))
   @touch(seat_a.parent)
@@ -497,6 +508,30 @@ fn take_seat<Id: Key + Copy + Owned, Summary: Copy + Owned>(
   handle: Handle<Summary>,
   seat: Seat<Summary>,
 ) {
+  claim every id: Id { nodes.find(id) == (old nodes).find(id) }
+  claim nodes.has(handle) and nodes.has(seat.parent)
+  claim every other: Handle<Summary> {
+    if (old nodes).get(other) is some(was) {
+      nodes.get(other) is some(node)
+        and identical(node, Node {
+          ..was,
+          row: node.row,
+          seat: if other == handle { some(seat) } else { was.seat },
+        })
+        and if other == seat.parent {
+          node.row.has_new_child(was.row, seat.slot, handle)
+        } else {
+          identical(node.row, was.row)
+        }
+    } else {
+      nodes.get(other) is none
+    }
+  }
+
+  claim nodes.get(seat.parent) is some(parent)
+    and nodes.get(handle) is some(child)
+    and identical(parent.row.share_in(seat.slot), child.share())
+
   share = nodes.at(handle).share()
   nodes.at(seat.parent).row.set_child(seat.slot, handle, share)
   nodes.at(handle).seat = seat

@@ -212,6 +212,8 @@ pub spec fn Outline.detached(self, id: Id) -> Outline<Id, Summary> {
 }
 
 pub spec fn Outline.swapped(self, a: Id, b: Id) -> Outline<Id, Summary> {
+  opaque
+
   above_a = @parent(a) else return self
   above_b = @parent(b) else return self
   @with_child_at(above_a, @position(a), b)

@@ -156,15 +156,24 @@ fn Rehearsal.move(edit self, id: Id, place: Place<Id>) fails Refusal<Id> {
 }
 
 fn Rehearsal.swap(edit self, id: Id, other_id: Id) fails Refusal<Id> {
+  spec was = old self
+  claim if was.is_ready() and succeeds { @follows(was, :swap(id, other_id)) }
+  claim if was.is_ready() and fails refusal {
+    was.gives(refusal, was.outline.objection(:swap(id, other_id)))
+  }
+
   node = @node(id)
   other = @node(other_id)
   (parent, other_parent) = (@parent(node), @parent(other))
+  proof if was.is_ready() { was.siblings_are_apart(id, other_id, node, other) }
   if parent != other_parent {
     if @is_in_branch(other, node) { fail @refusal(id, :beneath_itself) }
     if @is_in_branch(node, other) { fail @refusal(other_id, :beneath_itself) }
     @put_under(node, other_parent else panic("every other node is beneath the root"))
     @put_under(other, parent else panic("every other node is beneath the root"))
   }
+
+  proof if was.is_ready() { @swap_mirrors(was, id, other_id, node, other) }
 }
 
 fn Rehearsal.is_in_branch(self, node: Ref<Summary>, branch: Ref<Summary>) -> Bool {

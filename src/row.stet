@@ -289,6 +289,7 @@ pub fn Row.set_share(edit self, slot: Slot, child: Child, take share: Summary?) 
 // Gives one child's slot, and so its position, to another.
 pub fn Row.set_child(edit self, slot: Slot, child: Child, take share: Summary?) {
   require @entries[slot].child is not none
+  claim @has_new_child(old self, slot, child) and identical(@share_in(slot), old share)
 
   @mark_stale(slot)
   @entries[slot].child = child

@@ -45,6 +45,10 @@ pub spec fn Hierarchy.position_of(self, handle: Handle<Summary>) -> Int {
   parent.row.position(seat.slot)
 }
 
+spec fn Hierarchy.sits_at(self, handle: Handle<Summary>, parent: Handle<Summary>, at: Int) -> Bool {
+  @parent_of(handle) == parent and @position_of(handle) == at
+}
+
 // Whether a place is this position among this parent's children.
 spec fn Hierarchy.is_place(self, place: Place<Id>, parent: Handle<Summary>, at: Int) -> Bool {
   match place {
@@ -88,7 +92,7 @@ pub spec fn Hierarchy.has_same_shape(self, was: Hierarchy<Id, Summary>) -> Bool 
   }
 }
 
-// Each of the next five says what one change does to the shape, and that it does nothing else.
+// Each of the next six says what one change does to the shape, and that it does nothing else.
 spec fn Hierarchy.is_rewritten(self, was: Hierarchy<Id, Summary>, handle: Handle<Summary>) -> Bool {
   @has_same_ids(was) and every other: Handle<Summary> {
     @has_same_links_at(was, other) and (other == handle or @has_same_contents_at(was, other))
@@ -139,6 +143,33 @@ spec fn Hierarchy.is_detached(
     and identical(@lineup_of(parent), siblings.without(was.position_of(handle)))
     and @parent_of(handle) is none
     and @differs_only_between(was, handle, parent)
+}
+
+spec fn Hierarchy.is_traded(
+  self,
+  was: Hierarchy<Id, Summary>,
+  a: Handle<Summary>,
+  b: Handle<Summary>,
+) -> Bool {
+  was.parent_of(a) is not none
+    and was.parent_of(b) is not none
+    and @has_same_ids(was)
+    and every other: Handle<Summary> {
+      @has_same_contents_at(was, other)
+        and @parent_of(other)
+          == was.parent_of(if other == a { b } else if other == b { a } else { other })
+        and @lineup_of(other).size == was.lineup_of(other).size
+        and every at, child in @lineup_of(other) {
+          child
+            == if was.sits_at(a, other, at) {
+              some(b)
+            } else if was.sits_at(b, other, at) {
+              some(a)
+            } else {
+              was.lineup_of(other)[at]
+            }
+        }
+    }
 }
 
 spec fn Hierarchy.is_discarded(self, was: Hierarchy<Id, Summary>, branch: Handle<Summary>) -> Bool {
@@ -382,6 +413,43 @@ proof fn Hierarchy.relinked_matches(
   was.has_one_id_each()
   prove every other: Id { @matches_at(next, other) } by {
     prove identical(@handles_of(next.children(other)), was.handles_of(next.children(other)))
+  }
+}
+
+proof fn Hierarchy.traded_matches(
+  self,
+  was: Hierarchy<Id, Summary>,
+  outline: Outline<Id, Summary>,
+  a: Id,
+  b: Id,
+  handle_a: Handle<Summary>,
+  handle_b: Handle<Summary>,
+) {
+  spec next = outline.swapped(a, b)
+
+  require was.matches(outline), a != b, @is_traded(was, handle_a, handle_b)
+  require was.nodes.find(a) == handle_a, was.nodes.find(b) == handle_b
+
+  claim @matches(next)
+
+  was.has_one_id_each()
+  was.position_matches(outline, a, handle_a)
+  was.position_matches(outline, b, handle_b)
+  outline.swap_trades_parents(a, b)
+  prove every other: Id { @matches_at(next, other) } by {
+    was.node_matches(outline, other)
+    was.node_matches(outline, a)
+    was.node_matches(outline, b)
+    outline.swap_trades_children(a, b, other)
+    if was.nodes.find(other) is some(handle) {
+      prove every at, child in next.children(other) {
+        @lineup_of(handle)[at] == @nodes.find(child)
+      } by {
+        prove was.lineup_of(handle)[at] == was.nodes.find(outline.children(other)[at])
+      }
+
+      prove identical(@lineup_of(handle), @handles_of(next.children(other)))
+    }
   }
 }
 

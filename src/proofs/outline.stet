@@ -35,6 +35,7 @@ pub proof fn Outline.stays_rooted(self, step: Edit<Id, Summary>) {
     :move(id, place) => if place != :before(id) and place != :after(id) {
       @move_stays_rooted(id, place)
     }
+    :swap(id, other) => if id != other { @swap_stays_rooted(id, other) }
     else => @rooted_if_kept(@after(step))
   }
 }
@@ -65,16 +66,190 @@ proof fn Outline.move_stays_rooted(self, id: Id, place: Place<Id>) {
 
   @parents_exist()
   if @parent_at(place) is some(parent) {
-    @leads_to_root(parent)
     @detached_is_reparented(id)
     @detached(id).attached_is_reparented(id, place, parent)
-    @within_by_parent(id, id)
-
-    // The new parent is outside the branch, so it still leads to the root, and then so does `id`.
-    @outside_still_leads_up(next, id, parent)
-    next.within_by_parent(id, @root)
-    @rooted_if_kept(next)
+    @reparented_stays_rooted(next, id, parent)
   }
+}
+
+proof fn Outline.swap_stays_rooted(self, a: Id, b: Id) {
+  spec next = @swapped(a, b)
+
+  require @is_rooted(), @has(a), @has(b), not @is_within(a, b), not @is_within(b, a)
+
+  claim next.is_rooted() and next.root == @root
+
+  @parents_exist()
+  @leads_to_root(a)
+  @leads_to_root(b)
+  @within_by_parent(a, b)
+  @within_by_parent(b, a)
+  if @parent(a) is some(above_a) and @parent(b) is some(above_b) {
+    @swap_trades_parents(a, b)
+
+    // Moving `a` alone leaves b's branch as it was, so a's old parent is still outside that.
+    halfway = @with_parent(a, above_b)
+    @reparented_stays_rooted(halfway, a, above_b)
+    @has_no_cycle(b, above_b)
+    @within_by_parents()
+    halfway.branch_is_unique(b, id => @is_within(id, b))
+    halfway.reparented_stays_rooted(next, b, above_a)
+  }
+}
+
+proof fn Outline.reparented_stays_rooted(self, next: Outline<Id, Summary>, id: Id, parent: Id) {
+  require @is_rooted(),
+    next.is_reparented(self, id, parent),
+    @has(parent),
+    not @is_within(parent, id)
+  claim next.is_rooted()
+
+  @parents_exist()
+  @leads_to_root(parent)
+  @within_by_parent(id, id)
+
+  // The new parent is outside the branch, so it still leads to the root, and then so does `id`.
+  @outside_still_leads_up(next, id, parent)
+  next.within_by_parent(id, @root)
+  @rooted_if_kept(next)
+}
+
+// The node whose place `id` has after `a` and `b` are swapped.
+pub spec fn counterpart<Id: Key + Copy + Owned>(id: Id, a: Id, b: Id) -> Id {
+  if id == a { b } else if id == b { a } else { id }
+}
+
+pub proof fn Outline.swap_trades_parents(self, a: Id, b: Id) {
+  spec next = @swapped(a, b)
+
+  require @parent(a) is not none, @parent(b) is not none
+
+  claim next.root == @root
+  claim every id: Id {
+    next.has(id) == @has(id) and next.parent(id) == @parent(counterpart(id, a, b))
+  }
+
+  unfold @swapped(a, b)
+}
+
+pub proof fn Outline.swap_trades_children(self, a: Id, b: Id, id: Id) {
+  spec next = @swapped(a, b)
+
+  require a != b, @position(a) is not none, @position(b) is not none
+
+  claim if @get(id) is some(item) {
+    next.get(id) is some(now)
+      and identical(now.value, item.value)
+      and now.is_opted_out == item.is_opted_out
+  }
+
+  claim next.children(id).size == @children(id).size
+  claim every at, child in next.children(id) {
+    child
+      == if @parent(a) == id and @position(a) == at {
+        b
+      } else if @parent(b) == id and @position(b) == at {
+        a
+      } else {
+        @children(id)[at]
+      }
+  }
+
+  unfold @swapped(a, b)
+}
+
+// Whether every node's children are just those that have it as their parent, each once.
+pub spec fn Outline.lists_all_children(self) -> Bool {
+  opaque
+  every id: Id { @lists_its_children(id) }
+}
+
+// A swap changes a node's children just by putting each of the two in the place of the other.
+proof fn Outline.swap_renames_children(self, a: Id, b: Id, id: Id) {
+  spec next = @swapped(a, b)
+
+  require @lists_all_children(), a != b, @parent(a) is not none, @parent(b) is not none
+
+  claim @position(a) is not none and @position(b) is not none
+  claim next.children(id).size == @children(id).size
+  claim every at, child in next.children(id) { child == counterpart(@children(id)[at], a, b) }
+
+  prove @lists_its_children(id)
+  if @parent(a) is some(above) { prove @lists_its_children(above) }
+  if @parent(b) is some(above) { prove @lists_its_children(above) }
+  @swap_trades_children(a, b, id)
+}
+
+pub proof fn Outline.swap_trades_places(self, a: Id, b: Id, id: Id) {
+  spec next = @after(:swap(a, b))
+  spec other = counterpart(id, a, b)
+
+  require @is_rooted(), @lists_all_children(), @objection(:swap(a, b)) is none
+
+  claim next.parent(id) == @parent(other) and next.position(id) == @position(other)
+  claim next.has(id) == @has(id)
+    and if @get(id) is some(item) {
+      next.get(id) is some(now)
+        and identical(now.value, item.value)
+        and now.is_opted_out == item.is_opted_out
+    }
+
+  if a != b {
+    @parents_exist()
+    @leads_to_root(a)
+    @leads_to_root(b)
+    @swap_trades_parents(a, b)
+    @swap_renames_children(a, b, id)
+    @swap_trades_children(a, b, id)
+    if @parent(other) is some(above) {
+      @swap_renames_children(a, b, above)
+      prove every at, child in next.children(above) {
+        (child == id) == (@children(above)[at] == other)
+      }
+    }
+  }
+}
+
+pub proof fn Outline.swap_undoes_itself(self, a: Id, b: Id, id: Id) {
+  spec once = @after(:swap(a, b))
+
+  require @is_rooted(), @lists_all_children(), @objection(:swap(a, b)) is none
+
+  claim once.objection(:swap(a, b)) is none
+  claim identical(once.after(:swap(a, b)).get(id), @get(id))
+
+  if a != b {
+    @swap_keeps_apart(a, b)
+    @swap_trades_places(a, b, a)
+    @swap_trades_places(a, b, b)
+    @swap_renames_children(a, b, id)
+    @swap_trades_parents(a, b)
+    once.swap_trades_parents(a, b)
+    @swap_trades_children(a, b, id)
+    once.swap_trades_children(a, b, id)
+    prove once.swapped(a, b).children(id) == @children(id)
+  }
+}
+
+// Two nodes that can be swapped have parents, and afterward neither is beneath the other.
+proof fn Outline.swap_keeps_apart(self, a: Id, b: Id) {
+  spec next = @swapped(a, b)
+
+  require @is_rooted(), @has(a), @has(b), not @is_within(a, b), not @is_within(b, a)
+
+  claim @parent(a) is not none and @parent(b) is not none
+  claim not next.is_within(a, b) and not next.is_within(b, a)
+
+  @parents_exist()
+  @leads_to_root(a)
+  @leads_to_root(b)
+  @swap_trades_parents(a, b)
+  @swap_stays_rooted(a, b)
+  if @parent(a) is some(above) { @has_no_cycle(a, above) }
+  if @parent(b) is some(above) { @has_no_cycle(b, above) }
+  @within_by_parents()
+  next.branch_is_unique(a, id => @is_within(id, a))
+  next.branch_is_unique(b, id => @is_within(id, b))
 }
 
 proof fn Outline.removal_stays_rooted(self, top: Id) {

@@ -191,3 +191,55 @@ proof fn Rehearsal.move_mirrors(
     }
   }
 }
+
+proof fn Rehearsal.siblings_are_apart(
+  self,
+  a: Id,
+  b: Id,
+  node_a: Ref<Summary>,
+  node_b: Ref<Summary>,
+) {
+  require @is_ready(), @ref_of(a) == node_a, @ref_of(b) == node_b
+  claim @outline.has(a) and @outline.has(b)
+  claim if a != b and @parent_of(node_a) == @parent_of(node_b) {
+    not @outline.is_within(a, b) and not @outline.is_within(b, a)
+  }
+
+  prove @mirrors_at(@outline, a) and @mirrors_at(@outline, b)
+
+  @outline.within_by_parent(a, b)
+  @outline.within_by_parent(b, a)
+  if @outline.parent(a) is some(above) { @outline.has_no_cycle(a, above) }
+  if @outline.parent(b) is some(above) { @outline.has_no_cycle(b, above) }
+}
+
+proof fn Rehearsal.swap_mirrors(
+  self,
+  was: Rehearsal<Id, Summary>,
+  a: Id,
+  b: Id,
+  node_a: Ref<Summary>,
+  node_b: Ref<Summary>,
+) {
+  spec next = was.outline.after(:swap(a, b))
+
+  require was.is_ready(), was.ref_of(a) == node_a, was.ref_of(b) == node_b
+  require was.outline.objection(:swap(a, b)) is none
+  require every id: Id { @ref_of(id) == was.ref_of(id) }
+  require every node: Ref<Summary> {
+    @parent_of(node)
+      == was.parent_of(if node == node_a { node_b } else if node == node_b { node_a } else { node })
+  }
+
+  claim @mirrors(next)
+
+  prove was.mirrors_at(was.outline, a) and was.mirrors_at(was.outline, b)
+  if a != b {
+    was.outline.parents_exist()
+    was.outline.leads_to_root(a)
+    was.outline.leads_to_root(b)
+    was.outline.swap_trades_parents(a, b)
+  }
+
+  prove every id: Id { @mirrors_at(next, id) } by { prove was.mirrors_at(was.outline, id) }
+}

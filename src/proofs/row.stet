@@ -99,6 +99,20 @@ pub spec fn Row.differs_only_in(self, slot: Slot, from: Row<Child, Summary>) -> 
   }
 }
 
+// Whether a slot has a new child, and every other child is where it was, with the same share.
+pub spec fn Row.has_new_child(self, was: Row<Child, Summary>, slot: Slot, child: Child) -> Bool {
+  at = was.position(slot)
+  @child_in(slot) == child
+    and @differs_only_in(slot, was)
+    and @stays_summed(was)
+    and (every other: Slot { @position(other) == was.position(other) })
+    and if was.is_ordered() {
+      @is_ordered()
+        and 0 <= at < was.lineup().size
+        and identical(@lineup(), was.lineup().with_item_at(at, some(child)))
+    }
+}
+
 // Whether these are the children of a refreshed row, in sibling order.
 pub spec fn Row.lists(self, children: [Child]) -> Bool {
   identical(children.map(child => some(child)), @order().map(slot => @child_in(slot)))
