@@ -1,6 +1,6 @@
 #!/bin/sh
-# Checks that no read among a million children combines or tests more than 200 times. It needs an
-# optimized build to make so large a tree.
+# Checks that no read or swap among a million children combines or tests more than 200 times. It
+# needs an optimized build to make so large a tree.
 #
 # A stored function can't count its own calls, so each one leaves a trace, which is counted here. A
 # release rejects `trace`, so the program isn't kept as a file of the package.
@@ -34,6 +34,15 @@ fn check_middle(tree: Tree<Int, Int>, id: Int) {
   check("position", tree.position(id) == 500_000)
 }
 
+fn check_swap() {
+  var tree = Tree<Int, Int>.new(0, 0, add)
+  _ = tree.apply(List.filled_by(1_000_000, n => :insert(n + 1, n + 1, :last_in(0))))
+  trace("end of edit")
+  check("swap", tree.apply([:swap(10, 999_990)]).is_empty())
+  check("positions", tree.position(999_990) == 9 and tree.position(10) == 999_989)
+  check("total", tree.total(0, :first_in(0), :after(11)) == 1_000_046)
+}
+
 fn main() {
   var tree = Tree<Int, Int>.new(0, 0, add)
   _ = tree.apply(List.filled_by(1_000_000, n => :insert(n + 1, 1, :last_in(0))))
@@ -44,6 +53,7 @@ fn main() {
   _ = tree.apply([:remove(1)])
   trace("end of edit")
   check_middle(tree, 500_002)
+  check_swap()
 }
 END
 
@@ -53,5 +63,5 @@ awk '
   /"combine"|"test"/ { calls++ }
   /"end of read"/ { print calls " calls"; reads++; all += calls; if (calls > 200) too_many = 1 }
   /"end of/ { calls = 0 }
-  END { exit too_many || reads != 5 || all == 0 }
+  END { exit too_many || reads != 8 || all == 0 }
 ' tmp/million.trace

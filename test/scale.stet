@@ -94,6 +94,14 @@ fn try_shallow(shape: Str, count: Int, width: Int) {
   edits = count / 50
   leaves = List.filled_by(edits + 1, _ => count - rng.below(count / 2))
   try_reads(tree, List.filled_by(edits, _ => 1 + rng.below(count)), width)
+  time_each("swap", edit tree, edits, n => :swap(leaves[n], leaves[n + 1]))
+  time_each("swap back", edit tree, edits, n => :swap(leaves[edits - n], leaves[edits - n - 1]))
+  for id in leaves {
+    if tree.parent(id) != (id - 1) / width or tree.position(id) != (id - 1) % width {
+      fail WrongNode { id }
+    }
+  }
+
   time_each("move", edit tree, edits, n => :move(leaves[n], :after(leaves[n + 1])))
   time_each("insert", edit tree, edits, n => :insert(count + 1 + n, 1, :before(leaves[n])))
   check_total(tree, count + edits)
@@ -123,6 +131,10 @@ fn try_deep(count: Int) {
   )
   raises = List<Step>.filled_by(100, n => :move(count - n, :last_in(count - n - 2)))
   time_batch("move the deepest 100", edit tree, raises, total: 3 * count)
+
+  // Those moves forked the chain, and left these two at the ends of the forks.
+  swaps = List<Step>.filled(100, :swap(count, count - 1))
+  time_batch("swap the deepest two 100 times", edit tree, swaps, total: 3 * count)
   time_batch("remove the top", edit tree, [:remove(1)], total: 0)
 }
 
