@@ -68,8 +68,11 @@ Weight is Equal {
 | `:insert(id, value, place)` | Adds a node. A place is `:first_in(parent)`, `:last_in(parent)`, `:before(sibling)` or `:after(sibling)`. |
 | `:remove(id)` | Removes a node and everything beneath it. |
 | `:move(id, place)` | Moves a node and everything beneath it. |
+| `:swap(id, other)` | Puts each of two nodes under the other's parent, at the other's position. |
 | `:set(id, value)` | Gives a node a new value. |
 | `:opt_out(id)`, `:opt_in(id)` | Leaves a branch out of its parent's total, or counts it again. It keeps its own summaries either way. |
+
+In a swap, each node takes along its value, everything beneath it and whether it has opted out, and no other node's parent or position changes. Which is named first makes no difference, except that a refusal names the first unknown id. Swapping a node with itself changes nothing. Swapping one with its ancestor is refused as `:beneath_itself`, with the ancestor's id.
 
 Each `Change { id, before, after }` compares the tree before the batch with the tree after it. An inserted node has no `before`, and a removed one has no `after`. Removed nodes come first, and each of the rest comes before its ancestors.
 
@@ -111,7 +114,7 @@ unread.search("all", :before("all"), :forward, count => count > 3)
 Both fail with `ReadRefusal { id, reason }`. The reason is `:unknown_id` if any id is unknown, and otherwise `:outside_branch` if a place's node isn't in the top's branch. The id is the first at fault, looking at the top and then the places.
 
 ## Cost
-A node keeps its children in a balanced tree of partial totals. So an edit calls `combine` O(log width) times at each ancestor, up to the root or a branch that has opted out, even if no summary changes. A batch recomputes each total at most once. Reading a summary is a lookup. A batch also walks once through the ancestors of what it touched, each move to a new parent walks up to the root to rule out a cycle, and a removal visits its branch.
+A node keeps its children in a balanced tree of partial totals. So an edit calls `combine` O(log width) times at each ancestor, up to the root or a branch that has opted out, even if no summary changes. A batch recomputes each total at most once. Reading a summary is a lookup. A batch also walks once through the ancestors of what it touched, each move to a new parent walks up to the root to rule out a cycle, and a removal visits its branch. A swap costs about as much as two moves, or less. Among a million children, one called `combine` 73 times.
 
 A position takes O(log width) steps, and so does a page, plus the children that it returns. A total or a search takes O(log width) at each level between its places and the top, and a search also at each level down to the node that it finds. A place that's outside the branch is followed up to the root. Among a million children, a total of nearly all of them called `combine` 66 times, and a search for the middle one called it and the test 73 times in all.
 
@@ -135,6 +138,7 @@ These are proved, for calls that return:
 - **It stays one tree.** Every node leads up to the root, none is beneath itself, and each is listed once, by its parent alone.
 - **A batch is refused just when one of its edits can't be made,** as when it would put a node beneath itself. The refusal names the first such edit, the node and the reason, and the tree is left exactly as it was.
 - **Each edit of an accepted batch does what it says, and nothing else,** as seen by `has`, `value`, `parent`, `children` and `is_opted_out`. That includes sibling order. src/outline.stet says what each edit should do and when it can't be made, so read that to judge these two claims.
+- **A swap puts each of its nodes just where the other was,** and changes no other node's parent or position, and no value or opt-out. The same swap is then accepted again, and leaves every node as it first was.
 - **Every summary is a fresh fold of its whole branch,** in sibling order, without the branches that have opted out. That supposes that `combine` is associative on all values, which a sum that can overflow isn't.
 - **If `combine` adds Ints, every summary is the exact sum of its branch,** again without those that have opted out. That covers `add` above, with values of either sign. It also covers a field of a record that's added up, though not that record's other fields.
 - **A batch reports exactly the nodes whose summaries changed,** each once, with their summaries from before and after it. That's as `==` judges them, so a NaN may be reported again.
@@ -149,6 +153,7 @@ These are only tested, mostly against a model that folds every branch afresh:
 - That calls end, and end without a panic, even in very wide or deep trees, or with sizes that add up to the largest Int.
 - That a nested `Branch` becomes the right edits, and so the right tree. The tests draw its shape, and also try a very wide one and a very deep one.
 - The order of the reports, and `size()`.
+- That it makes no difference which node a swap names first, even to the order of the reports.
 - That a node which a search gives did pass, when the test changes its mind.
 - How little is recomputed, how little a read visits, and that a wide node's partial totals stay balanced.
 
