@@ -439,7 +439,6 @@ proof fn Hierarchy.traded_matches(
   prove every other: Id { @matches_at(next, other) } by {
     was.node_matches(outline, other)
     was.node_matches(outline, a)
-    was.node_matches(outline, b)
     outline.swap_trades_children(a, b, other)
     if was.nodes.find(other) is some(handle) {
       prove every at, child in next.children(other) {

@@ -80,10 +80,7 @@ proof fn Outline.swap_stays_rooted(self, a: Id, b: Id) {
   claim next.is_rooted() and next.root == @root
 
   @parents_exist()
-  @leads_to_root(a)
-  @leads_to_root(b)
   @within_by_parent(a, b)
-  @within_by_parent(b, a)
   if @parent(a) is some(above_a) and @parent(b) is some(above_b) {
     @swap_trades_parents(a, b)
 
@@ -104,13 +101,10 @@ proof fn Outline.reparented_stays_rooted(self, next: Outline<Id, Summary>, id: I
     not @is_within(parent, id)
   claim next.is_rooted()
 
-  @parents_exist()
-  @leads_to_root(parent)
   @within_by_parent(id, id)
 
   // The new parent is outside the branch, so it still leads to the root, and then so does `id`.
   @outside_still_leads_up(next, id, parent)
-  next.within_by_parent(id, @root)
   @rooted_if_kept(next)
 }
 
@@ -128,8 +122,6 @@ pub proof fn Outline.swap_trades_parents(self, a: Id, b: Id) {
   claim every id: Id {
     next.has(id) == @has(id) and next.parent(id) == @parent(counterpart(id, a, b))
   }
-
-  unfold @swapped(a, b)
 }
 
 pub proof fn Outline.swap_trades_children(self, a: Id, b: Id, id: Id) {
@@ -175,8 +167,6 @@ proof fn Outline.swap_renames_children(self, a: Id, b: Id, id: Id) {
   claim every at, child in next.children(id) { child == counterpart(@children(id)[at], a, b) }
 
   prove @lists_its_children(id)
-  if @parent(a) is some(above) { prove @lists_its_children(above) }
-  if @parent(b) is some(above) { prove @lists_its_children(above) }
   @swap_trades_children(a, b, id)
 }
 
@@ -195,9 +185,6 @@ pub proof fn Outline.swap_trades_places(self, a: Id, b: Id, id: Id) {
     }
 
   if a != b {
-    @parents_exist()
-    @leads_to_root(a)
-    @leads_to_root(b)
     @swap_trades_parents(a, b)
     @swap_renames_children(a, b, id)
     @swap_trades_children(a, b, id)
@@ -240,9 +227,6 @@ proof fn Outline.swap_keeps_apart(self, a: Id, b: Id) {
   claim @parent(a) is not none and @parent(b) is not none
   claim not next.is_within(a, b) and not next.is_within(b, a)
 
-  @parents_exist()
-  @leads_to_root(a)
-  @leads_to_root(b)
   @swap_trades_parents(a, b)
   @swap_stays_rooted(a, b)
   if @parent(a) is some(above) { @has_no_cycle(a, above) }

@@ -210,7 +210,6 @@ proof fn Rehearsal.siblings_are_apart(
   @outline.within_by_parent(a, b)
   @outline.within_by_parent(b, a)
   if @outline.parent(a) is some(above) { @outline.has_no_cycle(a, above) }
-  if @outline.parent(b) is some(above) { @outline.has_no_cycle(b, above) }
 }
 
 proof fn Rehearsal.swap_mirrors(
@@ -236,8 +235,6 @@ proof fn Rehearsal.swap_mirrors(
   prove was.mirrors_at(was.outline, a) and was.mirrors_at(was.outline, b)
   if a != b {
     was.outline.parents_exist()
-    was.outline.leads_to_root(a)
-    was.outline.leads_to_root(b)
     was.outline.swap_trades_parents(a, b)
   }
 
