@@ -139,15 +139,22 @@ These are proved, for calls that return:
 - **A batch is refused just when one of its edits can't be made,** as when it would put a node beneath itself. The refusal names the first such edit, the node and the reason, and the tree is left exactly as it was.
 - **Each edit of an accepted batch does what it says, and nothing else,** as seen by `has`, `value`, `parent`, `children` and `is_opted_out`. That includes sibling order. src/outline.stet says what each edit should do and when it can't be made, so read that to judge these two claims.
 - **A swap puts each of its nodes just where the other was,** and changes no other node's parent or position, and no value or opt-out. The same swap is then accepted again, and leaves every node as it first was.
-- **Every summary is a fresh fold of its whole branch,** in sibling order, without the branches that have opted out. That supposes that `combine` is associative on all values, which a sum that can overflow isn't.
+- **Every summary is a fresh fold of its whole branch,** in sibling order, without the branches that have opted out, if `combine` is associative.
 - **If `combine` adds Ints, every summary is the exact sum of its branch,** again without those that have opted out. That covers `add` above, with values of either sign. It also covers a field of a record that's added up, though not that record's other fields.
 - **A batch reports exactly the nodes whose summaries changed,** each once, with their summaries from before and after it. That's as `==` judges them, so a NaN may be reported again.
 - **Counts, positions and pages agree with `children`,** and are none just for an unknown id, or for the root's position.
 - **A total or a search fails just when it should,** with the first id at fault and the right reason.
 - **A stretch's total combines each of its counted values once, in outline order, and no others.** So it's a fresh fold of them if `combine` is associative, and their exact sum if it adds Ints. src/order.stet says which nodes count and what lies between two places, so read that to judge these claims.
-- **A search gives what a node-by-node walk would,** if `combine` is associative and the test keeps its promise. In any case, the test passes with the node that's found and doesn't with only those passed over, and if nothing is found, it doesn't pass with them all. With `add`, a search from the start of a branch for a total over some offset finds a node whose value takes the exact sum past it. These suppose that the test gives the same answer for the same total.
+- **A search gives what a node-by-node walk would,** if `combine` is associative and the test keeps its promise.
+- **A search stops where its running total goes from failing the test to passing it,** even without those two conditions. If it finds nothing, its total of all the nodes that it went through doesn't pass. With `add`, a search from the start of a branch for a total over some offset finds a node whose value takes the exact sum past it.
 
-The proofs are checked for particular types, functions and tests, most of which are in proved.stet. Three of those functions are proved to meet the fold's or the sum's condition: `add`, one that adds a field of a record, and one that depends on order, has no inverse, and carries floats and Sets. Nothing checks that your own `combine` does, or that your test keeps its promise. If your program has claims of its own, its release may prove some of the package's again for your types. That took over a minute for a program with three kinds of tree.
+Those proofs have these limits:
+- **"Associative" means on all values.** Adding Ints doesn't qualify, since it can overflow, so go by what's said of exact sums.
+- **Nothing is proved of how floats round.** A summary, a total and a search each group values in their own way, and can disagree. So a search for `total >= 2.2` can find nothing in a branch whose summary is 2.2.
+- **Nothing checks that your `combine` is associative, or that your test keeps its promise.** What a search finds is only proved for a test that gives the same answer for the same total.
+- **The proofs are checked for particular types, functions and tests,** most of which are in proved.stet. Exact sums are proved for `add`, and for a function that adds a field of a record. Fresh folds are proved for a function that depends on order, has no inverse, and carries floats and Sets.
+
+If your program has claims of its own, its release may prove some of the package's again for your types. That took over a minute for a program with three kinds of tree.
 
 These are only tested, mostly against a model that folds every branch afresh:
 - That calls end, and end without a panic, even in very wide or deep trees, or with sizes that add up to the largest Int.
