@@ -64,6 +64,10 @@ pub type Hierarchy<Id: Key + Copy + Owned, Summary: Equal + Copy + Owned> {
   claim every handle: Handle<Summary> {
     if @nodes.get(handle) is some(node) { node.row.is_ordered() }
   }
+  // A row stores nothing for the children that have left it.
+  claim every handle: Handle<Summary> {
+    if @nodes.get(handle) is some(node) { node.row.is_packed() }
+  }
   // A summary that isn't marked as stale agrees with the node's value and its row.
   claim every handle: Handle<Summary> {
     if @nodes.get(handle) is some(node) and not node.is_stale {

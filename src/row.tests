@@ -44,7 +44,7 @@ fn Pair.check(edit self) {
   }
 
   expect @row.children() == @list.map(sibling => sibling.child)
-  expect @row.size() == @list.size
+  expect @row.size() == @list.size and @row.entries.size == @list.size
   for at, sibling in @list { expect @row.count_before(sibling.slot) == at }
   _ = balanced_height(@row, @row.top)
 }

@@ -149,6 +149,9 @@ pub spec fn Row.is_ordered(self) -> Bool {
   @is_laid_out() and every slot: Slot { @is_placed(slot) == (@child_in(slot) is not none) }
 }
 
+// Whether the row stores just as many entries as it has children.
+pub spec fn Row.is_packed(self) -> Bool { @entries.size == @lineup().size }
+
 // The children in sibling order.
 pub spec fn Row.lineup(self) -> [Child?] {
   opaque

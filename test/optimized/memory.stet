@@ -1,6 +1,7 @@
 // Passes many children through many parents, and checks the peak memory of the whole program. A
 // peak never falls, so the cases with the lower limit come first.
 
+import random
 import subtotals { Edit, Tree }
 import unix { Process }
 
@@ -44,6 +45,32 @@ fn fill_and_empty(label: Str, kept: Int?) {
   check_peak(label, limit_in_megabytes: 60)
 }
 
+// Fills each folder to a drawn width, and takes out all but a few of its items, in a drawn order
+// and in batches of a drawn size. Some are removed, and the rest move on to the next folder.
+fn churn(label: Str) {
+  var tree = empty_folders(300), rng = random.new(1), next_item = first_item, kept = 0
+  for folder in 1..300 {
+    arrivals = 2000 + rng.below(6000)
+    _ = tree.apply(List<Step>.filled_by(arrivals, n => :insert(next_item + n, 1, :last_in(folder))))
+    next_item += arrivals
+
+    var items = tree.children(folder) else fail WrongTree { label }
+    rng.shuffle(edit items)
+    staying = rng.below(20)
+    kept += staying
+    departures = items[staying..].map(item => {
+      if rng.below(2) == 0 { Step.remove(item) } else { Step.move(item, :first_in(folder + 1)) }
+    })
+
+    for batch in departures.chunks(1 << rng.below(15)) { _ = tree.apply(batch) }
+    if tree.summary(folder) != staying { fail WrongTree { label } }
+  }
+
+  _ = tree.apply([:remove(300)])
+  if tree.summary(0) != kept { fail WrongTree { label } }
+  check_peak(label, limit_in_megabytes: 60)
+}
+
 fn move_through_folders(label: Str) {
   var tree = empty_folders(100)
   items = List.filled_by(50_000, n => first_item + n)
@@ -62,5 +89,6 @@ fn main() {
   fill_and_empty("the first item stays", kept: 0)
   fill_and_empty("the 5,000th item stays", kept: 4_999)
   fill_and_empty("no item stays", kept: none)
+  churn("a few drawn items stay")
   move_through_folders("items move through every folder")
 }
