@@ -17,6 +17,7 @@
 11. No read changes the tree, or visits all of a wide node's children unless it returns them. The one exception is a search in which a run passes the test and none of that run's nodes does. It carries on, even if that's slow.
 12. After a swap, each of the two nodes is just where the other was, and no other node's parent or position has changed.
 13. Making the same swap twice leaves the tree as it was.
+14. Memory is in proportion to the most nodes that the tree has held at once, plus the largest batch. It never follows the sum of how wide each node once was.
 
 ## Other rules
 - A batch is judged edit by edit. It's refused if any of its moves or swaps would put a node beneath itself, even if a later edit would undo that. To put a parent beneath its child, move the child out first.

@@ -118,6 +118,8 @@ A node keeps its children in a balanced tree of partial totals. So an edit calls
 
 A position takes O(log width) steps, and so does a page, plus the children that it returns. A total or a search takes O(log width) at each level between its places and the top, and a search also at each level down to the node that it finds. A place that's outside the branch is followed up to the root. Among a million children, a total of nearly all of them called `combine` 66 times, and a search for the middle one called it and the test 73 times in all.
 
+Memory is in proportion to the most nodes that the tree has held at once, plus the largest batch, however many parents they've passed through. A node frees its spare room once over half of its children have left. That one edit copies the partial totals that remain, and recomputes none of them.
+
 These times are for a million nodes that add up Ints. In the chain they're for the deepest node, and elsewhere for random ones.
 
 | | All under one parent | Ten under each | One chain |
@@ -142,6 +144,7 @@ These are proved, for calls that return:
 - **Every summary is a fresh fold of its whole branch,** in sibling order, without the branches that have opted out, if `combine` is associative.
 - **If `combine` adds Ints, every summary is the exact sum of its branch,** again without those that have opted out. That covers `add` above, with values of either sign. It also covers a field of a record that's added up, though not that record's other fields.
 - **A batch reports exactly the nodes whose summaries changed,** each once, with their summaries from before and after it. That's as `==` judges them, so a NaN may be reported again.
+- **A node keeps one entry for each child that it has now,** and none for those that have left. That the memory for those is freed is only tested.
 - **Counts, positions and pages agree with `children`,** and are none just for an unknown id, or for the root's position.
 - **A total or a search fails just when it should,** with the first id at fault and the right reason.
 - **A stretch's total combines each of its counted values once, in outline order, and no others.** So it's a fresh fold of them if `combine` is associative, and their exact sum if it adds Ints. src/order.stet says which nodes count and what lies between two places, so read that to judge these claims.
@@ -162,6 +165,7 @@ These are only tested, mostly against a model that folds every branch afresh:
 - The order of the reports, and `size()`.
 - That it makes no difference which node a swap names first, even to the order of the reports.
 - That a node which a search gives did pass, when the test changes its mind.
+- That peak memory stays low as many children pass through many parents.
 - How little is recomputed, how little a read visits, and that a wide node's partial totals stay balanced.
 
 The proofs rely on a few checks that run on every call, such as that a link is free before it's used. Only a bug in the package could fail one. If your `combine` or your test panics, so does the call that uses it. No read can change the tree, since the compiler only lets `apply` edit it.

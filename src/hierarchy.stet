@@ -310,7 +310,10 @@ fn Hierarchy.detach(edit self, handle: Handle<Summary>) {
 
   seat = @seat(handle)
   @touch(seat.parent)
-  @nodes.at(seat.parent).row.remove(seat.slot)
+  if @nodes.at(seat.parent).row.remove(seat.slot) is some(sibling) {
+    @nodes.at(sibling).seat = seat
+  }
+
   @nodes.at(handle).seat = none
   prove every other: Handle<Summary> {
     if @nodes.get(other) is some(node) and not node.is_stale {

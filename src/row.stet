@@ -1,7 +1,8 @@
 // One node's children in sibling order, and the total of the shares that they contribute.
 //
-// A row is an AVL tree whose entries link up as well as down. A child keeps its slot for as long as
-// it's in the row, so an edit starts there with no search, and takes O(log width) steps at worst.
+// A row is an AVL tree whose entries link up as well as down. A child's owner keeps its slot, so an
+// edit starts there with no search, and takes O(log width) steps. A removal gives the slot that it
+// frees to the last entry, so a row's memory shrinks along with it.
 //
 // Each entry keeps the total and the size of the run of siblings that hangs from it. An edit only
 // marks the entries above it as stale, and `refresh` recomputes those. So a batch pays once for
@@ -26,12 +27,9 @@ pub type Run = one(Slot) | all(Slot)
 type Hook = top | under(Slot, Side)
 
 type Entry<Child: Plain + Equal, Summary: Copy + Owned> {
-  // A vacant entry has no child.
-  child: Child?,
+  child: Child,
   share: Summary?,
   total: Summary? = none,
-  // The slots that the total covers, in order.
-  run: ProofOnly<List<Slot>> = proof_only([]),
   size: u32 = 1,
   is_stale: Bool = true,
   up: Slot? = none,
@@ -42,7 +40,8 @@ type Entry<Child: Plain + Equal, Summary: Copy + Owned> {
 
 pub type Row<Child: Plain + Equal, Summary: Copy + Owned> {
   entries: List<Entry<Child, Summary>> = [],
-  vacant: List<Slot> = [],
+  // The most entries that there have been since their spare memory was last freed.
+  peak: Size = 0,
   top: Slot? = none,
   // The sibling order that the links have to agree with.
   layout: ProofOnly<Layout> = proof_only(Layout {}),
@@ -51,20 +50,17 @@ pub type Row<Child: Plain + Equal, Summary: Copy + Owned> {
   claim if @top is some(top) { hangs_from(@entries, top, none) }
   claim every slot in 0..@entries.size { is_linked(@entries, slot) }
   // An entry that isn't stale covers all that hangs from it, and none of that is stale.
-  claim every slot, entry in @entries { entry.is_stale or has_whole_run(@entries, slot) }
+  claim every entry in @entries {
+    entry.is_stale
+      or entry.size == size_at(@entries, entry.left) + 1 + size_at(@entries, entry.right)
+  }
   claim every entry in @entries {
     entry.is_stale or (is_fresh(@entries, entry.left) and is_fresh(@entries, entry.right))
   }
-  claim every entry in @entries { entry.is_stale or entry.size == entry.run.size }
   // An edit marks each total that it would make wrong.
   claim every method except [refresh, refresh_from] { @stays_summed(old self) }
-  // A slot is only reused when nothing is in it.
-  claim every slot in @vacant { slot < @entries.size and @entries[slot].child is none }
-  claim every j in 0..@vacant.size {
-    every i in 0..j { @vacant[i] != @vacant[j] }
-  }
   // Rearranging the links leaves each child in its slot, with its share.
-  claim every method except [insert, store, remove, vacate, set_share, set_child] {
+  claim every method except [insert, store, remove, release, set_share, set_child] {
     @has_same_members(old self)
   }
 
@@ -76,8 +72,7 @@ pub fn Row.new() -> Row<Child, Summary> {
 
 pub fn Row.children(self) -> List<Child> {
   claim every child in result { @has(child) }
-  claim if @is_refreshed() { @lists(result) }
-  claim if @is_ordered() { identical(result.map(child => some(child)), @lineup()) }
+  claim if @is_ordered() { @lists(result) }
   claim if @is_ordered() {
     every slot: Slot {
       if @child_in(slot) is some(child) { result.has(child) }
@@ -95,14 +90,6 @@ pub fn Row.children(self) -> List<Child> {
 fn Row.collect(self, from: Slot?, edit children: List<Child>) {
   claim if every child in old children { @has(child) } {
     every child in children { @has(child) }
-  }
-
-  claim if is_fresh(@entries, from) {
-    identical(
-      children.map(child => some(child)),
-      (old children).map(child => some(child))
-        + run_at(@entries, from).map(slot => @child_in(slot)),
-    )
   }
 
   claim if @is_laid_out() and from is some(top) and @layout.span(top) is some(span) {
@@ -175,9 +162,7 @@ pub fn Row.children_in(self, start: Int, end: Int) -> List<Child> {
   children
 }
 
-pub fn Row.child(self, slot: Slot) -> Child {
-  @entries[slot].child else panic("a linked entry has a child")
-}
+pub fn Row.child(self, slot: Slot) -> Child { @entries[slot].child }
 
 // The O(log width) runs that make up the positions `start..end`, in order.
 pub fn Row.runs_in(self, start: Int, end: Int) -> List<Run> {
@@ -269,7 +254,6 @@ fn Row.refresh_from(edit self, from: Slot?, combiner: Combiner<Summary>) {
   @refresh_from(right, combiner)
   start = combiner.join(@total_from(left), @entries[slot].share)
   @entries[slot].total = combiner.join(start, @total_from(right))
-  @entries[slot].run = proof_only(run_at(@entries, left) + [slot] + run_at(@entries, right))
   @entries[slot].size = u32(@size_from(left) + 1 + @size_from(right))
   @entries[slot].is_stale = false
 }
@@ -288,7 +272,6 @@ pub fn Row.set_share(edit self, slot: Slot, child: Child, take share: Summary?) 
 
 // Gives one child's slot, and so its position, to another.
 pub fn Row.set_child(edit self, slot: Slot, child: Child, take share: Summary?) {
-  require @entries[slot].child is not none
   claim @has_new_child(old self, slot, child) and identical(@share_in(slot), old share)
 
   @mark_stale(slot)
@@ -298,7 +281,7 @@ pub fn Row.set_child(edit self, slot: Slot, child: Child, take share: Summary?) 
 
 // It can stop at an entry that's already stale, since all those above one are stale too.
 fn Row.mark_stale(edit self, from: Slot) {
-  claim @entries[from].is_stale and @has_same_links(old self) and @vacant == old @vacant
+  claim @entries[from].is_stale and @has_same_links(old self)
   claim every slot, was in old @entries {
     @entries.get(slot) is some(now) and identical(now, Entry { ..was, is_stale: now.is_stale })
   }
@@ -320,6 +303,7 @@ fn Row.mark_stale(edit self, from: Slot) {
 pub fn Row.insert(edit self, gap: Gap, child: Child, take share: Summary?) -> Slot {
   claim @child_in(result) == child and identical(@share_in(result), old share)
   claim @differs_only_in(result, old self) and (old self).child_in(result) is none
+  claim @slot_count() == (old self).slot_count() + 1
 
   spec was = (old self).lineup()
   spec at = (old self).position_of_gap(gap)
@@ -375,19 +359,15 @@ fn Row.store(edit self, child: Child, take share: Summary?) -> Slot {
   claim @left_of(result) is none and @right_of(result) is none
   claim every slot: Slot { @position(slot) == (old self).position(slot) }
 
-  entry = Entry<Child, Summary> { child, share }
-  if @vacant.pop() is some(slot) {
-    @entries[slot] = entry
-    return slot
-  }
-
-  @entries.push(entry)
+  @entries.push(Entry { child, share })
+  @peak = max(@peak, @entries.size)
   @layout = proof_only(Layout { ..@layout, spans: @layout.spans + [none] })
   Slot(@entries.size - 1)
 }
 
-pub fn Row.remove(edit self, slot: Slot) {
-  claim @child_in(slot) is none and @differs_only_in(slot, old self)
+// Returns the child that now has this slot in place of the last one, if any does.
+pub fn Row.remove(edit self, slot: Slot) -> Child? {
+  claim identical(result, @child_in(slot)) and @has_released(old self, slot)
 
   spec was = (old self).lineup()
   spec at = (old self).position(slot)
@@ -414,18 +394,50 @@ pub fn Row.remove(edit self, slot: Slot) {
   }
 
   prove if is_sound { @layout.order == (old @layout).order.without(at) }
-  @vacate(slot)
   proof if is_sound { @removal_is_ordered(old self, slot) }
+  @release(slot)
+  @entries.get(slot)?.child
 }
 
-fn Row.vacate(edit self, slot: Slot) {
+// Drops an unlinked entry, and gives its slot to the last one. The tree keeps its shape, so no
+// total is recomputed or regrouped.
+fn Row.release(edit self, slot: Slot) {
   require @is_loose(slot), @entries[slot].left is none, @entries[slot].right is none
-  claim @has_same_links(old self)
-  claim if (old self).is_laid_out() { @is_laid_out() }
+  claim @has_released(old self, slot)
+  claim if (old self).is_ordered_without(slot) {
+    @is_ordered() and identical(@lineup(), (old self).lineup())
+  }
 
-  // A vacant slot mustn't hold on to summaries, which may be large.
-  @entries[slot] = Entry { child: none, share: none }
-  @vacant.push(slot)
+  last = Slot(@entries.size - 1)
+  move_last_entry(edit @entries, slot)
+  if @top == last { @top = slot }
+  @layout = proof_only(@layout.with_heir(last, slot).with_only_slots_below(last))
+
+  // Shrinking copies the entries, so it waits until more have gone than are left.
+  if @entries.size * 2 < @peak {
+    @entries.shrink_to_fit()
+    @peak = @entries.size
+  }
+
+  proof if (old self).is_ordered_without(slot) { @release_is_ordered(old self, slot, last) }
+}
+
+// Puts the last entry in the place of an unlinked one, and has its neighbors link to it there.
+fn move_last_entry<Child: Plain + Equal, Summary: Copy + Owned>(
+  edit entries: List<Entry<Child, Summary>>,
+  slot: Slot,
+) {
+  claim if is_spare(old entries, slot) { is_renumbered(entries, old entries, slot) }
+
+  last = Slot(entries.size - 1)
+  (up, left, right) = (entries[last].up, entries[last].left, entries[last].right)
+  if up is some(above) {
+    entries[above].link(if entries[above].left == last { :left } else { :right }, slot)
+  }
+
+  if left is some(below) { entries[below].up = slot }
+  if right is some(below) { entries[below].up = slot }
+  entries.swap_remove(slot)
 }
 
 // Unlinks an entry that has at most one entry directly below it.
@@ -567,7 +579,6 @@ fn Row.measure(edit self, slot: Slot) {
 // Only hang and unhook change links, and each changes both ends of one.
 fn Row.hang(edit self, hook: Hook, loose: Slot?) {
   require @at(hook) is none
-  require if hook is :under(above, _) { @entries[above].child is not none }
   require if loose is some(slot) { @is_loose(slot) }
   claim @is_relinked(old self, hook, loose, moved: loose, up: hook.owner())
 
@@ -621,12 +632,9 @@ fn Row.at(self, hook: Hook) -> Slot? {
   }
 }
 
-// Whether an entry is in use, and hangs from nothing.
+// Whether an entry hangs from nothing.
 fn Row.is_loose(self, slot: Slot) -> Bool {
-  @entries.get(slot) is some(entry)
-    and entry.child is not none
-    and entry.up is none
-    and @top != slot
+  @entries.get(slot) is some(entry) and entry.up is none and @top != slot
 }
 
 fn Row.hook_of(self, slot: Slot) -> Hook {

@@ -18,7 +18,7 @@ fn Pair.step(edit self, step: Step) {
       at = Int(pick) % @list.size
       @insert(:beside(@list[at].slot, side), if side == :left { at } else { at + 1 })
     }
-    :remove(pick) => @row.remove(@list.remove(Int(pick) % @list.size).slot)
+    :remove(pick) => @remove(Int(pick) % @list.size)
     :set_share(pick, share) => {
       edit sibling = @list[Int(pick) % @list.size]
       sibling.share = share
@@ -32,6 +32,14 @@ fn Pair.insert(edit self, gap: Gap, at: Int) {
   share = "{@inserted},"
   slot = @row.insert(gap, @inserted, share)
   @list.insert(at, Sibling { child: @inserted, slot, share })
+}
+
+fn Pair.remove(edit self, at: Int) {
+  slot = @list.remove(at).slot
+  moved = @row.remove(slot)
+  for edit sibling in @list {
+    if sibling.child == moved { sibling.slot = slot }
+  }
 }
 
 fn Pair.check(edit self) {
@@ -108,7 +116,7 @@ test "a steady turnover of children needs no more memory" {
     if pair.list.size == 10 { pair.step(:remove(0)) }
   }
 
-  expect pair.row.entries.size == 10
+  expect pair.row.entries.size == 9 and pair.row.peak == 10
 }
 
 fn joined_with_mark(left: Text, right: Text) -> Text { "{left}+{right}" }

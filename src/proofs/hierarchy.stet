@@ -90,7 +90,6 @@ proof fn Hierarchy.row_has_shares(
 
   @node_matches(outline, id)
   @children_match(outline, id)
-  node.row.totals_cover_lineup()
   children = outline.children(id)
   prove every at, slot in node.row.order() {
     identical(@shares_under(outline, id)[at], node.row.share_in(slot))

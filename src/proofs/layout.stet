@@ -106,6 +106,10 @@ spec fn Layout.with_heir(self, slot: Slot, heir: Slot) -> Layout {
   }
 }
 
+spec fn Layout.with_only_slots_below(self, end: Slot) -> Layout {
+  Layout { ..self, spans: @spans[..min(Int(end), @spans.size)] }
+}
+
 // A rotation changes two spans, and no position.
 spec fn Layout.rotated(self, lowered: Slot, raised: Slot) -> Layout {
   whole = @span(lowered) else return self
@@ -150,7 +154,7 @@ pub spec fn Row.is_ordered(self) -> Bool {
 }
 
 // Whether the row stores just as many entries as it has children.
-pub spec fn Row.is_packed(self) -> Bool { @entries.size == @lineup().size }
+pub spec fn Row.is_packed(self) -> Bool { @slot_count() == @lineup().size }
 
 // The children in sibling order.
 pub spec fn Row.lineup(self) -> [Child?] {
@@ -241,22 +245,13 @@ pub proof fn Row.lineup_is_exact(self) {
   }
 }
 
-// The totals of a refreshed row cover all its children, in sibling order.
-pub proof fn Row.totals_cover_lineup(self) {
-  require @is_ordered(), @is_refreshed()
-  claim identical(@order().map(slot => @child_in(slot)), @lineup())
-
-  @run_is_span(@top, 0, @layout.order.size)
-}
-
-proof fn Row.run_is_span(self, link: Slot?, start: Int, end: Int) {
-  require @is_laid_out(), is_fresh(@entries, link), @layout.covers(link, start, end)
-  require 0 <= start <= end <= @layout.order.size
-  decreases end - start
-  claim run_at(@entries, link) == @layout.order[start..end]
-
-  if link is some(slot) {
-    @run_is_span(@left_of(slot), start, @position(slot))
-    @run_is_span(@right_of(slot), @position(slot) + 1, end)
+// The slots of all that hangs from a link, in sibling order.
+spec fn Row.slots_at(self, link: Slot?) -> [Slot] {
+  if link is some(slot)
+      and @layout.span(slot) is some(span)
+      and 0 <= span.start <= span.end <= @layout.order.size {
+    @layout.order[span.start..span.end]
+  } else {
+    []
   }
 }

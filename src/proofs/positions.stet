@@ -59,7 +59,18 @@ proof fn Row.size_is_span(self, slot: Slot) {
   if @layout.span(slot) is some(span) {
     if @up_of(slot) is some(up) { @size_is_span(up) }
 
-    @run_is_span(slot, span.start, span.end)
+    @fresh_size_is_span(slot, span.start, span.end)
+  }
+}
+
+proof fn Row.fresh_size_is_span(self, link: Slot?, start: Int, end: Int) {
+  require @is_laid_out(), is_fresh(@entries, link), @layout.covers(link, start, end), start <= end
+  decreases end - start
+  claim size_at(@entries, link) == end - start
+
+  if link is some(slot) {
+    @fresh_size_is_span(@left_of(slot), start, @position(slot))
+    @fresh_size_is_span(@right_of(slot), @position(slot) + 1, end)
   }
 }
 

@@ -161,8 +161,12 @@ proof fn Row.splice_is_laid_out(self, was: Row<Child, Summary>, slot: Slot, belo
 
 proof fn Row.heir_is_laid_out(self, was: Row<Child, Summary>, slot: Slot, heir: Slot) {
   require was.is_laid_out(), was.is_placed(slot), not was.is_placed(heir)
-  require heir < was.entries.size, @entries.size == was.entries.size
-  require identical(@layout, was.layout.with_heir(slot, heir))
+  require heir < was.entries.size, @layout.spans.size == @entries.size
+  require @layout.order == was.layout.with_heir(slot, heir).order
+  require every other: Slot {
+    @layout.span(other) == was.layout.with_heir(slot, heir).span(other)
+  }
+
   require @top == redirected(was.top, slot, heir)
   require @left_of(heir) == was.left_of(slot),
     @right_of(heir) == was.right_of(slot),
@@ -239,15 +243,71 @@ proof fn Row.insert_is_ordered(self, was: Row<Child, Summary>, slot: Slot, child
     and identical(@lineup(), was.lineup()[..at] + [some(child)] + was.lineup()[at..])
 }
 
+// Whether the row is laid out, and its order has every child but one.
+spec fn Row.is_ordered_without(self, slot: Slot) -> Bool {
+  @is_laid_out() and every other: Slot {
+    @is_placed(other) == (other != slot and other < @entries.size)
+  }
+}
+
 proof fn Row.removal_is_ordered(self, was: Row<Child, Summary>, slot: Slot) {
   spec at = was.position(slot)
 
   require was.is_ordered(), was.is_placed(slot), @is_laid_out(), 0 <= at < was.layout.order.size
-  require @layout.order == was.layout.order.without(at)
-  require @child_in(slot) is none, @differs_only_in(slot, was)
+  require @layout.order == was.layout.order.without(at), @has_same_members(was)
   require every other: Slot {
     @is_placed(other) == (other != slot and was.is_placed(other))
   }
 
-  claim @is_ordered() and identical(@lineup(), was.lineup().without(at))
+  claim @is_ordered_without(slot) and identical(@lineup(), was.lineup().without(at))
+}
+
+// Whether every link has a matching one, and none leads to or from this slot.
+spec fn is_spare<Child: Plain + Equal, Summary: Copy + Owned>(
+  entries: [Entry<Child, Summary>],
+  slot: Slot,
+) -> Bool {
+  entry = entries.get(slot) else return false
+  entry.up is none
+    and entry.left is none
+    and entry.right is none
+    and every at in 0..entries.size { is_linked(entries, at) }
+}
+
+// Whether the last entry has moved to this slot, and every link to it has followed.
+spec fn is_renumbered<Child: Plain + Equal, Summary: Copy + Owned>(
+  entries: [Entry<Child, Summary>],
+  was: [Entry<Child, Summary>],
+  slot: Slot,
+) -> Bool {
+  last = Slot.of(entries.size) else return false
+  was.size == entries.size + 1 and every at, entry in entries {
+    source = if at == slot { was[last] } else { was[at] }
+    identical(entry, Entry {
+      ..source,
+      up: redirected(source.up, last, slot),
+      left: redirected(source.left, last, slot),
+      right: redirected(source.right, last, slot),
+    })
+  }
+}
+
+proof fn Row.release_is_ordered(self, was: Row<Child, Summary>, slot: Slot, last: Slot) {
+  require was.is_ordered_without(slot), slot <= last, last == @entries.size
+  require is_renumbered(@entries, was.entries, slot), @top == redirected(was.top, last, slot)
+  require identical(@layout, was.layout.with_heir(last, slot).with_only_slots_below(last))
+  claim @is_ordered() and identical(@lineup(), was.lineup())
+
+  prove every other: Slot {
+    @layout.span(other) == was.layout.with_heir(last, slot).span(other)
+  }
+
+  if slot != last {
+    was.links_agree(last)
+    @heir_is_laid_out(was, last, slot)
+  } else {
+    prove every other: Slot { @fits(other) } by { prove was.fits(other) }
+  }
+
+  prove @is_laid_out()
 }

@@ -14,7 +14,7 @@ spec fn hangs_from<Child: Plain + Equal, Summary: Copy + Owned>(
   slot: Slot,
   above: Slot?,
 ) -> Bool {
-  slot < entries.size and entries[slot].child is not none and entries[slot].up == above
+  slot < entries.size and entries[slot].up == above
 }
 
 spec fn is_linked<Child: Plain + Equal, Summary: Copy + Owned>(
@@ -23,8 +23,7 @@ spec fn is_linked<Child: Plain + Equal, Summary: Copy + Owned>(
 ) -> Bool {
   entry = entries.get(index) else return false
   slot = Slot.of(index) else return false
-  (if entry.child is none { entry.left is none and entry.right is none })
-    and (if entry.left is some(left) { hangs_from(entries, left, slot) and entry.right != left })
+  (if entry.left is some(left) { hangs_from(entries, left, slot) and entry.right != left })
     and (if entry.right is some(right) { hangs_from(entries, right, slot) })
     and if entry.up is some(up) {
       up < entries.size and (entries[up].left == slot or entries[up].right == slot)
@@ -38,11 +37,11 @@ spec fn is_fresh<Child: Plain + Equal, Summary: Copy + Owned>(
   if link is some(slot) { slot < entries.size and not entries[slot].is_stale }
 }
 
-spec fn run_at<Child: Plain + Equal, Summary: Copy + Owned>(
+spec fn size_at<Child: Plain + Equal, Summary: Copy + Owned>(
   entries: [Entry<Child, Summary>],
   link: Slot?,
-) -> [Slot] {
-  if link is some(slot) and slot < entries.size { entries[slot].run } else { [] }
+) -> Int {
+  if link is some(slot) and slot < entries.size { entries[slot].size } else { 0 }
 }
 
 spec fn total_at<Child: Plain + Equal, Summary: Copy + Owned>(
@@ -50,15 +49,6 @@ spec fn total_at<Child: Plain + Equal, Summary: Copy + Owned>(
   link: Slot?,
 ) -> Summary? {
   if link is some(slot) and slot < entries.size { entries[slot].total } else { none }
-}
-
-spec fn has_whole_run<Child: Plain + Equal, Summary: Copy + Owned>(
-  entries: [Entry<Child, Summary>],
-  index: Int,
-) -> Bool {
-  entry = entries.get(index) else return false
-  slot = Slot.of(index) else return false
-  entry.run == run_at(entries, entry.left) + [slot] + run_at(entries, entry.right)
 }
 
 // Whether each total that isn't stale is made from its entry's share and the two totals below it.
@@ -83,9 +73,10 @@ spec fn Row.stays_summed(self, earlier: Row<Child, Summary>) -> Bool {
 // Whether no total is stale.
 pub spec fn Row.is_refreshed(self) -> Bool { is_fresh(@entries, @top) }
 
-// The slots of a refreshed row, in sibling order.
-pub spec fn Row.order(self) -> [Slot] { run_at(@entries, @top) }
+// The slots in sibling order.
+pub spec fn Row.order(self) -> [Slot] { @layout.order }
 
+pub spec fn Row.slot_count(self) -> Int { @entries.size }
 pub spec fn Row.child_in(self, slot: Slot) -> Child? { (try @entries.get(slot)).child }
 pub spec fn Row.share_in(self, slot: Slot) -> Summary? { (try @entries.get(slot)).share }
 pub spec fn Row.kept_total(self) -> Summary? { total_at(@entries, @top) }
@@ -96,6 +87,17 @@ pub spec fn Row.differs_only_in(self, slot: Slot, from: Row<Child, Summary>) -> 
     other == slot
       or (identical(@child_in(other), from.child_in(other))
         and identical(@share_in(other), from.share_in(other)))
+  }
+}
+
+// Whether a slot's child has gone, the last slot's has taken its place, and no other has moved.
+pub spec fn Row.has_released(self, was: Row<Child, Summary>, slot: Slot) -> Bool {
+  last = Slot.of(@slot_count()) else return false
+  slot <= last and was.slot_count() == @slot_count() + 1 and every other: Slot {
+    source = if other == slot { last } else { other }
+    other == last
+      or (identical(@child_in(other), was.child_in(source))
+        and identical(@share_in(other), was.share_in(source)))
   }
 }
 
@@ -113,9 +115,9 @@ pub spec fn Row.has_new_child(self, was: Row<Child, Summary>, slot: Slot, child:
     }
 }
 
-// Whether these are the children of a refreshed row, in sibling order.
+// Whether these are the children, in sibling order.
 pub spec fn Row.lists(self, children: [Child]) -> Bool {
-  identical(children.map(child => some(child)), @order().map(slot => @child_in(slot)))
+  identical(children.map(child => some(child)), @lineup())
 }
 
 pub spec fn Row.has(self, child: Child) -> Bool {
@@ -124,7 +126,7 @@ pub spec fn Row.has(self, child: Child) -> Bool {
 
 // The total of a refreshed row is the fold of its shares, however the row is balanced.
 pub proof fn Row.total_is_fold(self, combiner: Combiner<Summary>, shares: [Summary?]) {
-  require @is_refreshed(), @is_summed_by(combiner), combiner.is_associative()
+  require @is_readable(), @is_summed_by(combiner), combiner.is_associative()
   require identical(shares, @order().map(slot => @share_in(slot)))
   claim identical(@kept_total(), combiner.fold(none, shares))
 
@@ -133,7 +135,8 @@ pub proof fn Row.total_is_fold(self, combiner: Combiner<Summary>, shares: [Summa
 
 proof fn Row.run_is_folded(self, combiner: Combiner<Summary>, link: Slot?) {
   require is_fresh(@entries, link), @is_summed_by(combiner), combiner.is_associative()
-  decreases run_at(@entries, link).size
+  require @is_laid_out(), if link is some(slot) { @is_placed(slot) }
+  decreases @slots_at(link).size
   claim identical(total_at(@entries, link), combiner.fold(none, @shares_at(link)))
 
   if link is some(slot) {
@@ -155,7 +158,7 @@ pub proof fn Row.total_is_sum(
   shares: [Summary?],
   amount: fn(Summary) -> Int,
 ) {
-  require @is_refreshed(), @is_summed_by(combiner), combiner.adds(amount)
+  require @is_readable(), @is_summed_by(combiner), combiner.adds(amount)
   require identical(shares, @order().map(slot => @share_in(slot)))
   claim amount_in(@kept_total(), amount) == shares.sum(share => amount_in(share, amount))
 
@@ -169,7 +172,8 @@ proof fn Row.run_is_summed(
   amount: fn(Summary) -> Int,
 ) {
   require is_fresh(@entries, link), @is_summed_by(combiner), combiner.adds(amount)
-  decreases run_at(@entries, link).size
+  require @is_laid_out(), if link is some(slot) { @is_placed(slot) }
+  decreases @slots_at(link).size
   claim amount_in(total_at(@entries, link), amount)
     == @shares_at(link).sum(share => amount_in(share, amount))
 
@@ -186,5 +190,5 @@ proof fn Row.run_is_summed(
 }
 
 spec fn Row.shares_at(self, link: Slot?) -> [Summary?] {
-  run_at(@entries, link).map(slot => @share_in(slot))
+  @slots_at(link).map(slot => @share_in(slot))
 }
