@@ -1,7 +1,9 @@
 // Summaries that `==` can't tell apart, though `combine` can. It ignores the order of a Set.
 
 import random
+import sim
 import subtotals { Change, Edit, Place, Tree }
+import tasks
 
 type Senders = Set<Text>
 
@@ -107,4 +109,30 @@ test "a summary with its own equality can quiet a NaN" {
   var tree = Tree<Int, Weight>.new(0, Weight { grams: 0.0 / 0.0 }, together)
   expect tree.apply([:insert(1, Weight { grams: 5.0 }, :last_in(0))]).map(change => change.id)
     == [1]
+}
+
+// Two of these are equal if they're the same fraction done. Multiplying across can overflow.
+type Progress { done: Int, all: Int }
+
+Progress is Equal {
+  fn equals(self, other: Self) -> Bool { @done * other.all == other.done * @all }
+}
+
+fn add_tasks(left: Progress, right: Progress) -> Progress {
+  Progress { done: left.done + right.done, all: left.all + right.all }
+}
+
+test "a summary that's still the same fraction is kept, and isn't reported" {
+  var tree = Tree<Int, Progress>.new(0, Progress { done: 1, all: 2 }, add_tasks)
+  changes = tree.apply([:insert(1, Progress { done: 2, all: 4 }, :last_in(0))])
+  expect changes.map(change => change.id) == [1]
+  expect tree.summary(0) is some(Progress { done: 3, all: 6 })
+}
+
+test "an equality that panics makes the batch panic" {
+  sim.allow_panics(1)
+  expect tasks.isolated(() => {
+    var tree = Tree<Int, Progress>.new(0, Progress { done: 2, all: 2 }, add_tasks)
+    tree.apply([:set(0, Progress { done: 1, all: Int.max_value() })]).size
+  }) fails tasks.StopReport(tasks.StopReport { reason: :panic, .. })
 }
