@@ -198,3 +198,22 @@ pub fn send_floats(edits: [Edit<Int, F64>]) -> List<Change<Int, F64>> {
   var tree = Tree<Int, F64>.new(0, 0.0, hotter)
   tree.apply(edits)
 }
+
+// An equality of the caller's own can overflow, divide by zero or panic on purpose. It needn't be
+// symmetric, or hold of a value and its copy.
+pub type Odd { count: Int, step: Int }
+
+Odd is Equal {
+  fn equals(self, other: Self) -> Bool {
+    if @count < 0 { panic("a negative count can't be compared") }
+    @count * other.step == other.count / @step
+  }
+}
+
+fn later(_left: Odd, right: Odd) -> Odd { right }
+
+// A program that has a claim proves the package's again for such a type, or it can't be released.
+pub fn send_odd(start: Odd, edits: [Edit<Int, Odd>]) -> List<Change<Int, Odd>> {
+  var tree = Tree<Int, Odd>.new(0, start, later)
+  tree.apply(edits)
+}
