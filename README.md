@@ -39,7 +39,7 @@ A node's summary is its own value, combined with its children's summaries from f
 - Adding Ints gives the exact sum, or panics if a partial total overflows. With sizes that are never negative, that takes a branch whose own total doesn't fit. With mixed signs, any run of siblings has to fit too.
 - Adding floats isn't quite associative, so such a total can differ from a fresh fold, and change when siblings are regrouped. That's in its last digits, unless large values cancel out: 1e17, -1e17 and 1 can come to 0. Add integers or Decimals instead. A NaN equals nothing, so a summary that holds one is reported after any edit that counts toward it.
 
-A summary type can define its own equality, to report a new order or to quiet a NaN. For the first, compare the Sets' `keys()`. This does the second:
+A summary type can define its own equality, and if that panics, so does the batch that compares with it. An equality can report a new order or quiet a NaN. For the first, compare the Sets' `keys()`. This does the second:
 ```stet
 type Weight { grams: F64 }
 
@@ -155,7 +155,7 @@ Those proofs have these limits:
 - **"Associative" means on all values.** Adding Ints doesn't qualify, since it can overflow, so go by what's said of exact sums.
 - **Nothing is proved of how floats round.** A summary, a total and a search each group values in their own way, and can disagree. So a search for `total >= 2.2` can find nothing in a branch whose summary is 2.2.
 - **Nothing checks that your `combine` is associative, or that your test keeps its promise.** What a search finds is only proved for a test that gives the same answer for the same total.
-- **The proofs are checked for particular types, functions and tests,** most of which are in proved.stet. Exact sums are proved for `add`, and for a function that adds a field of a record. Fresh folds are proved for a function that depends on order, has no inverse, and carries floats and Sets.
+- **The proofs are checked for particular types, functions and tests,** most of which are in proved.stet. Exact sums are proved for `add`, and for a function that adds a field of a record. Fresh folds are proved for a function that depends on order, has no inverse, and carries floats and Sets. Reports are also proved for an equality that can overflow or panic.
 
 If your program has claims of its own, its release may prove some of the package's again for your types. That took over a minute for a program with three kinds of tree.
 
@@ -166,6 +166,7 @@ These are only tested, mostly against a model that folds every branch afresh:
 - That it makes no difference which node a swap names first, even to the order of the reports.
 - That a node which a search gives did pass, when the test changes its mind.
 - That peak memory stays low as many children pass through many parents.
+- That a program whose summaries have their own equality can be released, which slow/release.sh tries.
 - How little is recomputed, how little a read visits, and that a wide node's partial totals stay balanced.
 
-The proofs rely on a few checks that run on every call, such as that a link is free before it's used. Only a bug in the package could fail one. If your `combine` or your test panics, so does the call that uses it. No read can change the tree, since the compiler only lets `apply` edit it.
+The proofs rely on a few checks that run on every call, such as that a link is free before it's used. Only a bug in the package could fail one. If your `combine`, your equality or your test panics, so does the call that uses it. No read can change the tree, since the compiler only lets `apply` edit it.

@@ -88,7 +88,7 @@ pub fn Tree.apply(edit self, edits: [Edit<Id, Summary>]) -> List<Change<Id, Summ
 
   // No report has the same summary on both sides.
   claim if succeeds {
-    every change in result { change.before != change.after }
+    every change in result { batch.is_changed(change.before, change.after) }
   }
 
   // Each report has the node's summaries from before and after the batch.

@@ -33,9 +33,18 @@ pub type Edit<Id, Summary> =
 // A node's summary on each side of a batch, or none on a side where it wasn't in the tree.
 pub data Change<Id, Summary> { id: Id, before: Summary?, after: Summary? }
 
+// A summary's own equality may panic. A proof can ask whether this returns, but can't ask that of
+// `==`, so claims compare summaries only through the two functions below.
+pub fn are_equal<Summary: Equal>(before: Summary?, after: Summary?) -> Bool { before == after }
+
+// Whether `==` returns, and tells the two apart.
+pub spec fn is_changed<Summary: Equal>(before: Summary?, after: Summary?) -> Bool {
+  are_equal(before, after) returns _ and not are_equal(before, after)
+}
+
 // Whether there's nothing to report. A NaN that's left alone is unchanged, though it isn't equal.
 pub spec fn is_unchanged<Summary: Equal>(before: Summary?, after: Summary?) -> Bool {
-  before == after or identical(before, after)
+  identical(before, after) or (are_equal(before, after) returns _ and are_equal(before, after))
 }
 
 // The first edit that couldn't be made, by its index in the batch, and the node that's at fault.

@@ -6,7 +6,7 @@
 part proofs/hierarchy, proofs/matching, proofs/sums
 
 import idmap { NamedIdMap }
-import ./batch { Change, Edit, Place, is_unchanged }
+import ./batch { Change, Edit, Place, are_equal, is_changed, is_unchanged }
 import ./combiner { Combiner, amount_in }
 import ./outline as plain { Item, Outline, position_among }
 import ./row { Gap, Row, Slot }
@@ -367,7 +367,7 @@ pub fn Hierarchy.settle(edit self) -> List<Change<Id, Summary>> {
   claim @has_same_shape(old self)
   claim if (old self).is_tracked() { @is_settled() }
   claim every change in result {
-    change.before != change.after
+    is_changed(change.before, change.after)
       and identical(change.before, (old self).last_reported(change.id))
       and identical(change.after, @summary_of(change.id))
   }
@@ -475,7 +475,7 @@ fn Hierarchy.refresh(edit self, handle: Handle<Summary>) -> Change<Id, Summary>?
 
   claim if result is some(change) {
     @nodes.find(change.id) == handle
-      and change.before != change.after
+      and is_changed(change.before, change.after)
       and identical(change.before, (old self).summary_of(change.id))
       and identical(change.after, @summary_of(change.id))
   }
@@ -494,7 +494,7 @@ fn Hierarchy.refresh(edit self, handle: Handle<Summary>) -> Change<Id, Summary>?
   after = @combiner.join(node.value, node.row.total())
   before = replace(edit node.summary, after)
   if not node.is_opted_out { pass_share_up(edit @nodes, handle) }
-  if before == after { return none }
+  if are_equal(before, after) { return none }
 
   Change { id: @nodes.name_of(handle), before, after }
 }
