@@ -113,6 +113,11 @@ pub fn Tree.apply(edit self, edits: [Edit<Id, Summary>]) -> List<Change<Id, Summ
     }
   }
 
+  // Moves that leave their nodes where they are report nothing, and change no summary at all.
+  claim if succeeds and (old @outline).are_idle_moves(edits) {
+    result.is_empty() and identical(@hierarchy.nodes, old @hierarchy.nodes)
+  }
+
   rehearse(@hierarchy, @outline, edits)
   for at, step in edits {
     invariant @hierarchy.matches(@outline.after_all(edits[..at]))

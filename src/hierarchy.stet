@@ -113,6 +113,11 @@ pub fn Hierarchy.perform(edit self, step: Edit<Id, Summary>) {
     if (old self).matches(outline) and outline.is_rooted() { @matches(outline.after(step)) }
   }
 
+  // A move that leaves its node where it is changes nothing, not even how totals are grouped.
+  claim every outline: Outline<Id, Summary> {
+    if (old self).matches(outline) and outline.is_idle_move(step) { identical(self, old self) }
+  }
+
   match step {
     :insert(id, value, place) => @insert(id, value, place)
     :remove(id) => @remove(id)

@@ -197,6 +197,19 @@ pub spec fn Outline.after(self, step: Edit<Id, Summary>) -> Outline<Id, Summary>
   }
 }
 
+// Whether an edit is a move that leaves its node with the same parent and position.
+pub spec fn Outline.is_idle_move(self, step: Edit<Id, Summary>) -> Bool {
+  opaque
+  step is :move(id, _)
+    and @objection(step) is none
+    and @after(step).parent(id) == @parent(id)
+    and @after(step).position(id) == @position(id)
+}
+
+pub spec fn Outline.are_idle_moves(self, edits: [Edit<Id, Summary>]) -> Bool {
+  every at, step in edits { @after_all(edits[..at]).is_idle_move(step) }
+}
+
 pub spec fn Outline.attached(self, id: Id, place: Place<Id>) -> Outline<Id, Summary> {
   parent = @parent_at(place) else return self
   siblings = @children(parent)

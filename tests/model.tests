@@ -344,3 +344,40 @@ test "a small, busy tree agrees with the model" (seed: u64) {
 test "a larger tree agrees with the model over a long run" {
   compare_with_model(each(0, 1, 2, 3), id_count: 60, batch_count: 150)
 }
+
+// This isn't associative, so it shows any regrouping.
+fn bracketed(left: Text, right: Text) -> Text { "({left} {right})" }
+
+// Every move of this node that would leave it with the same parent and position.
+fn Model.idle_moves(self, id: Int) -> List<Step> {
+  parent = @parent(id) else return []
+  siblings = @nodes[parent].children
+  var places: List<Place<Int>> = [:first_in(parent), :last_in(parent)]
+  for sibling in siblings { places.extend([:before(sibling), :after(sibling)]) }
+  places.retain(place => {
+    var moved = copy self
+    moved.move(id, place) catch _ { panic("a node can move among its siblings") }
+    moved.nodes[parent].children == siblings
+  })
+
+  places.map(place => Step.move(id, place))
+}
+
+test "a batch gives just the same reports with moves that leave nodes where they are" (seed: u64) {
+  var plain = Tree<Int, Text>.new(0, "r", bracketed)
+  var padded = Tree<Int, Text>.new(0, "r", bracketed)
+  var model = Pair.new(is_joined: true).model, rng = random.new(seed)
+  for _ in 0..20 {
+    var steps = List<Step>(), padded_steps = List<Step>()
+    for _ in 0..rng.below(10) {
+      idle = model.idle_moves(rng.below(12))
+      if rng.choice(idle) is some(step) { padded_steps.push(step) }
+      step = random_step(edit rng, id_count: 12)
+      model.perform(step) catch _ { continue }
+      steps.push(step)
+      padded_steps.push(step)
+    }
+
+    expect padded.apply(padded_steps) == plain.apply(steps)
+  }
+}
