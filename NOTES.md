@@ -18,12 +18,14 @@
 12. After a swap, each of the two nodes is just where the other was, and no other node's parent or position has changed.
 13. Making the same swap twice leaves the tree as it was.
 14. Memory is in proportion to the most nodes that the tree has held at once, plus the largest batch. It never follows the sum of how wide each node once was.
+15. A move that leaves a node where it is changes no summary and adds no report.
 
 ## Other rules
 - A batch is judged edit by edit. It's refused if any of its moves or swaps would put a node beneath itself, even if a later edit would undo that. To put a parent beneath its child, move the child out first.
 - An id that's removed and inserted again in one batch gets at most one report, which compares its summaries at the two ends of the batch. The new node has no children, and hasn't opted out.
 - A node that's inserted and removed in one batch isn't reported.
-- Moving a node next to itself, or opting it in or out when it already is, is accepted and changes nothing.
+- A move that leaves a node where it is, as moving it next to itself does, has no effect on the order of its batch's other reports either.
+- Opting a node in or out when it already is, is accepted and changes nothing.
 - A branch stays opted out when it moves.
 - The root can opt out, which changes no summary. Moving it is always refused.
 - `Tree.of` refuses a repeated id with `:id_in_use`. That refusal's `index` counts the inserts and opt-outs that it made up, so go by its `id`.

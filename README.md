@@ -72,6 +72,8 @@ Weight is Equal {
 | `:set(id, value)` | Gives a node a new value. |
 | `:opt_out(id)`, `:opt_in(id)` | Leaves a branch out of its parent's total, or counts it again. It keeps its own summaries either way. |
 
+A move that would leave its node with the same parent and position, at that point in its batch, is accepted and changes nothing, not even a float's last digit. Moves that do change the order may regroup floats, even if a later one undoes them.
+
 In a swap, each node takes along its value, everything beneath it and whether it has opted out, and no other node's parent or position changes. Which is named first makes no difference, except that a refusal names the first unknown id. Swapping a node with itself changes nothing. Swapping one with its ancestor is refused as `:beneath_itself`, with the ancestor's id.
 
 Each `Change { id, before, after }` compares the tree before the batch with the tree after it. An inserted node has no `before`, and a removed one has no `after`. Removed nodes come first, and each of the rest comes before its ancestors.
@@ -140,6 +142,7 @@ These are proved, for calls that return:
 - **It stays one tree.** Every node leads up to the root, none is beneath itself, and each is listed once, by its parent alone.
 - **A batch is refused just when one of its edits can't be made,** as when it would put a node beneath itself. The refusal names the first such edit, the node and the reason, and the tree is left exactly as it was.
 - **Each edit of an accepted batch does what it says, and nothing else,** as seen by `has`, `value`, `parent`, `children` and `is_opted_out`. That includes sibling order. src/outline.stet says what each edit should do and when it can't be made, so read that to judge these two claims.
+- **A move that leaves its node where it is changes nothing,** however its place is named, and whatever `combine` does. A batch of only such moves reports nothing, and leaves every summary exactly as it was.
 - **A swap puts each of its nodes just where the other was,** and changes no other node's parent or position, and no value or opt-out. The same swap is then accepted again, and leaves every node as it first was.
 - **Every summary is a fresh fold of its whole branch,** in sibling order, without the branches that have opted out, if `combine` is associative.
 - **If `combine` adds Ints, every summary is the exact sum of its branch,** again without those that have opted out. That covers `add` above, with values of either sign. It also covers a field of a record that's added up, though not that record's other fields.
@@ -163,6 +166,7 @@ These are only tested, mostly against a model that folds every branch afresh:
 - That calls end, and end without a panic, even in very wide or deep trees, or with sizes that add up to the largest Int.
 - That a nested `Branch` becomes the right edits, and so the right tree. The tests draw its shape, and also try a very wide one and a very deep one.
 - The order of the reports, and `size()`.
+- That a batch which mixes other edits with moves that leave nodes where they are gives the same reports without those moves.
 - That it makes no difference which node a swap names first, even to the order of the reports.
 - That a node which a search gives did pass, when the test changes its mind.
 - That peak memory stays low as many children pass through many parents.

@@ -126,6 +126,8 @@ pub fn Tree.apply(edit self, edits: [Edit<Id, Summary>]) -> List<Change<Id, Summ
       identical(@hierarchy.last_reported(id), (old @hierarchy).summary_of(id))
     }
 
+    invariant if @outline.are_idle_moves(edits) { identical(@hierarchy, old @hierarchy) }
+
     proof {
       @outline.is_rooted_throughout(edits, at)
       @outline.takes_one_more(edits, at)

@@ -204,11 +204,62 @@ fn Hierarchy.move(edit self, id: read Id, place: Place<Id>) {
     if (old self).matches(outline) { @matches(outline.after(:move(id, place))) }
   }
 
-  // A node that's put next to itself is already there.
-  if place is :before(sibling) | :after(sibling) and sibling == id { return }
+  claim every outline: Outline<Id, Summary> {
+    if (old self).matches(outline) and outline.is_idle_move(:move(id, place)) {
+      identical(self, old self)
+    }
+  }
+
+  // Taking a node out and putting it back could regroup its siblings, and so change a float.
+  if @is_at(id, place) {
+    prove every outline: Outline<Id, Summary> {
+      if @matches(outline) { @matches(outline.after(:move(id, place))) }
+    } by {
+      @idle_move_matches(outline, id, place)
+    }
+
+    return
+  }
+
+  prove every outline: Outline<Id, Summary> {
+    if @matches(outline) {
+      not outline.is_idle_move(:move(id, place)) and place != :before(id) and place != :after(id)
+    }
+  } by {
+    @idle_move_matches(outline, id, place)
+  }
+
   handle = @handle(id)
   @detach(handle)
   @attach(handle, place)
+}
+
+// Whether a place is just before or just after a node, among the same siblings.
+fn Hierarchy.is_at(self, id: read Id, place: Place<Id>) -> Bool {
+  claim every outline: Outline<Id, Summary> {
+    if @matches(outline) {
+      outline.parent(id) is not none and result == outline.is_at(id, place)
+    }
+  }
+
+  handle = @handle(id)
+  seat = @seat(handle)
+  (parent, gap) = @locate(place)
+  spec at = @nodes.at(parent).row.position_of_gap(gap)
+  prove @is_place(place, parent, at)
+  is_there = parent == seat.parent and @nodes.at(parent).row.borders(seat.slot, gap)
+  prove is_there == (@sits_at(handle, parent, at) or @sits_at(handle, parent, at - 1))
+  prove every outline: Outline<Id, Summary> {
+    if @matches(outline) {
+      outline.parent(id) is not none and is_there == outline.is_at(id, place)
+    }
+  } by {
+    @has_one_id_each()
+    @position_matches(outline, id, handle)
+    @place_matches(outline, place, parent, at)
+  }
+
+  is_there
 }
 
 fn Hierarchy.swap(edit self, id: read Id, other: read Id) {
@@ -371,6 +422,7 @@ fn Hierarchy.touch(edit self, handle: Handle<Summary>) {
 pub fn Hierarchy.settle(edit self) -> List<Change<Id, Summary>> {
   claim @has_same_shape(old self)
   claim if (old self).is_tracked() { @is_settled() }
+  claim if (old self).is_settled() { result.is_empty() and identical(@nodes, old @nodes) }
   claim every change in result {
     is_changed(change.before, change.after)
       and identical(change.before, (old self).last_reported(change.id))
@@ -410,6 +462,8 @@ pub fn Hierarchy.settle(edit self) -> List<Change<Id, Summary>> {
         if @is_stale(other) { affected[..at].has(other) }
       }
     }
+
+    invariant if (old self).is_settled() { changes.is_empty() and identical(@nodes, old @nodes) }
 
     if @refresh(handle) is some(change) { changes.push(change) }
   }
@@ -470,6 +524,7 @@ fn Hierarchy.affected(self) -> List<Handle<Summary>> {
 fn Hierarchy.refresh(edit self, handle: Handle<Summary>) -> Change<Id, Summary>? {
   claim identical(@removed, old @removed)
   claim @has_same_shape(old self)
+  claim (old self).is_stale(handle) or (result is none and identical(@nodes, old @nodes))
   claim every id: Id {
     @nodes.find(id) == handle or identical(@summary_of(id), (old self).summary_of(id))
   }
@@ -491,9 +546,9 @@ fn Hierarchy.refresh(edit self, handle: Handle<Summary>) -> Change<Id, Summary>?
     }
   }
 
-  edit node = @nodes.at(handle)
-  if not node.is_stale { return none }
+  if not @nodes.at(handle).is_stale { return none }
 
+  edit node = @nodes.at(handle)
   node.row.refresh(@combiner)
   node.is_stale = false
   after = @combiner.join(node.value, node.row.total())

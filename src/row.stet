@@ -135,6 +135,52 @@ pub fn Row.count_before(self, slot: Slot) -> Size {
   count
 }
 
+// Whether a gap is just before or just after the child in this slot. It goes by links and not by
+// sizes, so the row may be stale.
+pub fn Row.borders(self, slot: Slot, gap: Gap) -> Bool {
+  spec is_sound = @is_ordered()
+    and @child_in(slot) is not none
+    and if gap is :beside(sibling, _) { @child_in(sibling) is not none }
+  claim if is_sound {
+    result == (@position(slot) <= @position_of_gap(gap) <= @position(slot) + 1)
+  }
+
+  prove if is_sound { @is_laid_out() and @is_placed(slot) and @fits(slot) } by {
+    unfold @is_ordered()
+  }
+
+  match gap {
+    :end(side) => @neighbor(slot, side) is none
+    :beside(sibling, side) => sibling == slot or @neighbor(slot, side.opposite()) == sibling
+  }
+}
+
+// The slot of the next sibling on one side.
+fn Row.neighbor(self, slot: Slot, side: Side) -> Slot? {
+  spec is_sound = @is_laid_out() and @is_placed(slot)
+  spec next = if side == :left { @position(slot) - 1 } else { @position(slot) + 1 }
+  claim if is_sound { result == @layout.order.get(next) }
+
+  prove if is_sound { @fits(slot) }
+  if @at(:under(slot, side)) is some(below) {
+    nearest = @outermost(below, side.opposite())
+    prove if is_sound { @fits(nearest) and @position(nearest) == next }
+    return nearest
+  }
+
+  var below = slot
+  while @entries[below].up is some(above) {
+    invariant if is_sound { @shares_edge(below, slot, side) }
+
+    prove if is_sound { @fits(below) and @fits(above) }
+    if @at(:under(above, side)) != below { return above }
+    below = above
+  }
+
+  prove if is_sound { @fits(below) }
+  none
+}
+
 // The children at the positions `start..end`.
 pub fn Row.children_in(self, start: Int, end: Int) -> List<Child> {
   spec is_sound = @is_readable() and 0 <= start <= end <= @lineup().size

@@ -362,6 +362,31 @@ proof fn Hierarchy.place_matches(
   }
 }
 
+// A move is idle just when its node is already at its place, and then the two still match.
+proof fn Hierarchy.idle_move_matches(
+  self,
+  outline: Outline<Id, Summary>,
+  id: Id,
+  place: Place<Id>,
+) {
+  spec next = outline.after(:move(id, place))
+
+  require @matches(outline), outline.parent(id) is not none
+
+  claim if outline.is_at(id, place) { @matches(next) }
+  claim if outline.is_idle_move(:move(id, place)) or place == :before(id) or place == :after(id) {
+    outline.is_at(id, place)
+  }
+
+  if outline.parent(id) is some(parent) {
+    @children_are_listed(outline, parent)
+    outline.move_is_idle(id, place, parent)
+    if outline.is_at(id, place) {
+      prove every other: Id { @matches_at(next, other) } by { @node_matches(outline, other) }
+    }
+  }
+}
+
 proof fn Hierarchy.detached_matches(
   self,
   was: Hierarchy<Id, Summary>,
