@@ -4,7 +4,7 @@
 - **What should swapping a node with one of its ancestors do?** It's refused, for now. The ticket doesn't exclude it, but the ancestor would take its branch along and end up beneath itself, which rules 4 and 7 forbid. The reason is `:beneath_itself`, and the id is the ancestor's, whichever is named first. So the root can only be swapped with itself.
 
 ## Rules that must always hold
-1. Every summary equals a fresh fold of its branch in sibling order, even when the combining function has no inverse, or tells apart summaries that `==` doesn't.
+1. If combining is associative, every summary equals a fresh fold of its branch in sibling order, even when the combining function has no inverse, or tells apart summaries that `==` doesn't.
 2. A node is reported only if its summary changed.
 3. No change goes unreported. Each is reported once, with the summaries from before and after the batch.
 4. A batch that would put a node beneath itself changes nothing, and nor does any other batch that's refused.
@@ -12,8 +12,8 @@
 6. An edit recomputes only along the paths that it affects, and never refolds all the children of a wide node.
 7. Every node leads up to the root.
 8. A batch is refused only if one of its edits can't be made. Otherwise each edit does what it says, and nothing else.
-9. A stretch's total equals a fresh fold of its counted values in outline order, even when combining has no inverse and its order matters.
-10. A search gives what a node-by-node walk would, if the test keeps its promise. If it doesn't, the search still ends without a panic, and any node that it gives did pass.
+9. If combining is associative, a stretch's total equals a fresh fold of its counted values in outline order, even when combining has no inverse and its order matters.
+10. A search gives what a node-by-node walk would, if combining is associative and the test keeps its promise. Otherwise the search still ends without a panic, and any node that it gives did pass.
 11. No read changes the tree, or visits all of a wide node's children unless it returns them. The one exception is a search in which a run passes the test and none of that run's nodes does. It carries on, even if that's slow.
 12. After a swap, each of the two nodes is just where the other was, and no other node's parent or position has changed.
 13. Making the same swap twice leaves the tree as it was.

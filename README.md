@@ -110,6 +110,7 @@ unread.search("all", :before("all"), :forward, count => count > 3)
 `search` goes `:forward` or `:backward` through the counted nodes, and stops at the first whose value makes the running total pass your test. It returns `Found { id, passed_over }`, or none if the branch ends first. `passed_over` is the total of the nodes that it passed over, if there were any. Totals are combined in outline order in both directions.
 
 - **Once your test passes, it has to pass for every longer run,** since a search skips whole runs. So `count > 3` will do if no count is negative, but `count == 3` won't. If you break that promise, the search still ends without a panic, and any node that it gives did pass. But that may not be the first, and it may find nothing although some node passes.
+- **To search by heights or offsets, count in whole units,** such as pixels or tenths of one, and not in floats. A search only gives what a node-by-node walk would if `combine` is associative, and adding floats isn't. So a search for `total >= 2.2` can find nothing in a branch whose summary is 2.2. In whole tenths, `total >= 22` finds the node.
 - If a run passes and none of its nodes does, the search carries on from there. That takes floats that round differently, or a test that changes its mind, and only then can it be as slow as a walk.
 - Both group values in their own way. So with mixed signs, any run of counted nodes has to fit in an Int.
 
@@ -156,7 +157,7 @@ These are proved, for calls that return:
 
 Those proofs have these limits:
 - **"Associative" means on all values.** Adding Ints doesn't qualify, since it can overflow, so go by what's said of exact sums.
-- **Nothing is proved of how floats round.** A summary, a total and a search each group values in their own way, and can disagree. So a search for `total >= 2.2` can find nothing in a branch whose summary is 2.2.
+- **Nothing is proved of how floats round.** A summary, a total and a search each group values in their own way, and can disagree.
 - **Nothing checks that your `combine` is associative, or that your test keeps its promise.** What a search finds is only proved for a test that gives the same answer for the same total.
 - **The proofs are checked for particular types, functions and tests,** most of which are in proved.stet. Exact sums are proved for `add`, and for a function that adds a field of a record. Fresh folds are proved for a function that depends on order, has no inverse, and carries floats and Sets. Reports are also proved for an equality that can overflow or panic.
 

@@ -231,7 +231,8 @@ pub fn Tree.total(self, top: read Id, from: Place<Id>, to: Place<Id>) -> Summary
 // running total, with that node's own value, passes the test. It returns none if the branch ends
 // first. Totals are combined in outline order in both directions.
 //
-// Once the test passes, it has to pass for every longer run. Otherwise the search may miss a node.
+// Once the test passes, it has to pass for every longer run. Otherwise the search may miss a node,
+// as it may if `combine` isn't associative. So count heights in whole units, and not in floats.
 pub fn Tree.search(
   self,
   top: read Id,
@@ -335,7 +336,7 @@ proof fn Tree.lists_all_children(self) {
   }
 }
 
-// Every summary is a fresh fold of its whole branch, which reads only values.
+// If `combine` is associative, every summary is a fresh fold of its branch's values.
 pub proof fn Tree.summary_is_fresh_fold(self, id: Id) {
   require @is_lawful()
   claim identical(@summary(id), @fresh_fold(id))
@@ -404,7 +405,7 @@ pub proof fn Tree.whole_total_is_summary(self, top: Id) {
   }
 }
 
-// A stretch's total is a fresh fold of its counted values, in outline order.
+// If `combine` is associative, a total is a fresh fold of its counted values, in outline order.
 pub proof fn Tree.total_is_fresh_fold(self, top: Id, from: Place<Id>, to: Place<Id>) {
   require @is_lawful()
   claim if @total(top, from, to) returns total {
@@ -430,7 +431,8 @@ pub proof fn Tree.total_is_fresh_sum(
   plain.total_is_sum(total, nodes, @hierarchy.combiner, amount)
 }
 
-// A search gives what a node-by-node walk would, if the test keeps its promise.
+// A search gives what a node-by-node walk would, if `combine` is associative and the test keeps its
+// promise.
 pub proof fn Tree.search_is_walk(
   self,
   top: Id,

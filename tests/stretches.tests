@@ -183,3 +183,10 @@ test "rounding never hides the row at an offset" {
     expect above <= offset < above + 0.1
   }
 }
+
+test "heights that are counted in whole tenths reach their branch's total" {
+  var tree = Tree<Int, Int>.new(0, 5, add)
+  for at, tenths in [2, 1, 6, 1, 7] { _ = tree.apply([:insert(at + 1, tenths, :last_in(0))]) }
+  expect tree.search(0, :before(0), :forward, total => total >= 22)
+    == Found { id: 5, passed_over: 15 }
+}
