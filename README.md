@@ -4,6 +4,8 @@ A Stet package that keeps a summary of every branch of a changing hierarchy, suc
 ## Start
 Add it to your project with `stet add PATH/TO/THIS/FOLDER local/subtotals`.
 
+**Try large trees with `stet build`, since under `stet run` they can look hung.** In a development build, std's IdMap makes each insert and removal take time in proportion to the tree's size. Building 160,000 nodes took 18 s there, and 0.1 s when optimized.
+
 ```stet
 import local/subtotals { Tree }
 
@@ -135,8 +137,6 @@ These times are for a million nodes that add up Ints. In the chain they're for t
 | `search` | 4 µs | 3 µs | 50 to 90 ms |
 
 To measure that yourself, run `stet build test/scale.stet -o tmp/scale && tmp/scale 1000000`. That run's memory peaked at 550 MB.
-
-Try large trees with `stet build`. In an unoptimized build, as under `stet run`, std's IdMap makes each insert and removal take time in proportion to the tree's size, so building 80,000 nodes took 4.6 s.
 
 ## What's proved and what's tested
 These are proved, for calls that return:
