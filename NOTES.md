@@ -1,7 +1,7 @@
 # Notes
 
 ## Open questions
-- **What should swapping a node with one of its ancestors do?** It's refused, for now. The ticket doesn't exclude it, but the ancestor would take its branch along and end up beneath itself, which rules 4 and 7 forbid. The reason is `:beneath_itself`, and the id is the ancestor's, whichever is named first. So the root can only be swapped with itself.
+- **Should a move that leaves its node where it is still affect the order of its batch's other reports?** It doesn't, since such a move "changes nothing": the batch reports just what it would without it. Unless the node was put next to itself, such a move could once put its parent's branch later among unrelated reports. Removed nodes still come first, and each of the rest before its ancestors.
 
 ## Rules that must always hold
 1. If combining is associative, every summary equals a fresh fold of its branch in sibling order, even when the combining function has no inverse, or tells apart summaries that `==` doesn't.
@@ -24,7 +24,7 @@
 - A batch is judged edit by edit. It's refused if any of its moves or swaps would put a node beneath itself, even if a later edit would undo that. To put a parent beneath its child, move the child out first.
 - An id that's removed and inserted again in one batch gets at most one report, which compares its summaries at the two ends of the batch. The new node has no children, and hasn't opted out.
 - A node that's inserted and removed in one batch isn't reported.
-- A move that leaves a node where it is, as moving it next to itself does, has no effect on the order of its batch's other reports either.
+- Moving a node next to itself leaves it where it is.
 - Opting a node in or out when it already is, is accepted and changes nothing.
 - A branch stays opted out when it moves.
 - The root can opt out, which changes no summary. Moving it is always refused.

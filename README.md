@@ -76,7 +76,7 @@ Weight is Equal {
 
 A move that would leave its node with the same parent and position, at that point in its batch, is accepted and changes nothing, not even a float's last digit. Moves that do change the order may regroup floats, even if a later one undoes them.
 
-In a swap, each node takes along its value, everything beneath it and whether it has opted out, and no other node's parent or position changes. Which is named first makes no difference, except that a refusal names the first unknown id. Swapping a node with itself changes nothing. Swapping one with its ancestor is refused as `:beneath_itself`, with the ancestor's id.
+In a swap, each node takes along its value, everything beneath it and whether it has opted out, and no other node's parent or position changes. Which is named first makes no difference, except that a refusal names the first unknown id. Swapping a node with itself changes nothing. Swapping one with its ancestor is refused as `:beneath_itself`, with the ancestor's id, so the root only swaps with itself.
 
 Each `Change { id, before, after }` compares the tree before the batch with the tree after it. An inserted node has no `before`, and a removed one has no `after`. Removed nodes come first, and each of the rest comes before its ancestors.
 
