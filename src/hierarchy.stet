@@ -246,9 +246,7 @@ fn Hierarchy.is_at(self, id: read Id, place: Place<Id>) -> Bool {
   seat = @seat(handle)
   (parent, gap) = @locate(place)
   spec at = @nodes.at(parent).row.position_of_gap(gap)
-  prove @is_place(place, parent, at)
   is_there = parent == seat.parent and @nodes.at(parent).row.borders(seat.slot, gap)
-  prove is_there == (@sits_at(handle, parent, at) or @sits_at(handle, parent, at - 1))
   prove every outline: Outline<Id, Summary> {
     if @matches(outline) {
       outline.parent(id) is not none and is_there == outline.is_at(id, place)
@@ -446,6 +444,7 @@ pub fn Hierarchy.settle(edit self) -> List<Change<Id, Summary>> {
       if @nodes.find(change.id) is some(done) { not affected[..at].has(done) }
     }
 
+    // Each summary that has changed so far has its report.
     invariant every id: Id {
       is_unchanged((old self).last_reported(id), @summary_of(id))
         or any change in changes { change.id == id }
@@ -462,8 +461,6 @@ pub fn Hierarchy.settle(edit self) -> List<Change<Id, Summary>> {
         if @is_stale(other) { affected[..at].has(other) }
       }
     }
-
-    invariant if (old self).is_settled() { changes.is_empty() and identical(@nodes, old @nodes) }
 
     if @refresh(handle) is some(change) { changes.push(change) }
   }

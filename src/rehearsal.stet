@@ -245,8 +245,6 @@ fn Rehearsal.parent_at(self, place: Place<Id>) -> Ref<Summary> fails Refusal<Id>
   claim if @is_ready() and succeeds { @is_parent_at(place, result) }
   claim if @is_ready() and fails refusal { @gives(refusal, @outline.objection_to_place(place)) }
 
-  proof if @is_ready() { @outline.parents_exist() }
-
   match place {
     :first_in(id) | :last_in(id) => @node(id)
     :before(id) | :after(id) => @parent(@node(id)) else fail @refusal(id, :beside_root)

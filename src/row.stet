@@ -81,7 +81,6 @@ pub fn Row.children(self) -> List<Child> {
 
   var children = List<Child>()
   @collect(@top, edit children)
-  proof if @is_ordered() { @lineup_is_exact() }
 
   children
 }
@@ -145,10 +144,6 @@ pub fn Row.borders(self, slot: Slot, gap: Gap) -> Bool {
     result == (@position(slot) <= @position_of_gap(gap) <= @position(slot) + 1)
   }
 
-  prove if is_sound { @is_laid_out() and @is_placed(slot) and @fits(slot) } by {
-    unfold @is_ordered()
-  }
-
   match gap {
     :end(side) => @neighbor(slot, side) is none
     :beside(sibling, side) => sibling == slot or @neighbor(slot, side.opposite()) == sibling
@@ -161,23 +156,16 @@ fn Row.neighbor(self, slot: Slot, side: Side) -> Slot? {
   spec next = if side == :left { @position(slot) - 1 } else { @position(slot) + 1 }
   claim if is_sound { result == @layout.order.get(next) }
 
-  prove if is_sound { @fits(slot) }
-  if @at(:under(slot, side)) is some(below) {
-    nearest = @outermost(below, side.opposite())
-    prove if is_sound { @fits(nearest) and @position(nearest) == next }
-    return nearest
-  }
+  if @at(:under(slot, side)) is some(below) { return @outermost(below, side.opposite()) }
 
   var below = slot
   while @entries[below].up is some(above) {
     invariant if is_sound { @shares_edge(below, slot, side) }
 
-    prove if is_sound { @fits(below) and @fits(above) }
     if @at(:under(above, side)) != below { return above }
     below = above
   }
 
-  prove if is_sound { @fits(below) }
   none
 }
 
@@ -368,8 +356,6 @@ pub fn Row.insert(edit self, gap: Gap, child: Child, take share: Summary?) -> Sl
 
   prove if is_sound {
     @is_laid_out() and @is_in_row(hook) and @position_of_hook(hook) == at
-  } by {
-    unfold @is_ordered()
   }
 
   slot = @store(child, share)
@@ -422,10 +408,6 @@ pub fn Row.remove(edit self, slot: Slot) -> Child? {
     @is_ordered() and 0 <= at < was.size and identical(@lineup(), was.without(at))
   }
 
-  prove if is_sound { @is_laid_out() and @is_placed(slot) and @fits(slot) } by {
-    unfold @is_ordered()
-  }
-
   if @entries[slot].left is not none and @entries[slot].right is some(right) {
     next = @outermost(right, :left)
     prove if is_sound {
@@ -433,13 +415,11 @@ pub fn Row.remove(edit self, slot: Slot) -> Child? {
     }
 
     @splice_out(next)
-    prove if is_sound { @layout.order[at] == slot and @position(slot) == at }
     @substitute(slot, next)
   } else {
     @splice_out(slot)
   }
 
-  prove if is_sound { @layout.order == (old @layout).order.without(at) }
   proof if is_sound { @removal_is_ordered(old self, slot) }
   @release(slot)
   @entries.get(slot)?.child

@@ -53,7 +53,6 @@ pub proof fn Hierarchy.summary_is_fresh_fold(self, outline: Outline<Id, Summary>
   decreases outline.branch_size(id)
   claim identical(@summary_of(id), outline.fresh_fold(id, @combiner))
 
-  @node_matches(outline, id)
   prove every child in outline.children(id) {
     if outline.counts_toward(child, id) {
       identical(@summary_of(child), outline.fresh_fold(child, @combiner))

@@ -381,9 +381,6 @@ proof fn Hierarchy.idle_move_matches(
   if outline.parent(id) is some(parent) {
     @children_are_listed(outline, parent)
     outline.move_is_idle(id, place, parent)
-    if outline.is_at(id, place) {
-      prove every other: Id { @matches_at(next, other) } by { @node_matches(outline, other) }
-    }
   }
 }
 

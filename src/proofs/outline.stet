@@ -283,7 +283,6 @@ proof fn Outline.swap_keeps_apart(self, a: Id, b: Id) {
   @swap_trades_parents(a, b)
   @swap_stays_rooted(a, b)
   if @parent(a) is some(above) { @has_no_cycle(a, above) }
-  if @parent(b) is some(above) { @has_no_cycle(b, above) }
   @within_by_parents()
   next.branch_is_unique(a, id => @is_within(id, a))
   next.branch_is_unique(b, id => @is_within(id, b))

@@ -205,9 +205,6 @@ proof fn Rehearsal.siblings_are_apart(
     not @outline.is_within(a, b) and not @outline.is_within(b, a)
   }
 
-  prove @mirrors_at(@outline, a) and @mirrors_at(@outline, b)
-
-  @outline.within_by_parent(a, b)
   @outline.within_by_parent(b, a)
   if @outline.parent(a) is some(above) { @outline.has_no_cycle(a, above) }
 }

@@ -308,6 +308,4 @@ proof fn Row.release_is_ordered(self, was: Row<Child, Summary>, slot: Slot, last
   } else {
     prove every other: Slot { @fits(other) } by { prove was.fits(other) }
   }
-
-  prove @is_laid_out()
 }

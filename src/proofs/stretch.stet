@@ -60,7 +60,6 @@ proof fn Tree.place_is_in_branch(self, top: Id, place: Place<Id>) {
     :first_in(id) => {
       // A node is the first of its own branch's counted nodes.
       @outline.parts_join(id, 0, 1, @outline.part_count(id))
-      @outline.ahead_is_prefix(top, id, @outline.parts(id, 0, 1))
     }
     :last_in(id) | :after(id) => @outline.ahead_is_prefix(top, id, @outline.counted(id))
   }
@@ -176,12 +175,10 @@ proof fn Tree.run_is_total(self, node: Handle<Summary>, run: Run?, start: Int, e
   match run {
     none => @outline.no_parts(id, 1 + start)
     some(:one(slot)) => {
-      row.run_is_inside(:one(slot))
       @child_matches(node, slot)
       if row.child_in(slot) is some(child) and @outline.counts_toward(@id_of(child), id) {
         @node_is_readable(child)
         below = @hierarchy.nodes.at(child).row
-        below.whole_run_fills_it()
         @run_is_total(child, below.whole_run(), 0, below.lineup().size)
         @summary_is_joined(child)
       }
