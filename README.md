@@ -171,7 +171,7 @@ These are only tested, mostly against a model that folds every branch afresh:
 - That it makes no difference which node a swap names first, even to the order of the reports.
 - That a node which a search gives did pass, when the test changes its mind.
 - That peak memory stays low as many children pass through many parents.
-- That a program whose summaries have their own equality can be released, which slow/release.sh tries.
+- That a program whose summaries have their own equality can be released. That's tried for one that compares fractions, and one that subtracts.
 - How little is recomputed, how little a read visits, and that a wide node's partial totals stay balanced.
 
 The proofs rely on a few checks that run on every call, such as that a link is free before it's used. Only a bug in the package could fail one. If your `combine`, your equality or your test panics, so does the call that uses it. No read can change the tree, since the compiler only lets `apply` edit it.

@@ -1,7 +1,6 @@
 #!/bin/sh
 # Releases programs that add this package, and whose summaries have their own equality. A program
-# with any claim proves some of the package's again for its own types, which takes minutes. So the
-# gate doesn't run this. Run it from the package's folder after changing a claim or a proof.
+# with any claim proves some of the package's again for its own types.
 set -eu
 
 package=$PWD
