@@ -69,7 +69,7 @@ Weight is Equal {
 |-|-|
 | `:insert(id, value, place)` | Adds a node. A place is `:first_in(parent)`, `:last_in(parent)`, `:before(sibling)` or `:after(sibling)`. |
 | `:remove(id)` | Removes a node and everything beneath it. |
-| `:move(id, place)` | Moves a node and everything beneath it. |
+| `:move(id, place)` | Moves a node and everything beneath it. A branch that has opted out stays opted out. |
 | `:swap(id, other)` | Puts each of two nodes under the other's parent, at the other's position. |
 | `:set(id, value)` | Gives a node a new value. |
 | `:opt_out(id)`, `:opt_in(id)` | Leaves a branch out of its parent's total, or counts it again. It keeps its own summaries either way. |
@@ -78,7 +78,7 @@ A move that would leave its node with the same parent and position, at that poin
 
 In a swap, each node takes along its value, everything beneath it and whether it has opted out, and no other node's parent or position changes. Which is named first makes no difference, except that a refusal names the first unknown id. Swapping a node with itself changes nothing. Swapping one with its ancestor is refused as `:beneath_itself`, with the ancestor's id, so the root only swaps with itself.
 
-Each `Change { id, before, after }` compares the tree before the batch with the tree after it. An inserted node has no `before`, and a removed one has no `after`. Removed nodes come first, and each of the rest comes before its ancestors.
+Each `Change { id, before, after }` compares the tree before the batch with the tree after it. An inserted node has no `before`, a removed one has no `after`, and one that comes and goes within the batch isn't reported. Removed nodes come first, and each of the rest comes before its ancestors.
 
 If an edit can't be made, the batch changes nothing, and fails with `Refusal { index, id, reason }`. The reason is `:unknown_id`, `:id_in_use`, `:beneath_itself`, `:removes_root` or `:beside_root`.
 
