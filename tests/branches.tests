@@ -1,13 +1,12 @@
 // Draws nested branches, and compares the trees that they become with the branches themselves.
 
 import subtotals { Branch, Place, Refusal, Tree }
+import ./helpers { joined }
 
 type Nested = Branch<Int, Text>
 
 // A node to add to a branch. `under` picks its parent from the nodes before it.
 data Sprout { under: u8, is_opted_out: Bool }
-
-fn joined(left: Text, right: Text) -> Text { left + right }
 
 // Any shape can be drawn this way. The top's id is 0, and the sprouts' ids count up from 1.
 fn grow(sprouts: [Sprout], is_top_opted_out: Bool = false) -> Nested {

@@ -2,8 +2,9 @@
 
 import random
 import sim
-import subtotals { Change, Edit, Place, Tree }
+import subtotals { Change, Edit, Tree }
 import tasks
+import ./helpers { random_step }
 
 type Senders = Set<Text>
 
@@ -42,25 +43,15 @@ fn fresh_fold(tree: Tree<Int, Senders>, id: Int) -> Senders? {
 }
 
 // There are few senders, so that the same ones often come in another order.
-fn random_step(edit rng: random.Rng) -> Step {
-  (id, other) = (rng.below(id_count), rng.below(id_count))
-  value = Set.of(List<Text>.filled_by(rng.below(3), _ => "{rng.below(3)}"))
-  places: List<Place<Int>> = [:first_in(other), :last_in(other), :before(other), :after(other)]
-  place = places[rng.below(4)]
-  match rng.below(12) {
-    0..=3 => :insert(id, value, place)
-    4 => :remove(id)
-    5 | 6 => :move(id, place)
-    7 => :opt_out(id)
-    8 => :opt_in(id)
-    else => :set(id, value)
-  }
+fn random_senders(edit rng: random.Rng) -> Senders {
+  Set.of(List<Text>.filled_by(rng.below(3), _ => "{rng.below(3)}"))
 }
 
 test "Sets are fresh folds even in their order, and == decides which are reported" (seed: u64) {
   var tree = Tree<Int, Senders>.new(0, Set(), first_two), rng = random.new(seed)
-  for _ in 0..100 {
-    steps = List<Step>.filled_by(1 + rng.below(3), _ => random_step(edit rng))
+  for _ in 0..300 {
+    steps =
+      List<Step>.filled_by(1 + rng.below(3), _ => random_step(edit rng, id_count, random_senders))
     before = List<Senders?>.filled_by(id_count, id => fresh_fold(tree, id))
     changes = tree.apply(steps) catch _ { continue }
     var expected = List<Change<Int, Senders>>()

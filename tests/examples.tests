@@ -1,23 +1,8 @@
 import subtotals { Branch, Change, Refusal, Tree }
-
-fn joined(left: Text, right: Text) -> Text { left + right }
-fn larger(left: Int, right: Int) -> Int { max(left, right) }
-
-// The root r has the children a and b, and a has x and y. Each value is its node's id in capitals.
-fn letters() -> Tree<Text, Text> {
-  var tree = Tree<Text, Text>.new("r", "R", joined)
-  _ = tree.apply([
-    :insert("a", "A", :last_in("r")),
-    :insert("b", "B", :last_in("r")),
-    :insert("x", "X", :last_in("a")),
-    :insert("y", "Y", :last_in("a")),
-  ])
-
-  tree
-}
+import ./helpers { add, joined, larger, small_tree }
 
 test "a summary is the node's value, and then its children's summaries in order" {
-  tree = letters()
+  tree = small_tree()
   expect tree.summary("r") == "RAXYB" and tree.summary("a") == "AXY" and tree.summary("x") == "X"
   expect tree.value("a") == "A" and tree.parent("a") == "r" and tree.children("a") == ["x", "y"]
   expect tree.root == "r" and tree.parent("r") is none and tree.size() == 5
@@ -25,7 +10,7 @@ test "a summary is the node's value, and then its children's summaries in order"
 }
 
 test "an insert reports the new node, and then its ancestors" {
-  var tree = letters()
+  var tree = small_tree()
   expect tree.apply([:insert("n", "N", each(:before("y"), :after("x")))]) == [
     Change { id: "n", before: none, after: "N" },
     Change { id: "a", before: "AXY", after: "AXNY" },
@@ -42,7 +27,7 @@ test "a maximum falls when its largest value does, and ignores the others" {
 }
 
 test "edits that cancel out aren't reported" {
-  var tree = letters()
+  var tree = small_tree()
   expect tree.apply([]).is_empty()
   expect tree.apply([:set("x", "?"), :set("x", "X")]).is_empty()
   expect tree.apply([:set("x", "XY"), :set("y", "")]).map(change => change.id).sorted()
@@ -50,7 +35,7 @@ test "edits that cancel out aren't reported" {
 }
 
 test "a refusal names the edit and the node, and the edits before it aren't made" {
-  var tree = letters()
+  var tree = small_tree()
   expect tree.apply([:set("x", "?"), :insert("n", "N", :last_in("z"))]) fails Refusal {
     index: 1,
     id: "z",
@@ -68,7 +53,7 @@ test "a refusal can be printed" {
 }
 
 test "a removal reports the whole branch, and then its ancestors" {
-  var tree = letters()
+  var tree = small_tree()
   changes = tree.apply([:remove("a")])
   expect changes[..3].sorted_by(change => change.id) == [
     Change { id: "a", before: "AXY", after: none },
@@ -81,7 +66,7 @@ test "a removal reports the whole branch, and then its ancestors" {
 }
 
 test "an edit can't name a node whose ancestor was just removed, or remove the root" {
-  var tree = letters()
+  var tree = small_tree()
   expect tree.apply([:remove("a"), :set("x", "?")]) fails Refusal {
     index: 1,
     id: "x",
@@ -92,13 +77,13 @@ test "an edit can't name a node whose ancestor was just removed, or remove the r
 }
 
 test "a node that comes and goes, or goes and comes back the same, isn't reported" {
-  var tree = letters()
+  var tree = small_tree()
   expect tree.apply([:insert("n", "N", :last_in("x")), :remove("n")]).is_empty()
   expect tree.apply([:remove("b"), :insert("b", "B", :after("a"))]).is_empty()
 }
 
 test "a move reports both parents, and not an ancestor whose summary is the same" {
-  var tree = letters()
+  var tree = small_tree()
   expect tree.apply([:move("y", :before("b"))]) == [Change { id: "a", before: "AXY", after: "AX" }]
   expect tree.apply([:move("x", :last_in("b"))]).sorted_by(change => change.id) == [
     Change { id: "a", before: "AX", after: "A" },
@@ -108,14 +93,14 @@ test "a move reports both parents, and not an ancestor whose summary is the same
 }
 
 test "a move to where the node already is changes nothing" {
-  var tree = letters()
+  var tree = small_tree()
   expect tree.apply([:move("x", each(:first_in("a"), :before("y"), :before("x"), :after("x")))])
     .is_empty()
   expect tree.children("a") == ["x", "y"]
 }
 
 test "a node can't go beneath itself" {
-  var tree = letters()
+  var tree = small_tree()
   id = each("a", "r")
   expect tree.apply([:move(id, each(:first_in("a"), :last_in("x"), :before("y")))]) fails Refusal {
     reason: :beneath_itself,
@@ -124,7 +109,7 @@ test "a node can't go beneath itself" {
 }
 
 test "two moves that only make a cycle together change nothing" {
-  var tree = letters()
+  var tree = small_tree()
   expect tree.apply([
     :set("b", "?"),
     :move("b", :last_in("x")),
@@ -134,7 +119,7 @@ test "two moves that only make a cycle together change nothing" {
 }
 
 test "a parent and its child can swap, if the child moves out first" {
-  var tree = letters()
+  var tree = small_tree()
   expect tree.apply([:move("a", :last_in("x")), :move("x", :first_in("r"))]) fails Refusal {
     index: 0,
     id: "a",
@@ -146,7 +131,7 @@ test "a parent and its child can swap, if the child moves out first" {
 }
 
 test "a removal takes what was moved in, and spares what was moved out" {
-  var tree = letters()
+  var tree = small_tree()
   _ = tree.apply([
     :move("x", :last_in("r")),
     :move("b", :last_in("y")),
@@ -157,7 +142,7 @@ test "a removal takes what was moved in, and spares what was moved out" {
 }
 
 test "a branch that opts out keeps its own summaries, and counts again when it opts in" {
-  var tree = letters()
+  var tree = small_tree()
   expect tree.apply([:opt_out("a")]) == [Change { id: "r", before: "RAXYB", after: "RB" }]
   expect tree.apply([:set("x", "!")]) == [
     Change { id: "x", before: "X", after: "!" },
@@ -167,14 +152,14 @@ test "a branch that opts out keeps its own summaries, and counts again when it o
 }
 
 test "a branch stays opted out when it moves" {
-  var tree = letters()
+  var tree = small_tree()
   _ = tree.apply([:opt_out("a")])
   expect tree.apply([:move("a", :last_in("b"))]).is_empty()
   expect tree.is_opted_out("a") == true and tree.children("b") == ["a"]
 }
 
 test "opting out changes no summary for the root, or for a node that was just inserted" {
-  var tree = letters()
+  var tree = small_tree()
   expect tree.apply([:opt_out("r"), :insert("n", "N", :last_in("a")), :opt_out("n")])
     == [Change { id: "n", before: none, after: "N" }]
 }
@@ -207,12 +192,10 @@ test "nested branches can't repeat an id" {
 }
 
 test "a whole branch can be inserted in one batch" {
-  var tree = letters()
+  var tree = small_tree()
   expect tree.apply(outline().inserts(:before("b"))).size == 6
   expect tree.summary("r") == "RAXYMNQB"
 }
-
-fn add(left: Int, right: Int) -> Int { left + right }
 
 test "values that are only neighbors partway through a batch are never combined" {
   var tree = Tree<Int, Int>.new(0, 0, add)

@@ -2,6 +2,7 @@
 
 import random
 import subtotals { Direction, Edit, Found, Place, ReadRefusal, Reason, Refusal, Tree }
+import ./helpers { joined, random_place, random_step }
 
 type Step = Edit<Int, Text>
 
@@ -171,10 +172,8 @@ fn Model.stops(self, top: Int, from: Place<Int>, direction: Direction) -> List<S
   stops
 }
 
-// Joining shows any value that's lost, repeated or out of order.
-fn joined(left: Text, right: Text) -> Text { left + right }
-
-// This one often hides a change from the ancestors, and its ties still depend on the order.
+// Unlike joining, this often hides a change from the ancestors, and its ties still depend on the
+// order.
 fn first_longest(left: Text, right: Text) -> Text {
   if right.size > left.size { right } else { left }
 }
@@ -293,32 +292,13 @@ fn Pair.check_reads(self, edit rng: random.Rng, id_count: Int) {
   }
 }
 
-fn random_place(edit rng: random.Rng, id: Int) -> Place<Int> {
-  places: List<Place<Int>> = [:first_in(id), :last_in(id), :before(id), :after(id)]
-  places[rng.below(4)]
-}
-
-// Ids come from a small range, so that edits often meet the same node.
-fn random_step(edit rng: random.Rng, id_count: Int) -> Step {
-  (id, other) = (rng.below(id_count), rng.below(id_count))
-  value = "{rng.below(10)}".repeat(rng.below(4))
-  place = random_place(edit rng, other)
-  match rng.below(19) {
-    0..=5 => :insert(id, value, place)
-    6 => :remove(id)
-    7..=10 => :move(id, place)
-    11 => :opt_out(id)
-    12 | 13 => :opt_in(id)
-    14..=16 => :swap(id, other)
-    else => :set(id, value)
-  }
-}
+fn random_text(edit rng: random.Rng) -> Text { "{rng.below(10)}".repeat(rng.below(4)) }
 
 // Most random steps would be refused, and so would nearly every batch if they were all kept.
 fn random_batch(edit rng: random.Rng, model: Model, id_count: Int) -> List<Step> {
   var steps = List<Step>(), draft = copy model
   for _ in 0..rng.below(30) {
-    step = random_step(edit rng, id_count)
+    step = random_step(edit rng, id_count, random_text)
     draft.perform(step) catch _ {
       if rng.below(20) > 0 { continue }
     }
@@ -372,7 +352,7 @@ test "a batch gives just the same reports with moves that leave nodes where they
     for _ in 0..rng.below(10) {
       idle = model.idle_moves(rng.below(12))
       if rng.choice(idle) is some(step) { padded_steps.push(step) }
-      step = random_step(edit rng, id_count: 12)
+      step = random_step(edit rng, id_count: 12, random_value: random_text)
       model.perform(step) catch _ { continue }
       steps.push(step)
       padded_steps.push(step)

@@ -1,12 +1,10 @@
 // Moving a node to where it already is.
 
 import subtotals { Change, Refusal, Tree }
-
-fn add(left: F64, right: F64) -> F64 { left + right }
-fn joined(left: Text, right: Text) -> Text { left + right }
+import ./helpers { add_floats, joined, tree_of }
 
 test "a move to where the node already is doesn't change a float's last digit" {
-  var tree = Tree<Int, F64>.new(0, 0.0, add)
+  var tree = Tree<Int, F64>.new(0, 0.0, add_floats)
   _ = tree.apply([
     :insert(1, 0.3, :last_in(0)),
     :insert(2, 0.1, :last_in(0)),
@@ -21,30 +19,20 @@ test "a move to where the node already is doesn't change a float's last digit" {
   expect changes.is_empty() and tree.summary(0) == 0.6000000000000001
 }
 
-// Each pair is a parent and its next child. Each value is its node's id in lower case.
-fn letters(pairs: [Str]) -> Tree<Text, Text> {
-  var tree = Tree<Text, Text>.new("R", "r", joined)
-  for pair in pairs {
-    _ = tree.apply([:insert(pair[1..], pair[1..].lower_ascii(), :last_in(pair[..1]))])
-  }
-
-  tree
-}
-
 test "a move is judged by where its node is at that point in the batch" {
-  var tree = letters(["RA", "RB", "RC"])
+  var tree = tree_of<Text>(["RA", "RB", "RC"], joined, id => id.lower_ascii())
   expect tree.apply([:move("C", :first_in("R")), :move("A", :first_in("R"))])
     == [Change { id: "R", before: "rabc", after: "racb" }]
 }
 
 test "a move to a new parent is made, even if the outline order stays the same" {
-  var tree = letters(["RA", "AB"])
+  var tree = tree_of<Text>(["RA", "AB"], joined, id => id.lower_ascii())
   expect tree.apply([:move("B", :after("A"))]) == [Change { id: "A", before: "ab", after: "a" }]
   expect tree.parent("B") == "R"
 }
 
 test "the root still can't be moved, or swapped with another node" {
-  var tree = letters(["RA", "AB"])
+  var tree = tree_of<Text>(["RA", "AB"], joined, id => id.lower_ascii())
   expect tree.apply([
     each(:move("R", :first_in("R")), :swap("R", "B"), :swap("B", "R")),
   ]) fails Refusal { id: "R", reason: :beneath_itself, .. }

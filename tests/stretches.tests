@@ -1,27 +1,7 @@
 // Reading part of a branch: children by position, totals of stretches, and searches.
 
 import subtotals { Direction, Found, ReadRefusal, Refusal, Tree }
-
-fn joined(left: Text, right: Text) -> Text { left + right }
-fn add(left: Int, right: Int) -> Int { left + right }
-fn larger(left: Int, right: Int) -> Int { max(left, right) }
-
-// R has the children A, D, F and H. A has B and C, D has E, and F has G. D has opted out.
-fn sample<Summary: Equal + Copy + Owned>(
-  take combine: fn(Summary, Summary) -> Summary,
-  value_of: fn(Str) -> Summary,
-) -> Tree<Text, Summary> {
-  var tree = Tree<Text, Summary>.new("R", value_of("R"), combine)
-  for pair in ["RA", "AB", "AC", "RD", "DE", "RF", "FG", "RH"] {
-    (parent, id) = (pair[..1], pair[1..])
-    _ = tree.apply([:insert(id, value_of(id), :last_in(parent))])
-  }
-
-  _ = tree.apply([:opt_out("D")])
-  tree
-}
-
-fn letters() -> Tree<Text, Text> { sample<Text>(joined, id => id.lower_ascii()) }
+import ./helpers { add, add_floats, larger, letters, sample }
 
 test "counts and positions include children that have opted out" {
   tree = letters()
@@ -171,10 +151,8 @@ test "a search fails for an unknown id, or else for a place outside the branch" 
   }
 }
 
-fn add_heights(left: F64, right: F64) -> F64 { left + right }
-
 test "rounding never hides the row at an offset" {
-  var tree = Tree<Int, F64>.new(0, 0.1, add_heights)
+  var tree = Tree<Int, F64>.new(0, 0.1, add_floats)
   for id in 1..100 { _ = tree.apply([:insert(id, 0.1, :last_in(id / 10))]) }
   for tenths in 0..99 {
     offset = F64(tenths) * 0.1

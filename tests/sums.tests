@@ -1,11 +1,10 @@
 // Sums near the limit of an Int. They're proved to be exact, but only for calls that don't panic.
 
 import subtotals { Edit, Tree }
+import ./helpers { add }
 
 // `under` picks a file's parent from the nodes before it.
 data File { under: u8, weight: u8 }
-
-fn add(left: Int, right: Int) -> Int { left + right }
 
 test "sizes that are never negative don't overflow while their total fits" (files: List<File>) {
   unit = Int.max_value() / (1 + files.sum(file => Int(file.weight)))

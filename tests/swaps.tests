@@ -1,26 +1,7 @@
 // Swapping two nodes' places.
 
 import subtotals { Change, Edit, Refusal, Tree }
-
-fn joined(left: Text, right: Text) -> Text { left + right }
-fn add(left: Int, right: Int) -> Int { left + right }
-
-// R has the children A, D, F and H. A has B and C, D has E, and F has G. D has opted out.
-fn sample<Summary: Equal + Copy + Owned>(
-  take combine: fn(Summary, Summary) -> Summary,
-  value_of: fn(Str) -> Summary,
-) -> Tree<Text, Summary> {
-  var tree = Tree<Text, Summary>.new("R", value_of("R"), combine)
-  for pair in ["RA", "AB", "AC", "RD", "DE", "RF", "FG", "RH"] {
-    (parent, id) = (pair[..1], pair[1..])
-    _ = tree.apply([:insert(id, value_of(id), :last_in(parent))])
-  }
-
-  _ = tree.apply([:opt_out("D")])
-  tree
-}
-
-fn letters() -> Tree<Text, Text> { sample<Text>(joined, id => id.lower_ascii()) }
+import ./helpers { add, letters, sample }
 
 // Each node that a batch reports, with its new summary.
 fn send(edit tree: Tree<Text, Text>, edits: [Edit<Text, Text>]) -> List<Text> {
