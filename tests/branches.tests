@@ -1,7 +1,41 @@
-// Draws nested branches, and compares the trees that they become with the branches themselves.
+// Nested branches. After a few examples, these tests draw branches, and compare the trees that they
+// become with the branches themselves.
 
 import subtotals { Branch, Place, Refusal, Tree }
-import ./helpers { joined }
+import ./helpers { joined, small_tree }
+
+fn nested_example() -> Branch<Text, Text> {
+  hidden = Branch<Text, Text> {
+    id: "o",
+    value: "O",
+    is_opted_out: true,
+    children: [Branch { id: "p", value: "P" }],
+  }
+
+  Branch {
+    id: "m",
+    value: "M",
+    children: [Branch { id: "n", value: "N" }, hidden, Branch { id: "q", value: "Q" }],
+  }
+}
+
+test "a tree can start from nested branches" {
+  tree = Tree.of(nested_example(), joined)
+  expect tree.root == "m" and tree.children("m") == ["n", "o", "q"]
+  expect tree.summary("m") == "MNQ" and tree.summary("o") == "OP"
+}
+
+test "nested branches can't repeat an id" {
+  var top = nested_example()
+  top.children.push(Branch { id: "p", value: "?" })
+  expect Tree.of(top, joined) fails Refusal { id: "p", reason: :id_in_use, .. }
+}
+
+test "a whole branch can be inserted in one batch" {
+  var tree = small_tree()
+  expect tree.apply(nested_example().inserts(:before("b"))).size == 6
+  expect tree.summary("r") == "RAXYMNQB"
+}
 
 type Nested = Branch<Int, Text>
 

@@ -1,10 +1,20 @@
-// Summaries that `==` can't tell apart, though `combine` can. It ignores the order of a Set.
+// How `==` decides what's reported. It can't tell apart some summaries that `combine` can, such as
+// two Sets in different orders.
 
 import random
 import sim
 import subtotals { Change, Edit, Tree }
 import tasks
 import ./helpers { random_step }
+
+fn latest(_left: F64, right: F64) -> F64 { right }
+
+test "== decides whether a summary has changed" {
+  var tree = Tree<Int, F64>.new(0, 0.0, latest)
+  expect tree.apply([:set(0, -0.0)]).is_empty()
+  _ = tree.apply([:set(0, 0.0 / 0.0)])
+  expect tree.apply([:set(0, 0.0 / 0.0)]).size == 1
+}
 
 type Senders = Set<Text>
 

@@ -46,3 +46,10 @@ test "totals and searches leave out what doesn't count, so it can't overflow the
   expect tree.search(0, :before(2), :forward, size => size > 0)?.id == 3
   expect tree.search(0, :after(0), :backward, size => size == most)?.id == 0
 }
+
+test "values that are only neighbors partway through a batch are never combined" {
+  var tree = Tree<Int, Int>.new(0, 0, add)
+  _ = tree.apply([:insert(1, Int.max_value(), :last_in(0))])
+  changes = tree.apply([:insert(2, Int.max_value(), :last_in(0)), :remove(1)])
+  expect changes.map(change => change.id) == [1, 2]
+}

@@ -86,7 +86,7 @@ test "a swap is refused for its first unknown id" {
 
 test "a node can't be swapped with its ancestor, which would be beneath itself" {
   var tree = letters()
-  (above, below) = each(("A", "B"), ("R", "H"), ("R", "E"))
+  (above, below) = each(("A", "B"), ("R", "H"), ("R", "E"), ("R", "B"))
   expect tree.apply([each(:swap(above, below), :swap(below, above))]) fails refusal
     and refusal == Refusal<Text> { index: 0, id: above, reason: :beneath_itself }
   expect tree.summary("R") == "rabcfgh"
