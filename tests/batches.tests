@@ -1,7 +1,7 @@
 // Batches of inserts, removals and new values, and their reports and refusals.
 
 import subtotals { Change, Refusal, Tree }
-import ./helpers { larger, small_tree }
+import ./helpers { larger, letters, small_tree }
 
 test "a summary is the node's value, and then its children's summaries in order" {
   tree = small_tree()
@@ -49,6 +49,15 @@ test "a refusal names the edit and the node, and the edits before it aren't made
   expect tree.value("x") == "X" and tree.summary("r") == "RAXYB"
 }
 
+test "an insert's own id is judged before its place" {
+  var tree = letters()
+  expect tree.apply([:insert("A", "a", :last_in("Z"))]) fails Refusal {
+    index: 0,
+    id: "A",
+    reason: :id_in_use,
+  }
+}
+
 test "a refusal can be printed" {
   refusal = Refusal<Int> { index: 3, id: 7, reason: :unknown_id }
   expect "{refusal}" == "edit 3 was refused: 7 isn't in the tree"
@@ -82,4 +91,31 @@ test "a node that comes and goes, or goes and comes back the same, isn't reporte
   var tree = small_tree()
   expect tree.apply([:insert("n", "N", :last_in("x")), :remove("n")]).is_empty()
   expect tree.apply([:remove("b"), :insert("b", "B", :after("a"))]).is_empty()
+}
+
+test "a node that goes and comes back is reported once, and starts afresh" {
+  var tree = letters()
+  expect tree.apply([:remove("D"), :insert("D", "d", :after("A"))]) == [
+    Change { id: "E", before: "e", after: none },
+    Change { id: "D", before: "de", after: "d" },
+    Change { id: "R", before: "rabcfgh", after: "rabcdfgh" },
+  ]
+
+  expect tree.children("D") == [] and tree.is_opted_out("D") == false and tree.size() == 8
+}
+
+test "a node that comes back the same isn't reported with the branch that it was removed in" {
+  var tree = letters()
+  changes = tree.apply([
+    :remove("A"),
+    :remove("D"),
+    :remove("F"),
+    :remove("H"),
+    :insert("B", "b", :first_in("R")),
+  ])
+
+  expect changes[..7].map(change => change.id).sorted() == ["A", "C", "D", "E", "F", "G", "H"]
+  expect changes[..7].all(change => change.after is none)
+  expect changes[7..] == [Change { id: "R", before: "rabcfgh", after: "rb" }]
+  expect tree.size() == 2 and tree.position("B") == 0
 }

@@ -1,7 +1,7 @@
 // Moving a node to another place, or to where it already is.
 
 import subtotals { Change, Refusal, Tree }
-import ./helpers { add_floats, joined, small_tree, tree_of }
+import ./helpers { add_floats, joined, letters, small_tree, tree_of }
 
 test "a move reports both parents, and not an ancestor whose summary is the same" {
   var tree = small_tree()
@@ -39,6 +39,12 @@ test "the root can't be moved" {
     reason: :beneath_itself,
     ..,
   }
+}
+
+test "a move's own id is judged first, then its place, and then whether it makes a cycle" {
+  var tree = letters()
+  expect tree.apply([:move("Z", :before("R"))]) fails Refusal { id: "Z", reason: :unknown_id, .. }
+  expect tree.apply([:move("R", :before("R"))]) fails Refusal { id: "R", reason: :beside_root, .. }
 }
 
 test "a parent can move beneath its child, if the child moves out first" {
@@ -85,6 +91,13 @@ test "a move to where the node already is doesn't change a float's last digit" {
   ])
 
   expect changes.is_empty() and tree.summary(0) == 0.6000000000000001
+}
+
+test "a move to where the node already is doesn't reorder its batch's other reports" {
+  var tree = letters(), without_move = letters()
+  changes = tree.apply([:move("G", :first_in("F")), :set("B", "x"), :set("G", "y")])
+  expect changes == without_move.apply([:set("B", "x"), :set("G", "y")])
+  expect changes[4..] == [Change { id: "R", before: "rabcfgh", after: "raxcfyh" }]
 }
 
 test "a move is judged by where its node is at that point in the batch" {

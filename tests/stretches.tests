@@ -1,6 +1,8 @@
 // Reading part of a branch: children by position, totals of stretches, and searches.
 
+import sim
 import subtotals { Direction, Found, ReadRefusal, Refusal, Tree }
+import tasks
 import ./helpers { add, add_floats, larger, letters, sample }
 
 test "counts and positions include children that have opted out" {
@@ -15,6 +17,14 @@ test "a page past the end is short or empty" {
   expect tree.page("R", 3, each(10, Int.max_value())) == ["H"]
   expect tree.page("R", each(4, 9, Int.max_value()), Int.max_value()) == []
   expect tree.page("R", 1, 0) == []
+}
+
+test "a page with a negative position or limit panics" {
+  (start, limit) = each((-1, 2), (0, -1))
+  sim.allow_panics(1)
+  expect tasks.isolated(() => letters().page("R", start, limit)) fails tasks.StopReport(
+    tasks.StopReport { reason: :panic, .. }
+  )
 }
 
 test "an unknown id has no count, position or page" {

@@ -1,6 +1,8 @@
 // Sums near the limit of an Int. They're proved to be exact, but only for calls that don't panic.
 
+import sim
 import subtotals { Edit, Tree }
+import tasks
 import ./helpers { add }
 
 // `under` picks a file's parent from the nodes before it.
@@ -24,6 +26,14 @@ test "sizes that are never negative don't overflow while their total fits" (file
   }
 
   for at, size in sizes { expect tree.summary(at + 1) == size }
+}
+
+test "a sum that doesn't fit makes the batch panic" {
+  sim.allow_panics(1)
+  expect tasks.isolated(() => {
+    var tree = Tree<Int, Int>.new(0, Int.max_value(), add)
+    tree.apply([:insert(1, 1, :last_in(0))]).size
+  }) fails tasks.StopReport(tasks.StopReport { reason: :panic, .. })
 }
 
 test "a sum is exact even if adding from first to last would overflow" {
