@@ -352,29 +352,6 @@ pub proof fn Tree.summary_is_fresh_sum(self, id: Id, amount: fn(Summary) -> Int)
   @hierarchy.summary_is_fresh_sum(@outline, id, amount)
 }
 
-// Every summary is the node's value, combined in sibling order with the summaries of its children
-// that haven't opted out.
-pub proof fn Tree.summary_is_fold(self, id: Id) {
-  require @is_lawful()
-
-  claim if @children(id) returns some(children) {
-    identical(
-      @summary(id),
-      @hierarchy.combiner.fold(@value(id), children.map(child => @share(child))),
-    )
-  }
-
-  if @hierarchy.nodes.find(id) is some(handle)
-      and @hierarchy.nodes.at(handle).row.children() returns handles
-      and @children(id) returns some(children) {
-    shares = handles.map(child => @hierarchy.share_of(child))
-    @hierarchy.summary_is_fold(handle, handles)
-    prove identical(@summary(id), @hierarchy.combiner.fold(@value(id), shares))
-    prove every at, child in children { @hierarchy.nodes.find(child) == handles[at] }
-    prove identical(children.map(child => @share(child)), shares)
-  }
-}
-
 // Wherever its places are, a stretch is one unbroken run of the branch's counted nodes.
 pub proof fn Tree.stretch_is_in_branch(self, top: Id, from: Place<Id>, to: Place<Id>) {
   require @outline.read_refusal(top, from, to) is none
@@ -522,8 +499,4 @@ pub spec fn Tree.walk(
   passes: fn(Summary) -> Bool,
 ) -> Found<Id, Summary>? {
   plain.walk(nodes, 0, direction, passes, @hierarchy.combiner)
-}
-
-spec fn Tree.share(self, id: Id) -> Summary? {
-  if @is_opted_out(id) == true { none } else { @summary(id) }
 }

@@ -29,24 +29,6 @@ pub spec fn Hierarchy.is_settled(self) -> Bool {
   @removed.is_empty() and every handle: Handle<Summary> { not @is_stale(handle) }
 }
 
-pub spec fn Hierarchy.share_of(self, handle: Handle<Summary>) -> Summary? {
-  node = try @nodes.get(handle)
-  if node.is_opted_out { none } else { node.summary }
-}
-
-pub proof fn Hierarchy.summary_is_fold(self, handle: Handle<Summary>, children: [Handle<Summary>]) {
-  require @is_settled(), @combiner.is_associative()
-  require @nodes.has(handle), @nodes.at(handle).row.lists(children)
-
-  spec node = @nodes.at(handle)
-  spec shares = children.map(child => @share_of(child))
-  claim identical(node.summary, @combiner.fold(node.value, shares))
-  claim every child in children { @nodes.has(child) }
-
-  node.row.total_is_fold(@combiner, shares)
-  @combiner.fold_apart(node.value, shares)
-}
-
 pub proof fn Hierarchy.summary_is_fresh_fold(self, outline: Outline<Id, Summary>, id: Id) {
   require @is_settled(), @combiner.is_associative()
   require @matches(outline), outline.is_rooted()

@@ -353,11 +353,6 @@ proof fn Outline.ancestor_is_above(self, id: Id, count: Int) {
   claim if @ancestor(id, count) is some(top) { @is_within(id, top) }
 }
 
-pub proof fn Outline.leads_to_root(self, id: Id) {
-  require @is_rooted(), @has(id)
-  claim @is_within(id, @root)
-}
-
 // Every node but the root has a parent, which is in the outline.
 pub proof fn Outline.parents_exist(self) {
   require @is_rooted()

@@ -99,12 +99,6 @@ pub spec fn Row.fills(self, run: Run?, start: Int, end: Int) -> Bool {
 
 pub spec fn Row.total_in_any(self, run: Run?) -> Summary? { @total_in(try run) }
 
-pub proof fn Row.whole_run_fills_it(self) {
-  require @is_readable()
-  claim @fills(@whole_run(), 0, @lineup().size)
-  claim identical(@total_in_any(@whole_run()), @kept_total())
-}
-
 pub proof fn Row.run_is_inside(self, run: Run) {
   require @is_readable(), @has_run(run)
   claim 0 <= @start_of(run) < @end_of(run) <= @lineup().size

@@ -51,10 +51,7 @@ proof fn Tree.place_is_in_branch(self, top: Id, place: Place<Id>) {
   claim ahead.size <= @outline.counted(top).size
     and identical(ahead, @outline.counted(top)[..ahead.size])
 
-  prove every id: Id { @outline.lists_its_children(id) } by {
-    @hierarchy.children_are_listed(@outline, id)
-  }
-
+  @lists_all_children()
   match place {
     :before(id) => @outline.ahead_is_prefix(top, id, [])
     :first_in(id) => {
