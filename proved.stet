@@ -15,7 +15,7 @@ fn in_sequence(left: Readings, right: Readings) -> Readings {
 
 pub fn start(root: Int, value: Readings) -> Tree<Int, Readings> {
   // So `readings_are_folded` applies to this tree, after any batches.
-  claim result.is_lawful()
+  claim result.is_associative()
 
   Tree<Int, Readings>.new(root, value, in_sequence)
 }
@@ -28,7 +28,7 @@ pub fn send(
 }
 
 pub proof fn readings_are_folded(tree: Tree<Int, Readings>, id: Int) {
-  require tree.is_lawful()
+  require tree.is_associative()
   claim identical(tree.summary(id), tree.fresh_fold(id))
 
   tree.summary_is_fresh_fold(id)
@@ -40,7 +40,7 @@ pub fn total_readings(
   from: Place<Int>,
   to: Place<Int>,
 ) -> Readings? {
-  claim if succeeds and tree.is_lawful() {
+  claim if succeeds and tree.is_associative() {
     identical(result, tree.fold_of(tree.stretch(top, from, to)))
   } by {
     tree.total_is_fresh_fold(top, from, to)
@@ -50,7 +50,7 @@ pub fn total_readings(
 }
 
 pub proof fn whole_readings_are_summary(tree: Tree<Int, Readings>, top: Int) {
-  require tree.is_lawful()
+  require tree.is_associative()
   claim if tree.total(top, :before(top), :after(top)) returns total {
     identical(total, tree.summary(top))
   }
@@ -77,7 +77,7 @@ pub proof fn high_is_found_as_by_a_walk(
 ) {
   spec nodes = tree.beyond(top, from, direction)
 
-  require tree.is_lawful(), tree.keeps_promise(nodes, direction, is_high)
+  require tree.is_associative(), tree.keeps_promise(nodes, direction, is_high)
 
   claim if tree.search(top, from, direction, is_high) returns found {
     identical(found, tree.walk(nodes, direction, is_high))

@@ -338,7 +338,7 @@ proof fn Tree.lists_all_children(self) {
 
 // If `combine` is associative, every summary is a fresh fold of its branch's values.
 pub proof fn Tree.summary_is_fresh_fold(self, id: Id) {
-  require @is_lawful()
+  require @is_associative()
   claim identical(@summary(id), @fresh_fold(id))
 
   @hierarchy.summary_is_fresh_fold(@outline, id)
@@ -369,7 +369,7 @@ pub proof fn Tree.stretch_is_in_branch(self, top: Id, from: Place<Id>, to: Place
 
 // The stretch that's a whole branch comes to that branch's summary.
 pub proof fn Tree.whole_total_is_summary(self, top: Id) {
-  require @is_lawful()
+  require @is_associative()
   claim if @total(top, :before(top), :after(top)) returns total { identical(total, @summary(top)) }
 
   @total_is_fresh_fold(top, :before(top), :after(top))
@@ -384,7 +384,7 @@ pub proof fn Tree.whole_total_is_summary(self, top: Id) {
 
 // If `combine` is associative, a total is a fresh fold of its counted values, in outline order.
 pub proof fn Tree.total_is_fresh_fold(self, top: Id, from: Place<Id>, to: Place<Id>) {
-  require @is_lawful()
+  require @is_associative()
   claim if @total(top, from, to) returns total {
     identical(total, @fold_of(@stretch(top, from, to)))
   }
@@ -419,7 +419,7 @@ pub proof fn Tree.search_is_walk(
 ) {
   spec nodes = @beyond(top, from, direction)
 
-  require @is_lawful(), @keeps_promise(nodes, direction, passes)
+  require @is_associative(), @keeps_promise(nodes, direction, passes)
 
   claim if @search(top, from, direction, passes) returns found {
     identical(found, @walk(nodes, direction, passes))
@@ -431,7 +431,7 @@ pub proof fn Tree.search_is_walk(
 }
 
 // Whether the combining function is associative.
-pub spec fn Tree.is_lawful(self) -> Bool { @hierarchy.combiner.is_associative() }
+pub spec fn Tree.is_associative(self) -> Bool { @hierarchy.combiner.is_associative() }
 
 // Whether the combining function adds up this amount unless it panics.
 pub spec fn Tree.adds_up(self, amount: fn(Summary) -> Int) -> Bool {

@@ -13,7 +13,8 @@ import ./row { Gap, Row, Slot }
 
 pub type Handle<Summary> = idmap.Id<Node<Summary>>
 
-// A node's position in its parent's row.
+// Where a node is stored: its parent, and its slot in that parent's row. Like the slot, it says
+// nothing about the node's position among its siblings.
 type Seat<Summary: Copy + Owned> { parent: Handle<Summary>, slot: Slot }
 
 pub type Node<Summary: Copy + Owned> {

@@ -130,10 +130,11 @@ pub proof fn Row.total_is_fold(self, combiner: Combiner<Summary>, shares: [Summa
   require identical(shares, @order().map(slot => @share_in(slot)))
   claim identical(@kept_total(), combiner.fold(none, shares))
 
-  @run_is_folded(combiner, @top)
+  @total_at_is_fold(combiner, @top)
 }
 
-proof fn Row.run_is_folded(self, combiner: Combiner<Summary>, link: Slot?) {
+// The same holds of the total at each link, for the shares that hang from that link.
+proof fn Row.total_at_is_fold(self, combiner: Combiner<Summary>, link: Slot?) {
   require is_fresh(@entries, link), @is_summed_by(combiner), combiner.is_associative()
   require @is_laid_out(), if link is some(slot) { @is_placed(slot) }
   decreases @slots_at(link).size
@@ -141,8 +142,8 @@ proof fn Row.run_is_folded(self, combiner: Combiner<Summary>, link: Slot?) {
 
   if link is some(slot) {
     entry = @entries[slot]
-    @run_is_folded(combiner, entry.left)
-    @run_is_folded(combiner, entry.right)
+    @total_at_is_fold(combiner, entry.left)
+    @total_at_is_fold(combiner, entry.right)
     prove identical(
       @shares_at(link),
       @shares_at(entry.left) + [entry.share] + @shares_at(entry.right),
@@ -162,10 +163,10 @@ pub proof fn Row.total_is_sum(
   require identical(shares, @order().map(slot => @share_in(slot)))
   claim amount_in(@kept_total(), amount) == shares.sum(share => amount_in(share, amount))
 
-  @run_is_summed(combiner, @top, amount)
+  @total_at_is_sum(combiner, @top, amount)
 }
 
-proof fn Row.run_is_summed(
+proof fn Row.total_at_is_sum(
   self,
   combiner: Combiner<Summary>,
   link: Slot?,
@@ -180,8 +181,8 @@ proof fn Row.run_is_summed(
   if link is some(slot) {
     entry = @entries[slot]
     left = total_at(@entries, entry.left)
-    @run_is_summed(combiner, entry.left, amount)
-    @run_is_summed(combiner, entry.right, amount)
+    @total_at_is_sum(combiner, entry.left, amount)
+    @total_at_is_sum(combiner, entry.right, amount)
 
     // An entry's total is two joins, and each adds up its two sides.
     combiner.join_adds(left, entry.share, amount)
