@@ -3,7 +3,8 @@
 //
 // It's the measure of the real code, so it mustn't call any of that.
 
-part order, proofs/outline, proofs/order
+part order
+part proofs/ancestors, proofs/rooted, proofs/idle_moves, proofs/swaps, proofs/folds, proofs/order
 
 import ./batch { Direction, Edit, Found, Place, ReadRefusal, Reason, Refusal }
 import ./combiner { Combiner, amount_in }
@@ -59,6 +60,12 @@ pub spec fn Outline.is_rooted(self) -> Bool {
 pub spec fn Outline.lists_its_children(self, id: Id) -> Bool {
   (every child: Id { @children(id).has(child) == (@parent(child) == id) })
     and every at, child in @children(id) { @children(id).find(child) == at }
+}
+
+// Whether every node's children are just those that have it as their parent, each once.
+pub spec fn Outline.lists_all_children(self) -> Bool {
+  opaque
+  every id: Id { @lists_its_children(id) }
 }
 
 // A node's value, combined from first to last with the fresh folds of the children that count.
