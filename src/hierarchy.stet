@@ -2,6 +2,9 @@
 //
 // An edit leaves every summary as it was, and marks the nodes that it touches as stale. `settle`
 // then brings them up to date together. Edits are taken to be valid, which rehearsal.stet checks.
+//
+// Each edit claims that if the hierarchy matched an outline, it matches that outline after the same
+// edit. The reason is a lemma in proofs/matching.stet, which the claim's `by` names.
 
 part proofs/hierarchy, proofs/matching, proofs/sums
 
@@ -141,19 +144,25 @@ fn Hierarchy.insert(edit self, id: read Id, take value: Summary, place: Place<Id
     }
   }
 
+  handle = @add(id, value)
+  @attach(handle, place)
+}
+
+// Adds a node that has no parent yet.
+fn Hierarchy.add(edit self, id: read Id, take value: Summary) -> Handle<Summary> {
+  claim @is_added(old self, id, result)
+  claim every outline: Outline<Id, Summary> {
+    if (old self).matches(outline) { @matches(outline.with_item(id, Item { value: old value })) }
+  } by {
+    @added_matches(old self, outline, id, old value, result)
+  }
+
   // An id that's removed and inserted in one batch is one node to the caller, and gets one report.
   summary = @removed.swap_remove(id)
   node = Node<Summary> { value, summary, is_stale: true }
   handle = @nodes.add(id, node) else panic("a rehearsed insert has a free id")
   @touched.push(handle)
-  prove @is_added(old self, id, handle)
-  prove every outline: Outline<Id, Summary> {
-    if (old self).matches(outline) { @matches(outline.with_item(id, Item { value: old value })) }
-  } by {
-    @added_matches(old self, outline, id, old value, handle)
-  }
-
-  @attach(handle, place)
+  handle
 }
 
 fn Hierarchy.remove(edit self, id: read Id) {
@@ -163,19 +172,24 @@ fn Hierarchy.remove(edit self, id: read Id) {
 
   branch = @handle(id)
   @detach(branch)
-  spec detached = self
   @discard(branch)
-  prove every outline: Outline<Id, Summary> {
-    if (old self).matches(outline) and outline.is_rooted() { @matches(outline.after(:remove(id))) }
-  } by {
-    @discarded_matches(detached, outline, id, branch)
-  }
 }
 
 // Drops a branch that has been detached.
 fn Hierarchy.discard(edit self, branch: Handle<Summary>) {
   require @nodes.get(branch) is some(top) and top.seat is none
   claim @is_discarded(old self, branch)
+  claim every id: Id {
+    every outline: Outline<Id, Summary> {
+      if (old @nodes).find(id) == branch
+          and outline.is_rooted()
+          and (old self).matches(outline.detached(id)) {
+        @matches(outline.detached(id).without_branch(id, outline))
+      }
+    }
+  } by {
+    @discarded_matches(old self, outline, id, branch)
+  }
 
   var pending: List<Handle<Summary>> = [branch]
   while pending.pop() is some(handle) {
@@ -202,33 +216,16 @@ fn Hierarchy.discard(edit self, branch: Handle<Summary>) {
 
 fn Hierarchy.move(edit self, id: read Id, place: Place<Id>) {
   claim every outline: Outline<Id, Summary> {
-    if (old self).matches(outline) { @matches(outline.after(:move(id, place))) }
-  }
-
-  claim every outline: Outline<Id, Summary> {
-    if (old self).matches(outline) and outline.is_idle_move(:move(id, place)) {
-      identical(self, old self)
+    if (old self).matches(outline) {
+      @matches(outline.after(:move(id, place)))
+        and if outline.is_idle_move(:move(id, place)) { identical(self, old self) }
     }
+  } by {
+    (old self).idle_move_matches(outline, id, place)
   }
 
   // Taking a node out and putting it back could regroup its siblings, and so change a float.
-  if @is_at(id, place) {
-    prove every outline: Outline<Id, Summary> {
-      if @matches(outline) { @matches(outline.after(:move(id, place))) }
-    } by {
-      @idle_move_matches(outline, id, place)
-    }
-
-    return
-  }
-
-  prove every outline: Outline<Id, Summary> {
-    if @matches(outline) {
-      not outline.is_idle_move(:move(id, place)) and place != :before(id) and place != :after(id)
-    }
-  } by {
-    @idle_move_matches(outline, id, place)
-  }
+  if @is_at(id, place) { return }
 
   handle = @handle(id)
   @detach(handle)
@@ -241,29 +238,20 @@ fn Hierarchy.is_at(self, id: read Id, place: Place<Id>) -> Bool {
     if @matches(outline) {
       outline.parent(id) is not none and result == outline.is_at(id, place)
     }
-  }
-
-  handle = @handle(id)
-  seat = @seat(handle)
-  (parent, gap) = @locate(place)
-  spec at = @nodes.at(parent).row.position_of_gap(gap)
-  is_there = parent == seat.parent and @nodes.at(parent).row.borders(seat.slot, gap)
-  prove every outline: Outline<Id, Summary> {
-    if @matches(outline) {
-      outline.parent(id) is not none and is_there == outline.is_at(id, place)
-    }
   } by {
-    @has_one_id_each()
-    @position_matches(outline, id, handle)
-    @place_matches(outline, place, parent, at)
+    @is_at_matches(outline, id, place)
   }
 
-  is_there
+  seat = @seat(@handle(id))
+  (parent, gap) = @locate(place)
+  parent == seat.parent and @nodes.at(parent).row.borders(seat.slot, gap)
 }
 
 fn Hierarchy.swap(edit self, id: read Id, other: read Id) {
   claim every outline: Outline<Id, Summary> {
     if (old self).matches(outline) { @matches(outline.after(:swap(id, other))) }
+  } by {
+    if id != other { @traded_matches(old self, outline, id, other) }
   }
 
   if id == other { return }
@@ -273,11 +261,6 @@ fn Hierarchy.swap(edit self, id: read Id, other: read Id) {
   (a, b) = (@handle(id), @handle(other))
   if a.number() < b.number() { @trade_seats(b, a) } else { @trade_seats(a, b) }
   prove @is_traded(old self, a, b)
-  prove every outline: Outline<Id, Summary> {
-    if (old self).matches(outline) { @matches(outline.swapped(id, other)) }
-  } by {
-    @traded_matches(old self, outline, id, other, a, b)
-  }
 }
 
 // No row changes its shape, so neighbors are no different from any other pair.
@@ -295,17 +278,14 @@ fn Hierarchy.trade_seats(edit self, a: Handle<Summary>, b: Handle<Summary>) {
 fn Hierarchy.set(edit self, id: read Id, take value: Summary) {
   claim every outline: Outline<Id, Summary> {
     if (old self).matches(outline) { @matches(outline.with_value(id, old value)) }
+  } by {
+    if (old @nodes).find(id) is some(handle) { @rewritten_matches(old self, outline, id, handle) }
   }
 
   handle = @handle(id)
   @touch(handle)
   @nodes.at(handle).value = value
   prove @is_rewritten(old self, handle)
-  prove every outline: Outline<Id, Summary> {
-    if (old self).matches(outline) { @matches(outline.with_value(id, old value)) }
-  } by {
-    @rewritten_matches(old self, outline, id, handle)
-  }
 }
 
 fn Hierarchy.set_opted_out(edit self, id: read Id, is_opted_out: Bool) {
@@ -331,64 +311,48 @@ fn Hierarchy.attach(edit self, handle: Handle<Summary>, place: Place<Id>) {
         @matches(outline.attached(id, place))
       }
     }
+  } by {
+    @attached_matches(old self, outline, id, place)
   }
 
   (parent, gap) = @locate(place)
-  spec at = @nodes.at(parent).row.position_of_gap(gap)
-  prove @is_place(place, parent, at)
   @touch(parent)
   share = @nodes.at(handle).share()
   slot = @nodes.at(parent).row.insert(gap, handle, share)
   @nodes.at(handle).seat = Seat { parent, slot }
-  prove @is_attached(old self, handle, parent, at)
-  prove every id: Id {
-    every outline: Outline<Id, Summary> {
-      if (old @nodes).find(id) == handle and (old self).matches(outline) {
-        @matches(outline.attached(id, place))
-      }
-    }
-  } by {
-    @attached_matches(old self, outline, id, place, parent, at)
-  }
+  prove @is_attached(old self, handle, place)
 }
 
 fn Hierarchy.detach(edit self, handle: Handle<Summary>) {
+  claim @has_same_ids(old self)
   claim every id: Id {
     every outline: Outline<Id, Summary> {
       if (old @nodes).find(id) == handle and (old self).matches(outline) {
         @matches(outline.detached(id))
       }
     }
+  } by {
+    @detached_matches(old self, outline, id)
   }
-
-  claim @has_same_ids(old self)
 
   seat = @seat(handle)
   @touch(seat.parent)
+
+  // A row keeps its entries packed, so it stores another child in the slot that this one frees.
+  // That child has to know its new slot, but its position among its siblings doesn't change.
   if @nodes.at(seat.parent).row.remove(seat.slot) is some(sibling) {
     @nodes.at(sibling).seat = seat
   }
 
   @nodes.at(handle).seat = none
-  prove every other: Handle<Summary> {
-    if @nodes.get(other) is some(node) and not node.is_stale {
-      (old @nodes).get(other) is some(was) and identical(node, Node { ..was, seat: node.seat })
-    }
-  }
-
-  prove @is_detached(old self, handle, seat.parent)
-  prove every id: Id {
-    every outline: Outline<Id, Summary> {
-      if (old @nodes).find(id) == handle and (old self).matches(outline) {
-        @matches(outline.detached(id))
-      }
-    }
-  } by {
-    @detached_matches(old self, outline, id, seat.parent)
-  }
+  prove @keeps_fresh_nodes(old self)
+  prove @is_detached(old self, handle)
 }
 
 fn Hierarchy.locate(self, place: Place<Id>) -> (Handle<Summary>, Gap) {
+  claim @parent_at(place) == result.0
+  claim @position_at(place) == @nodes.at(result.0).row.position_of_gap(result.1)
+
   match place {
     :first_in(parent) => (@handle(parent), :end(:left))
     :last_in(parent) => (@handle(parent), :end(:right))

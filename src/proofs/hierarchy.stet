@@ -19,6 +19,16 @@ spec fn Hierarchy.is_stale(self, handle: Handle<Summary>) -> Bool {
   @nodes.get(handle) is some(node) and node.is_stale
 }
 
+// Whether each node that isn't stale is just as it was, apart from its seat.
+spec fn Hierarchy.keeps_fresh_nodes(self, was: Hierarchy<Id, Summary>) -> Bool {
+  every handle: Handle<Summary> {
+    if @nodes.get(handle) is some(node) and not node.is_stale {
+      was.nodes.get(handle) is some(earlier)
+        and identical(node, Node { ..earlier, seat: node.seat })
+    }
+  }
+}
+
 pub spec fn Hierarchy.is_tracked(self) -> Bool {
   every handle: Handle<Summary> {
     if @is_stale(handle) { @touched.has(handle) }

@@ -49,17 +49,21 @@ spec fn Hierarchy.sits_at(self, handle: Handle<Summary>, parent: Handle<Summary>
   @parent_of(handle) == parent and @position_of(handle) == at
 }
 
-// Whether a place is this position among this parent's children.
-spec fn Hierarchy.is_place(self, place: Place<Id>, parent: Handle<Summary>, at: Int) -> Bool {
+// The parent that a place is under, and its position among that parent's children.
+spec fn Hierarchy.parent_at(self, place: Place<Id>) -> Handle<Summary>? {
   match place {
-    :first_in(id) => @nodes.find(id) == parent and at == 0
-    :last_in(id) => @nodes.find(id) == parent and at == @lineup_of(parent).size
-    :before(id) => @nodes.find(id) is some(sibling)
-      and @parent_of(sibling) == parent
-      and at == @position_of(sibling)
-    :after(id) => @nodes.find(id) is some(sibling)
-      and @parent_of(sibling) == parent
-      and at == @position_of(sibling) + 1
+    :first_in(id) | :last_in(id) => @nodes.find(id)
+    :before(id) | :after(id) => @parent_of(try @nodes.find(id))
+  }
+}
+
+spec fn Hierarchy.position_at(self, place: Place<Id>) -> Int {
+  named = @nodes.find(plain.named_by(place)) else return 0
+  match place {
+    :first_in(_) => 0
+    :last_in(_) => @lineup_of(named).size
+    :before(_) => @position_of(named)
+    :after(_) => @position_of(named) + 1
   }
 }
 
@@ -121,25 +125,20 @@ spec fn Hierarchy.is_attached(
   self,
   was: Hierarchy<Id, Summary>,
   handle: Handle<Summary>,
-  parent: Handle<Summary>,
-  at: Int,
+  place: Place<Id>,
 ) -> Bool {
-  siblings = was.lineup_of(parent)
+  parent = was.parent_at(place) else return false
+  (siblings, at) = (was.lineup_of(parent), was.position_at(place))
   0 <= at <= siblings.size
     and identical(@lineup_of(parent), siblings[..at] + [some(handle)] + siblings[at..])
     and @parent_of(handle) == parent
     and @differs_only_between(was, handle, parent)
 }
 
-spec fn Hierarchy.is_detached(
-  self,
-  was: Hierarchy<Id, Summary>,
-  handle: Handle<Summary>,
-  parent: Handle<Summary>,
-) -> Bool {
+spec fn Hierarchy.is_detached(self, was: Hierarchy<Id, Summary>, handle: Handle<Summary>) -> Bool {
+  parent = was.parent_of(handle) else return false
   siblings = was.lineup_of(parent)
-  was.parent_of(handle) == parent
-    and 0 <= was.position_of(handle) < siblings.size
+  0 <= was.position_of(handle) < siblings.size
     and identical(@lineup_of(parent), siblings.without(was.position_of(handle)))
     and @parent_of(handle) is none
     and @differs_only_between(was, handle, parent)
@@ -324,35 +323,24 @@ proof fn Hierarchy.attached_matches(
   outline: Outline<Id, Summary>,
   id: Id,
   place: Place<Id>,
-  parent: Handle<Summary>,
-  at: Int,
 ) {
-  spec next = outline.attached(id, place)
+  require was.matches(outline)
+  require was.nodes.find(id) is some(handle) and @is_attached(was, handle, place)
+  claim @matches(outline.attached(id, place))
 
-  require was.matches(outline), was.is_place(place, parent, at)
-  require was.nodes.find(id) is some(handle) and @is_attached(was, handle, parent, at)
-
-  claim @matches(next)
-
-  was.place_matches(outline, place, parent, at)
+  was.place_matches(outline, place)
   if outline.parent_at(place) is some(above) {
     was.node_matches(outline, above)
-    siblings = outline.children(above)
+    (siblings, at) = (outline.children(above), was.position_at(place))
     @relinked_matches(was, outline, id, above, above, siblings[..at] + [id] + siblings[at..])
   }
 }
 
-proof fn Hierarchy.place_matches(
-  self,
-  outline: Outline<Id, Summary>,
-  place: Place<Id>,
-  parent: Handle<Summary>,
-  at: Int,
-) {
-  require @matches(outline), @is_place(place, parent, at)
+proof fn Hierarchy.place_matches(self, outline: Outline<Id, Summary>, place: Place<Id>) {
+  require @matches(outline), @parent_at(place) is not none
   claim outline.parent_at(place) is some(id)
-    and @nodes.find(id) == parent
-    and position_among(outline.children(id), place) == at
+    and @nodes.find(id) == @parent_at(place)
+    and position_among(outline.children(id), place) == @position_at(place)
 
   match place {
     :first_in(id) | :last_in(id) => @node_matches(outline, id)
@@ -360,6 +348,22 @@ proof fn Hierarchy.place_matches(
       @position_matches(outline, id, sibling)
     }
   }
+}
+
+// The two agree on whether a node is already at a place.
+proof fn Hierarchy.is_at_matches(self, outline: Outline<Id, Summary>, id: Id, place: Place<Id>) {
+  require @matches(outline), @parent_at(place) is not none
+  require @nodes.find(id) is some(handle) and @parent_of(handle) is not none
+  claim outline.parent(id) is not none
+  claim if @nodes.find(id) is some(handle) {
+    outline.is_at(id, place)
+      == (@parent_at(place) == @parent_of(handle)
+        and @position_of(handle) <= @position_at(place) <= @position_of(handle) + 1)
+  }
+
+  @has_one_id_each()
+  @place_matches(outline, place)
+  if @nodes.find(id) is some(handle) { @position_matches(outline, id, handle) }
 }
 
 // A move is idle just when its node is already at its place, and then the two still match.
@@ -389,10 +393,9 @@ proof fn Hierarchy.detached_matches(
   was: Hierarchy<Id, Summary>,
   outline: Outline<Id, Summary>,
   id: Id,
-  parent: Handle<Summary>,
 ) {
   require was.matches(outline)
-  require was.nodes.find(id) is some(handle) and @is_detached(was, handle, parent)
+  require was.nodes.find(id) is some(handle) and @is_detached(was, handle)
   claim @matches(outline.detached(id))
 
   if was.nodes.find(id) is some(handle) {
@@ -444,19 +447,19 @@ proof fn Hierarchy.traded_matches(
   outline: Outline<Id, Summary>,
   a: Id,
   b: Id,
-  handle_a: Handle<Summary>,
-  handle_b: Handle<Summary>,
 ) {
   spec next = outline.swapped(a, b)
 
-  require was.matches(outline), a != b, @is_traded(was, handle_a, handle_b)
-  require was.nodes.find(a) == handle_a, was.nodes.find(b) == handle_b
+  require was.matches(outline), a != b
+  require was.nodes.find(a) is some(handle_a)
+    and was.nodes.find(b) is some(handle_b)
+    and @is_traded(was, handle_a, handle_b)
 
   claim @matches(next)
 
   was.has_one_id_each()
-  was.position_matches(outline, a, handle_a)
-  was.position_matches(outline, b, handle_b)
+  if was.nodes.find(a) is some(handle) { was.position_matches(outline, a, handle) }
+  if was.nodes.find(b) is some(handle) { was.position_matches(outline, b, handle) }
   outline.swap_trades_parents(a, b)
   prove every other: Id { @matches_at(next, other) } by {
     was.node_matches(outline, other)
