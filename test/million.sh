@@ -1,84 +1,127 @@
 #!/bin/sh
-# Checks that no read or swap among a million children combines or tests more than 200 times. It
-# needs an optimized build to make so large a tree. The same limit holds for each removal as a wide
-# node is thinned out, and gives back its memory.
+# Counts the calls of `combine`, and of a search's test, in each read and swap among a million
+# children, and in each removal as a wide node is thinned out. It also checks their answers. It
+# needs an optimized build to make so large a tree.
 #
 # A stored function can't count its own calls, so each one leaves a trace, which is counted here. A
 # release rejects `trace`, so the program isn't kept as a file of the package.
 set -eu
+
+# The most calls that one read or edit may make.
+limit=200
 
 mkdir -p tmp
 trap 'rm -f tmp/million tmp/million.stet tmp/million.trace' EXIT
 cat > tmp/million.stet <<'END'
 import subtotals { Found, Tree }
 
-data WrongAnswer { read: Text }
+data WrongAnswer { step: Text }
 
 fn add(left: Int, right: Int) -> Int {
-  trace("combine")
+  trace("call")
   left + right
 }
 
 fn is_over_half(total: Int) -> Bool {
-  trace("test")
+  trace("call")
   total > 500_000
 }
 
-fn check(read: Str, is_right: Bool) {
-  if not is_right { fail WrongAnswer { read } }
-  trace("end of read")
+// Takes one step, and checks its answer. Only the calls that are made inside a step are counted.
+fn measure<E>(step: Str, is_right: fn() -> Bool fails E) {
+  trace("start")
+  if not is_right() { fail WrongAnswer { step } }
+  trace("end of {step}")
 }
 
-fn check_middle(tree: Tree<Int, Int>, id: Int) {
-  found = tree.search(0, :before(0), :forward, is_over_half)
-  check("search", found == Found<Int, Int> { id, passed_over: 500_000 })
-  check("position", tree.position(id) == 500_000)
-}
-
-fn check_swap() {
+// The root is 0, and its children are numbered from 1.
+fn wide_tree(width: Int, value_of: fn(Int) -> Int) -> Tree<Int, Int> {
   var tree = Tree<Int, Int>.new(0, 0, add)
-  _ = tree.apply(List.filled_by(1_000_000, n => :insert(n + 1, n + 1, :last_in(0))))
-  trace("end of edit")
-  check("swap", tree.apply([:swap(10, 999_990)]).is_empty())
-  check("positions", tree.position(999_990) == 9 and tree.position(10) == 999_989)
-  check("total", tree.total(0, :first_in(0), :after(11)) == 1_000_046)
+  _ = tree.apply(List.filled_by(width, n => :insert(n + 1, value_of(n + 1), :last_in(0))))
+  tree
 }
 
-fn check_thinning() {
-  var tree = Tree<Int, Int>.new(0, 0, add)
-  _ = tree.apply(List.filled_by(100_000, n => :insert(n + 1, n + 1, :last_in(0))))
-  trace("end of edit")
+fn finds_middle(tree: Tree<Int, Int>, id: Int) -> Bool {
+  tree.search(0, :before(0), :forward, is_over_half) == Found<Int, Int> { id, passed_over: 500_000 }
+}
+
+fn measure_reads() {
+  var tree = wide_tree(1_000_000, _ => 1)
+  measure("total", () => tree.total(0, :before(10), :after(999_990)) == 999_981)
+  measure("search", () => finds_middle(tree, 500_001))
+  measure("position", () => tree.position(500_001) == 500_000)
+
+  _ = tree.apply([:remove(1)])
+  measure("search after a removal", () => finds_middle(tree, 500_002))
+  measure("position after a removal", () => tree.position(500_002) == 500_000)
+}
+
+fn measure_swap() {
+  var tree = wide_tree(1_000_000, id => id)
+  measure("swap", () => tree.apply([:swap(10, 999_990)]).is_empty())
+  measure("positions after a swap", () => {
+    tree.position(999_990) == 9 and tree.position(10) == 999_989
+  })
+
+  measure("total after a swap", () => tree.total(0, :first_in(0), :after(11)) == 1_000_046)
+}
+
+// The node frees its spare memory several times on the way, which mustn't recompute its totals.
+fn measure_thinning() {
+  var tree = wide_tree(100_000, id => id)
   for id in 1..=100_000 {
-    if id % 1000 != 0 { _ = tree.apply([:remove(id)]) }
-    trace("end of removal")
+    if id % 1000 == 0 { continue }
+    measure("each removal", () => tree.apply([:remove(id)]).map(change => change.id) == [id, 0])
   }
 
-  check("summary", tree.summary(0) == 5_050_000 and tree.child_count(0) == 100)
-  check("page", tree.position(37_000) == 36 and tree.page(0, 98, 3) == [99_000, 100_000])
-  check("total", tree.total(0, :before(2000), :after(4000)) == 9000)
+  measure("summary after thinning", () => {
+    tree.summary(0) == 5_050_000 and tree.child_count(0) == 100
+  })
+
+  measure("page after thinning", () => {
+    tree.position(37_000) == 36 and tree.page(0, 98, 3) == [99_000, 100_000]
+  })
+
+  measure("total after thinning", () => tree.total(0, :before(2000), :after(4000)) == 9000)
 }
 
 fn main() {
-  var tree = Tree<Int, Int>.new(0, 0, add)
-  _ = tree.apply(List.filled_by(1_000_000, n => :insert(n + 1, 1, :last_in(0))))
-  trace("end of edit")
-  check("total", tree.total(0, :before(10), :after(999_990)) == 999_981)
-  check_middle(tree, 500_001)
-
-  _ = tree.apply([:remove(1)])
-  trace("end of edit")
-  check_middle(tree, 500_002)
-  check_swap()
-  check_thinning()
+  measure_reads()
+  measure_swap()
+  measure_thinning()
 }
 END
 
 stet build tmp/million.stet -o tmp/million
+
+# If an answer is wrong, the program's last line names the step.
 tmp/million 2> tmp/million.trace || { tail -n 1 tmp/million.trace; exit 1; }
-awk '
-  /"combine"|"test"/ { calls++ }
-  /"end of read"/ { print calls " calls"; reads++; all += calls }
-  /"end of (read|removal)"/ && calls > 200 { too_many = 1 }
-  /"end of/ { calls = 0 }
-  END { exit too_many || reads != 11 || all == 0 }
+
+# Prints the most calls that each step made. So that lost traces can't pass for cheap steps, every
+# step that the program names has to be in the trace, and some call has to have been counted.
+steps=$(sed -n 's/^ *measure("\([^"]*\)".*/\1/p' tmp/million.stet | paste -s -d , -)
+awk -F '"' -v limit="$limit" -v names="$steps" '
+  function complain(message) { print "FAILED: " message; has_failed = 1 }
+
+  # What was traced is the last quoted text on its line.
+  { traced = $(NF - 1) }
+  traced == "start" { calls = 0 }
+  traced == "call" { calls++ }
+  sub(/^end of /, "", traced) {
+    if (!(traced in most) || calls > most[traced]) most[traced] = calls
+    all_calls += calls
+  }
+
+  END {
+    count = split(names, steps, ",")
+    for (i = 1; i <= count; i++) {
+      step = steps[i]
+      if (!(step in most)) complain(step " was never measured")
+      else if (most[step] > limit) complain(step ": " most[step] " calls, over " limit)
+      else print step ": " most[step] " calls, of at most " limit
+    }
+
+    if (count == 0 || all_calls == 0) complain("no call was counted")
+    exit has_failed
+  }
 ' tmp/million.trace
