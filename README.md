@@ -1,11 +1,12 @@
 # subtotals
-A Stet package that keeps a summary of every branch of a changing hierarchy, such as folder sizes, project progress or unread badges. You supply a tree and a way to combine neighboring summaries, and send batches of edits. It recomputes only along the affected paths, and returns the old and new summary of each node that really changed. A view of a large tree can also read one page of children, total a selection, and find the row at an offset or the next unread.
+This Stet package keeps a summary of every branch of a changing hierarchy, such as folder sizes, project progress or unread badges. You supply a tree and a way to combine neighboring summaries, and send batches of edits. It recomputes only along the affected paths, and returns the old and new summary of each node that really changed. A view of a large tree can also read one page of children, total a selection, and find the row at an offset or the next unread.
 
 ## Start
-Add it to your project with `stet add PATH/TO/THIS/FOLDER local/subtotals`.
+Add it to your project with `stet add PATH/TO/THIS/FOLDER local/subtotals`. Each example on this page is a whole program, which you can save as src/main.stet and run with `stet run`.
 
 **Try large trees with `stet build`, since under `stet run` they can look hung.** In a development build, std's IdMap makes each insert and removal take time in proportion to the tree's size. Building 160,000 nodes took 18 s there, and 0.1 s when optimized.
 
+The main job is to make a tree, send it batches of edits with `apply`, and act on the changes that come back.
 ```stet
 import local/subtotals { Tree }
 
@@ -41,8 +42,10 @@ A node's summary is its own value, combined with its children's summaries from f
 - Adding Ints gives the exact sum, or panics if a partial total overflows. With sizes that are never negative, that takes a branch whose own total doesn't fit. With mixed signs, any run of siblings has to fit too.
 - Adding floats isn't quite associative, so such a total can differ from a fresh fold, and change when siblings are regrouped. That's in its last digits, unless large values cancel out: 1e17, -1e17 and 1 can come to 0. Add integers or Decimals instead. A NaN equals nothing, so a summary that holds one is reported after any edit that counts toward it.
 
-A summary type can define its own equality, and if that panics, so does the batch that compares with it. An equality can report a new order or quiet a NaN. For the first, compare the Sets' `keys()`. This does the second:
+A summary type can define its own equality, which then decides what's reported. If it panics, so does the batch that compares with it. To have a Set's new order reported, compare the Sets' `keys()`. To stop a NaN from being reported again, make it equal to another NaN, as this program does.
 ```stet
+import local/subtotals { Tree }
+
 type Weight { grams: F64 }
 
 Weight is Equal {
@@ -50,6 +53,19 @@ Weight is Equal {
     @grams == other.grams or (@grams.is_nan() and other.grams.is_nan())
   }
 }
+
+fn together(left: Weight, right: Weight) -> Weight { Weight { grams: left.grams + right.grams } }
+
+fn main() {
+  var load = Tree<Text, Weight>.new("crate", Weight { grams: 0.0 / 0.0 }, together)
+  for change in load.apply([:insert("bolt", Weight { grams: 5.0 }, :last_in("crate"))]) {
+    Console.print(change.id)
+  }
+}
+```
+The crate's weight is a NaN both before and after the batch, so only the bolt is reported.
+```text
+bolt
 ```
 
 ## Calls
@@ -63,7 +79,9 @@ Weight is Equal {
 | `tree.child_count(id)`, `position(id)`, `page(id, start, limit)` | Read children by position. |
 | `tree.total(top, from, to)` | Combines the values between two places. |
 | `tree.search(top, from, direction, passes)` | Finds where a running total first passes a test. |
-| `tree.root`, `size()`, `has(id)` | Read the tree. |
+| `tree.root`, `size()`, `has(id)` | Give the root's id, the number of nodes, and whether an id is in the tree. |
+
+Only `apply` can change a tree. It takes these edits.
 
 | Edit | What it does |
 |-|-|
@@ -83,20 +101,47 @@ Each `Change { id, before, after }` compares the tree before the batch with the 
 If an edit can't be made, the batch changes nothing, and fails with `Refusal { index, id, reason }`. The reason is `:unknown_id`, `:id_in_use`, `:beneath_itself`, `:removes_root` or `:beside_root`.
 
 ## Pages, totals and searches
-These lines go on from the first example, where "all" now has the children "bills" (3), "inbox" (2) and "spam" (41, opted out).
+A view of a large tree can read just the part that it shows.
 ```stet
-unread.child_count("all")  // 3
-unread.position("spam")    // 2
-unread.page("all", 1, 20)  // ["inbox", "spam"]
+import local/subtotals { Tree }
 
-unread.total("all", :before("bills"), :after("spam"))  // 5
+fn add(left: Int, right: Int) -> Int { left + right }
 
-// The next unread after "bills" is "inbox".
-unread.search("all", :after("bills"), :forward, count => count > 0)
+fn main() {
+  var unread = Tree<Text, Int>.new("all", 0, add)
+  _ = unread.apply([
+    :insert("bills", 3, :last_in("all")),
+    :insert("inbox", 2, :last_in("all")),
+    :insert("spam", 41, :last_in("all")),
+    :opt_out("spam"),
+  ])
 
-// The fourth unread mail is in "inbox" too, and `passed_over` is 3.
-unread.search("all", :before("all"), :forward, count => count > 3)
+  Console.print("all has {unread.child_count("all") else 0} folders")
+  if unread.position("spam") is some(position) { Console.print("spam is at position {position}") }
+  Console.print("the page from position 1 is {unread.page("all", 1, 20) else []}")
+
+  selected = unread.total("all", :before("bills"), :after("spam"))
+  Console.print("the folders from bills to spam have {selected else 0} unread")
+
+  if unread.search("all", :after("bills"), :forward, count => count > 0) is some(found) {
+    Console.print("the next unread after bills is in {found.id}")
+  }
+
+  if unread.search("all", :before("all"), :forward, count => count > 3) is some(found) {
+    Console.print("the fourth unread is in {found.id}, after {found.passed_over else 0} others")
+  }
+}
 ```
+That prints these lines. "spam" has opted out, so it has a position but adds nothing to the total.
+```text
+all has 3 folders
+spam is at position 2
+the page from position 1 is ["inbox", "spam"]
+the folders from bills to spam have 5 unread
+the next unread after bills is in inbox
+the fourth unread is in inbox, after 3 others
+```
+
 **Positions** start at 0, and include children that have opted out. A page past the end is short or empty. A negative position or limit is the caller's mistake, and panics. The root has no position, and an unknown id gives none.
 
 **Totals and searches** work within the branch of the `top` that you name, in outline order: a node, and then its children's branches. A node counts unless it's in an opted-out branch beneath the top. A place marks a point in that order, and may name any node of the branch, even the top or one that doesn't count.
@@ -139,39 +184,27 @@ These times are for a million nodes that add up Ints. In the chain they're for t
 To measure that yourself, run `stet build test/scale.stet -o tmp/scale && tmp/scale 1000000`. That run's memory peaked at 550 MB.
 
 ## What's proved and what's tested
-These are proved, for calls that return:
+These four promises matter most. Each is proved, for calls that return.
+- **Every summary is right.** If `combine` is associative, a summary is a fresh fold of its branch in sibling order, without the branches that have opted out. If it adds Ints, the summary is their exact sum.
+- **A batch reports exactly the nodes whose summaries changed,** as `==` judges them. Each is reported once, with its summaries from before and after.
+- **A batch is made whole or not at all.** It's refused just when one of its edits can't be made, and then the tree is left exactly as it was. Otherwise each edit does what it says, and nothing else.
 - **It stays one tree.** Every node leads up to the root, none is beneath itself, and each is listed once, by its parent alone.
-- **A batch is refused just when one of its edits can't be made,** as when it would put a node beneath itself. The refusal names the first such edit, the node and the reason, and the tree is left exactly as it was.
-- **Each edit of an accepted batch does what it says, and nothing else,** as seen by `has`, `value`, `parent`, `children` and `is_opted_out`. That includes sibling order. src/outline.stet says what each edit should do and when it can't be made, so read that to judge these two claims.
-- **A move that leaves its node where it is changes nothing,** however its place is named, and whatever `combine` does. A batch of only such moves reports nothing, and leaves every summary exactly as it was.
-- **A swap puts each of its nodes just where the other was,** and changes no other node's parent or position, and no value or opt-out. The same swap is then accepted again, and leaves every node as it first was.
-- **Every summary is a fresh fold of its whole branch,** in sibling order, without the branches that have opted out, if `combine` is associative.
-- **If `combine` adds Ints, every summary is the exact sum of its branch,** again without those that have opted out. That covers `add` above, with values of either sign. It also covers a field of a record that's added up, though not that record's other fields.
-- **A batch reports exactly the nodes whose summaries changed,** each once, with their summaries from before and after it. That's as `==` judges them, so a NaN may be reported again.
-- **A node keeps one entry for each child that it has now,** and none for those that have left. That the memory for those is freed is only tested.
-- **Counts, positions and pages agree with `children`,** and are none just for an unknown id, or for the root's position.
-- **A total or a search fails just when it should,** with the first id at fault and the right reason.
-- **A stretch's total combines each of its counted values once, in outline order, and no others.** So it's a fresh fold of them if `combine` is associative, and their exact sum if it adds Ints. src/order.stet says which nodes count and what lies between two places, so read that to judge these claims.
-- **A search gives what a node-by-node walk would,** if `combine` is associative and the test keeps its promise.
-- **A search stops where its running total goes from failing the test to passing it,** even without those two conditions. If it finds nothing, its total of all the nodes that it went through doesn't pass. With `add`, a search from the start of a branch for a total over some offset finds a node whose value takes the exact sum past it.
 
-Those proofs have these limits:
-- **"Associative" means on all values.** Adding Ints doesn't qualify, since it can overflow, so go by what's said of exact sums.
-- **Nothing is proved of how floats round.** A summary, a total and a search each group values in their own way, and can disagree.
+### Also proved
+Of edits, it's proved that a refusal names the first edit at fault, its node and the reason. A swap trades just its two nodes' places, and making it again undoes it. A batch of moves that all leave their nodes where they are reports nothing and changes no summary, whatever `combine` does. A node keeps no entry for a child that has left.
+
+Of reads, it's proved that counts, positions and pages agree with `children`, and that a total or a search fails just when it should. A total combines each of its counted values once and in order, so it's a fresh fold if `combine` is associative, and an exact sum if it adds Ints. A search gives what a node-by-node walk would, if `combine` is associative and the test keeps its promise. Even without those conditions, it stops where its running total goes from failing the test to passing it, and finds nothing only if its whole total fails. So with `add`, a search from the start of a branch finds the node at an offset.
+
+The claims are on the calls in subtotals.stet and in src/promises.stet. To judge them, read src/outline.stet and src/order.stet, which say what each edit and each read should do.
+
+### Limits of the proofs
 - **Nothing checks that your `combine` is associative, or that your test keeps its promise.** What a search finds is only proved for a test that gives the same answer for the same total.
-- **The proofs are checked for particular types, functions and tests,** most of which are in proved.stet. Exact sums are proved for `add`, and for a function that adds a field of a record. Fresh folds are proved for a function that depends on order, has no inverse, and carries floats and Sets. Reports are also proved for an equality that can overflow or panic.
+- **"Associative" means on all values.** Adding Ints can overflow, so it's covered by the exact sums instead. Those also cover a field of a record that's added up, but not the record's other fields.
+- **Nothing is proved of how floats round.** A summary, a total and a search each group values in their own way, and can disagree.
+- **The proofs are checked for particular types, functions and tests,** most of which are in proved.stet. If your program has claims of its own, its release may prove some of the package's again for your types. That took over a minute for three kinds of tree.
+- **If your `combine`, your equality or your test panics, so does the call that uses it.** The proofs also rely on a few checks that run on every call, which only a bug in the package could fail.
 
-If your program has claims of its own, its release may prove some of the package's again for your types. That took over a minute for a program with three kinds of tree.
+### Only tested
+It's only tested that calls end without a panic, that they recompute and visit little, and that memory is freed. The order of the reports is only tested too, as is that they don't depend on moves that leave nodes where they are, or on which node a swap names first. The same goes for `size()`, for turning a `Branch` into edits, for a search whose test changes its mind, and for releasing a program whose summaries have their own equality.
 
-These are only tested, mostly against a model that folds every branch afresh:
-- That calls end, and end without a panic, even in very wide or deep trees, or with sizes that add up to the largest Int.
-- That a nested `Branch` becomes the right edits, and so the right tree. The tests draw its shape, and also try a very wide one and a very deep one.
-- The order of the reports, and `size()`.
-- That a batch which mixes other edits with moves that leave nodes where they are gives the same reports without those moves.
-- That it makes no difference which node a swap names first, even to the order of the reports.
-- That a node which a search gives did pass, when the test changes its mind.
-- That peak memory stays low as many children pass through many parents.
-- That a program whose summaries have their own equality can be released. That's tried for one that compares fractions, and one that subtracts.
-- How little is recomputed, how little a read visits, and that a wide node's partial totals stay balanced.
-
-The proofs rely on a few checks that run on every call, such as that a link is free before it's used. Only a bug in the package could fail one. If your `combine`, your equality or your test panics, so does the call that uses it. No read can change the tree, since the compiler only lets `apply` edit it.
+`stet test` runs the tests in tests/, many of which compare the package with a model that folds every branch afresh. `stet test --scripts` also runs the scripts in test/, which build real programs to try large trees, memory, releases and this page's examples.
