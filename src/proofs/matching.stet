@@ -361,7 +361,6 @@ proof fn Hierarchy.is_at_matches(self, outline: Outline<Id, Summary>, id: Id, pl
         and @position_of(handle) <= @position_at(place) <= @position_of(handle) + 1)
   }
 
-  @has_one_id_each()
   @place_matches(outline, place)
   if @nodes.find(id) is some(handle) { @position_matches(outline, id, handle) }
 }

@@ -305,7 +305,5 @@ proof fn Row.release_is_ordered(self, was: Row<Child, Summary>, slot: Slot, last
   if slot != last {
     was.links_agree(last)
     @heir_is_laid_out(was, last, slot)
-  } else {
-    prove every other: Slot { @fits(other) } by { prove was.fits(other) }
   }
 }
