@@ -4,7 +4,7 @@
 // then brings them up to date together. Edits are taken to be valid, which rehearsal.stet checks.
 //
 // Each edit claims that if the hierarchy matched an outline, it matches that outline after the same
-// edit. The reason is a lemma in proofs/matching.stet, which the claim's `by` names.
+// edit. Where that takes a lemma, the claim's `by` names one from proofs/matching.stet.
 
 part proofs/hierarchy, proofs/matching, proofs/sums
 
